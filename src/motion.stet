@@ -1,0 +1,66 @@
+// How one item's visibility changes with time.
+//
+// A motion is a plan and not a running counter, so its level at any time doesn't depend on which
+// other times were asked about.
+
+// Visibility is counted in whole millionths, so that a reversal starts at exactly the level where
+// the last motion was.
+pub const full = 1_000_000
+
+pub type Level = Int where 0 <= it <= full
+
+// A length of time that isn't negative.
+pub type Span = Duration where it >= 0s
+
+pub table Phase    | is_present: Bool {
+  waiting_to_enter | true
+  entering         | true
+  shown            | true
+  waiting_to_leave | false
+  leaving          | false
+}
+
+// Stays at `from` until `start`, and then moves at a steady rate to 0 if it's an exit, or else to
+// full. `span` is how long the whole way would take, so a part of the way takes less.
+pub data Motion { is_exit: Bool, from: Level, start: Duration, span: Span }
+
+pub fn entrance(from: Level, start: Duration, span: Span) -> Motion {
+  Motion { is_exit: false, from, start, span }
+}
+
+pub fn exit(from: Level, start: Duration, span: Span) -> Motion {
+  Motion { is_exit: true, from, start, span }
+}
+
+fn Motion.distance(self) -> Level {
+  if @is_exit { @from } else { full - @from }
+}
+
+// The first time at which the motion has gone all the way.
+pub fn Motion.end(self) -> Duration {
+  micros = (i128(@span.micros()) * @distance() + (full - 1)) / full
+  @start + Int(micros) * 1us
+}
+
+pub fn Motion.level_at(self, now: Duration) -> Level {
+  if now >= @end() {
+    return if @is_exit { 0 } else { full }
+  }
+
+  if now <= @start { return @from }
+
+  covered = Int(i128(now.micros() - @start.micros()) * full / @span.micros())
+  if @is_exit { @from - covered } else { @from + covered }
+}
+
+pub fn Motion.phase_at(self, now: Duration) -> Phase {
+  if @is_exit {
+    if now < @start { :waiting_to_leave } else { :leaving }
+  } else if now < @start {
+    :waiting_to_enter
+  } else if now < @end() {
+    :entering
+  } else {
+    :shown
+  }
+}
