@@ -64,3 +64,15 @@ pub fn Motion.phase_at(self, now: Duration) -> Phase {
     :shown
   }
 }
+
+pub fn Motion.has_left(self, now: Duration) -> Bool { @is_exit and now >= @end() }
+
+// The motion of an item that's in the data at `now`. An exit turns around where it is.
+pub fn Motion.toward_shown(self, now: Duration, span: Span) -> Motion {
+  if @is_exit { entrance(@level_at(now), now, span) } else { self }
+}
+
+// The motion of an item that isn't in the data at `now`. An entrance turns around where it is.
+pub fn Motion.toward_hidden(self, now: Duration, span: Span) -> Motion {
+  if @is_exit { self } else { exit(@level_at(now), now, span) }
+}

@@ -1,0 +1,90 @@
+import presence { DuplicateKey, Timing }
+import ./helpers { Letters, drawn, exited, settled, show }
+
+test "new items enter, and then nothing is animating" {
+  var letters = Letters.new()
+  expect drawn(show(edit letters, "a b", 1s)) == "a+0 b+0"
+  expect drawn(letters.advance(1050ms)) == "a+25 b+25"
+  expect letters.advance(1199ms).is_animating
+
+  frame = letters.advance(1200ms)
+  expect drawn(frame) == "a b" and frame.items[0].progress == 1.0 and not frame.is_animating
+}
+
+test "an empty list has nothing to draw" {
+  var letters = Letters.new()
+  frame = show(edit letters, "", 0s)
+  expect frame.items.is_empty() and frame.exits.is_empty() and not frame.is_animating
+}
+
+test "a removed item keeps its last value, and its exit is reported once" {
+  var letters = settled("a1 b1")
+  _ = show(edit letters, "a1 b2", 0s)
+  expect drawn(show(edit letters, "a2", 0s)) == "a2 b2-100"
+  expect drawn(letters.advance(75ms)) == "a2 b2-25"
+
+  frame = letters.advance(130ms)
+  expect drawn(frame) == "a2" and exited(frame) == "b2@100"
+  expect exited(letters.advance(130ms)) == ""
+}
+
+test "handing over the same data again restarts nothing" {
+  var letters = settled("b")
+  _ = show(edit letters, "a", 0s)
+  expect drawn(show(edit letters, "a", 25ms)) == "a+25 b-75"
+  expect drawn(show(edit letters, "a", 50ms)) == "a+50 b-50"
+}
+
+test "an item that comes back reverses from where it is, and has no exit" {
+  var letters = settled("a1", Timing { enter: 400ms, exit: 100ms })
+  _ = show(edit letters, "", 0s)
+  expect drawn(show(edit letters, "a2", 50ms)) == "a2+50"
+
+  frame = letters.advance(150ms)
+  expect drawn(frame) == "a2+75" and exited(frame) == ""
+  expect drawn(letters.advance(250ms)) == "a2"
+}
+
+test "an item that's removed as it enters leaves from where it is" {
+  var letters = settled("")
+  _ = show(edit letters, "a", 0s)
+  expect drawn(show(edit letters, "", 25ms)) == "a-25"
+  expect exited(letters.advance(1s)) == "a@50"
+}
+
+test "an item that comes back too late has its exit reported, and enters afresh" {
+  var letters = settled("a1")
+  _ = show(edit letters, "", 0s)
+  frame = show(edit letters, "a2", 100ms)
+  expect drawn(frame) == "a2+0" and exited(frame) == "a1@100"
+}
+
+test "exits that finish between two frames are reported earliest first" {
+  var letters = settled("a b c")
+  _ = show(edit letters, "a b", 0s)
+  _ = show(edit letters, "", 10ms)
+  expect exited(letters.advance(1h)) == "c@100 a@110 b@110"
+}
+
+test "with no time for animations, a change takes effect in its own frame" {
+  var letters = settled("a", Timing { enter: 0s, exit: 0s })
+  frame = show(edit letters, "b", 5ms)
+  expect drawn(frame) == "b" and exited(frame) == "a@5" and not frame.is_animating
+}
+
+test "an earlier time counts as no time passing" {
+  var letters = settled("a")
+  _ = show(edit letters, "", 0s)
+  _ = letters.advance(50ms)
+  expect drawn(letters.advance(20ms)) == "a-50"
+  expect drawn(show(edit letters, "a", 20ms)) == "a+50"
+  expect drawn(letters.advance(75ms)) == "a+75"
+}
+
+test "a list with a key twice is refused, and loses no exit" {
+  var letters = settled("a")
+  _ = show(edit letters, "", 0s)
+  expect show(edit letters, "b1 c b2", 1s) fails DuplicateKey { key: "b" }
+  expect drawn(letters.advance(50ms)) == "a-50"
+  expect exited(letters.advance(1s)) == "a@100"
+}
