@@ -6,6 +6,7 @@
 pub module
 
 import ./src/motion { Motion }
+import ./src/weave
 
 // A length of time that isn't negative.
 pub type Span = motion.Span
@@ -82,26 +83,32 @@ pub fn Presence.advance(edit self, now: Duration) -> Frame<K, V> {
   frame_of(@entries, exits, @now)
 }
 
-// Returns the entries for the new rows, followed by those that are leaving.
+// Returns the entries for the new rows, with those that are leaving woven in.
 fn merge<K: Key + Copy + Owned, V: Copy + Owned>(
   before: Map<K, Entry<V>>,
   rows: Map<K, V>,
   timing: Timing,
   now: Duration,
 ) -> Map<K, Entry<V>> {
+  destinations: List<Size?> = before.map((key, _) => rows.position(key))
   var entries = Map<K, Entry<V>>()
-  for key, value in rows {
-    entrance = match before.get(key) {
-      some(entry) => entry.motion.toward_shown(now, timing.enter)
-      none => motion.entrance(0, now, timing.enter)
+  for source in weave.order(destinations, rows.size) {
+    match source {
+      :row(row) => {
+        key = rows.key_at(row)
+        entrance = match before.get(key) {
+          some(entry) => entry.motion.toward_shown(now, timing.enter)
+          none => motion.entrance(0, now, timing.enter)
+        }
+
+        entries.put(key, Entry { value: rows.value_at(row), motion: entrance })
+      }
+      :leaving(position) => {
+        entry = before.value_at(position)
+        exit = entry.motion.toward_hidden(now, timing.exit)
+        entries.put(before.key_at(position), Entry { ..entry, motion: exit })
+      }
     }
-
-    entries.put(key, Entry { value, motion: entrance })
-  }
-
-  for key, entry in before {
-    if rows.has(key) { continue }
-    entries.put(key, Entry { ..entry, motion: entry.motion.toward_hidden(now, timing.exit) })
   }
 
   entries

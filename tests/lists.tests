@@ -31,8 +31,8 @@ test "a removed item keeps its last value, and its exit is reported once" {
 test "handing over the same data again restarts nothing" {
   var letters = settled("b")
   _ = show(edit letters, "a", 0s)
-  expect drawn(show(edit letters, "a", 25ms)) == "a+25 b-75"
-  expect drawn(show(edit letters, "a", 50ms)) == "a+50 b-50"
+  expect drawn(show(edit letters, "a", 25ms)) == "b-75 a+25"
+  expect drawn(show(edit letters, "a", 50ms)) == "b-50 a+50"
 }
 
 test "an item that comes back reverses from where it is, and has no exit" {
