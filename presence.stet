@@ -6,6 +6,7 @@
 pub module
 
 import ./src/motion { Motion }
+import ./src/stagger { Stagger }
 import ./src/weave
 
 // A length of time that isn't negative.
@@ -19,6 +20,12 @@ pub data Timing {
   // How long an item takes to go from hidden to shown, and from shown to hidden.
   enter: Span = 200ms,
   exit: Span = 200ms,
+  // The items that arrive in one update start this far apart, in drawing order.
+  enter_stagger: Span = 0s,
+  // The same, for the items that one update removes.
+  exit_stagger: Span = 0s,
+  // The longest that a stagger holds an item back. Without it, a long list takes long to appear.
+  max_delay: Span? = none,
 }
 
 // One thing to draw. `progress` is 0 when it's hidden and 1 when it's fully shown, so it falls
@@ -91,6 +98,8 @@ fn merge<K: Key + Copy + Owned, V: Copy + Owned>(
   now: Duration,
 ) -> Map<K, Entry<V>> {
   destinations: List<Size?> = before.map((key, _) => rows.position(key))
+  var arrivals = Stagger(now, timing.enter_stagger, timing.max_delay)
+  var departures = Stagger(now, timing.exit_stagger, timing.max_delay)
   var entries = Map<K, Entry<V>>()
   for source in weave.order(destinations, rows.size) {
     match source {
@@ -98,14 +107,17 @@ fn merge<K: Key + Copy + Owned, V: Copy + Owned>(
         key = rows.key_at(row)
         entrance = match before.get(key) {
           some(entry) => entry.motion.toward_shown(now, timing.enter)
-          none => motion.entrance(0, now, timing.enter)
+          none => motion.entrance(0, arrivals.next_start(), timing.enter)
         }
 
         entries.put(key, Entry { value: rows.value_at(row), motion: entrance })
       }
       :leaving(position) => {
         entry = before.value_at(position)
-        exit = entry.motion.toward_hidden(now, timing.exit)
+        var exit = entry.motion.toward_hidden(now, timing.exit)
+
+        // An item that never became visible has nothing to show, so nobody waits for its turn.
+        if not entry.motion.is_exit and exit.from > 0 { exit.start = departures.next_start() }
         entries.put(before.key_at(position), Entry { ..entry, motion: exit })
       }
     }

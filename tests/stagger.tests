@@ -1,0 +1,44 @@
+import presence { Timing }
+import ./helpers { drawn, exited, settled, show }
+
+const staggered = Timing { enter: 100ms, exit: 100ms, enter_stagger: 50ms, exit_stagger: 25ms }
+
+test "arrivals start one after another, and survivors take no turn" {
+  var letters = settled("s", staggered)
+  expect drawn(show(edit letters, "a s b c", 0s)) == "a+0 s b++0 c++0"
+  expect drawn(letters.advance(75ms)) == "a+75 s b+25 c++0"
+  expect drawn(letters.advance(150ms)) == "a s b c+50"
+}
+
+test "each update starts a stagger of its own" {
+  var letters = settled("", staggered)
+  _ = show(edit letters, "a b c", 0s)
+  expect drawn(show(edit letters, "a b c d e", 25ms)) == "a+25 b++0 c++0 d+0 e++0"
+}
+
+test "departures start one after another" {
+  var letters = settled("a b c", staggered)
+  expect drawn(show(edit letters, "", 0s)) == "a-100 b--100 c--100"
+  expect drawn(show(edit letters, "", 25ms)) == "a-75 b-100 c--100"
+  expect exited(letters.advance(1s)) == "a@100 b@125 c@150"
+}
+
+test "items that come back turn around at once" {
+  var letters = settled("a b c d", staggered)
+  _ = show(edit letters, "", 0s)
+  expect drawn(show(edit letters, "n a b c d", 50ms)) == "n+0 a+50 b+75 c d"
+}
+
+test "an item that's removed before it appears exits at once, and takes no turn" {
+  var letters = settled("s", staggered)
+  _ = show(edit letters, "a b s", 0s)
+  frame = show(edit letters, "", 25ms)
+  expect drawn(frame) == "a-25 s--100" and exited(frame) == "b@25"
+  expect drawn(letters.advance(50ms)) == "s-100"
+}
+
+test "no item is held back longer than max_delay" {
+  var letters = settled("", Timing { ..staggered, max_delay: 75ms })
+  _ = show(edit letters, "a b c d", 0s)
+  expect drawn(letters.advance(100ms)) == "a b+50 c+25 d+25"
+}
