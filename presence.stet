@@ -6,6 +6,7 @@
 pub module
 
 import ./src/motion { Motion }
+import ./src/outline { Outline }
 import ./src/stagger { Stagger }
 import ./src/weave
 
@@ -44,7 +45,8 @@ pub data Frame<K, V> {
   is_animating: Bool,
 }
 
-pub data DuplicateKey<K> { key: K }
+// The failure for data that has a `key` twice.
+pub type DuplicateKey<K> = outline.DuplicateKey<K>
 
 type Entry<V: Owned> { value: V, motion: Motion }
 
@@ -67,13 +69,7 @@ pub fn Presence.new(timing: Timing = Timing {}) -> Presence<K, V> {
 // nothing.
 pub fn Presence.update(edit self, values: [V], key_of: fn(V) -> K, now: Duration) -> Frame<K, V>
     fails DuplicateKey<K> {
-  var rows = Map<K, V>()
-  for value in values {
-    key = key_of(value)
-    if rows.has(key) { fail DuplicateKey { key } }
-    rows.put(key, value)
-  }
-
+  rows = Outline.of_list(values, key_of)
   @now = max(@now, now)
   var exits = remove_finished(edit @entries, @now)
   @entries = merge(@entries, rows, @timing, @now)
@@ -93,10 +89,11 @@ pub fn Presence.advance(edit self, now: Duration) -> Frame<K, V> {
 // Returns the entries for the new rows, with those that are leaving woven in.
 fn merge<K: Key + Copy + Owned, V: Copy + Owned>(
   before: Map<K, Entry<V>>,
-  rows: Map<K, V>,
+  outline: Outline<K, V>,
   timing: Timing,
   now: Duration,
 ) -> Map<K, Entry<V>> {
+  rows = outline.values
   destinations: List<Size?> = before.map((key, _) => rows.position(key))
   var arrivals = Stagger(now, timing.enter_stagger, timing.max_delay)
   var departures = Stagger(now, timing.exit_stagger, timing.max_delay)
