@@ -1,45 +1,88 @@
 // Decides where the items that are leaving are drawn, among the rows of the new data.
 //
-// A leaving item keeps its slot: as many survivors come before it as did before, and an arrival
-// goes after it. It doesn't follow a neighbor, since a neighbor that moved would drag it across the
-// list.
+// A leaving item stays under its parent, and keeps its slot there: as many surviving siblings come
+// before it as did before, and an arrival goes after it. It doesn't follow a neighbor, since a
+// neighbor that moved would drag it across the list.
+
+import ./outline { Row }
+
+// An item that was drawn before. `parent` is an earlier position in that same order, and `row` is
+// the item's position in the new rows, or none if it's leaving.
+pub data Previous { parent: Size?, row: Size? }
 
 // A position in the new rows, or for an item that's leaving, in the previous drawing order.
 pub type Source = row(Size) | leaving(Size)
 
-// A leaving item goes just before the row at `gap`, which may be one past the last row.
-data Departure { position: Size, gap: Size }
+// Where a leaving subtree goes: just before the row at `gap`, which may be one past the last row,
+// with its top at `depth`.
+data Slot { gap: Size, depth: Size }
 
-// Returns the new drawing order. `destinations` has the row of each item that was drawn before, or
-// none if it's leaving.
-pub fn order(destinations: [Size?], row_count: Size) -> List<Source> {
-  interleave(departures(destinations, row_count), row_count)
-}
+data Departure { position: Size, slot: Slot }
 
-fn departures(destinations: [Size?], row_count: Size) -> List<Departure> {
-  var is_survivor = List.filled(row_count, false)
-  for destination in destinations {
-    if destination is some(row) { is_survivor[row] = true }
+// Returns the new drawing order.
+pub fn order(previous: [Previous], rows: [Row]) -> List<Source> {
+  var departures = List<Departure>()
+  for position, slot in slots(previous, rows) {
+    if slot is some(found) { departures.push(Departure { position, slot: found }) }
   }
 
-  var found = List<Departure>(), gap = 0
-  for position, destination in destinations {
-    if destination is none {
-      found.push(Departure { position, gap })
-    } else {
-      while not is_survivor[gap] { gap += 1 }
-      gap += 1
+  // Several subtrees may end at one gap, and the deepest has to be finished first. The sort is
+  // stable, so each leaving subtree stays in one piece.
+  departures.sort_by(departure => (departure.slot.gap, -departure.slot.depth))
+  interleave(departures, rows.size)
+}
+
+// Returns the slot of each previous item, or none if it isn't leaving.
+fn slots(previous: [Previous], rows: [Row]) -> List<Slot?> {
+  is_survivor = survivors(previous, rows)
+
+  // For each set of siblings, the gap after the survivors that have been passed so far.
+  var gaps = List.filled_by(rows.size + 1, first => first)
+  var found = List<Slot?>()
+  for item in previous {
+    if item.parent is some(parent) and previous[parent].row is none {
+      found.push(if item.row is none { found[parent] } else { none })
+      continue
     }
+
+    parent_row = if item.parent is some(parent) { previous[parent].row } else { none }
+    (first_child, depth) = if parent_row is some(row) {
+      (row + 1, rows[row].depth + 1)
+    } else {
+      (0, 0)
+    }
+
+    edit gap = gaps[first_child]
+    if item.row is some(row) and is_survivor[row] {
+      while not is_survivor[gap] { gap = rows[gap].end }
+      gap = rows[gap].end
+    }
+
+    found.push(if item.row is none { Slot { gap, depth } } else { none })
   }
 
   found
+}
+
+// Says which rows were drawn before, under the parent that they have now.
+fn survivors(previous: [Previous], rows: [Row]) -> List<Bool> {
+  var is_survivor = List.filled(rows.size, false)
+  for item in previous {
+    row = item.row else continue
+    is_survivor[row] = match rows[row].parent {
+      some(parent_row) => item.parent is some(parent) and previous[parent].row == parent_row
+      none => item.parent is none
+    }
+  }
+
+  is_survivor
 }
 
 // The departures are in order of their gaps.
 fn interleave(departures: [Departure], row_count: Size) -> List<Source> {
   var sources = List<Source>(), row = 0
   for departure in departures {
-    while row < departure.gap {
+    while row < departure.slot.gap {
       sources.push(:row(row))
       row += 1
     }

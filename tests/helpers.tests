@@ -1,4 +1,4 @@
-import presence { Frame, Presence, Timing }
+import presence { Frame, Node, Presence, Timing }
 
 pub type Letters = Presence<Text, Text>
 
@@ -9,24 +9,46 @@ pub fn show(edit letters: Letters, values: Str, now: Duration) -> Frame<Text, Te
   letters.update(values.words().map(value => "{value}"), key_of, now)
 }
 
+// Takes an outline such as "a .b ..c d", in which each dot is one level of depth.
+pub fn show_tree(edit letters: Letters, outline: Str, now: Duration) -> Frame<Text, Text> {
+  letters.update_tree(parse_nodes(outline.words().list(), 0), now)
+}
+
+fn parse_nodes(words: [Str], depth: Int) -> List<Node<Text, Text>> {
+  var nodes = List<Node<Text, Text>>()
+  for at, word in words {
+    if word.count(".") < depth { break }
+    if word.count(".") > depth { continue }
+    value = "{word.trim_chars(".")}"
+    nodes.push(Node {
+      key: key_of(value),
+      value,
+      children: parse_nodes(words[at + 1..], depth + 1),
+    })
+  }
+
+  nodes
+}
+
 // Returns a Presence whose values have all finished entering before the time 0.
-pub fn settled(values: Str, timing: Timing = Timing { enter: 100ms, exit: 100ms }) -> Letters {
+pub fn settled(outline: Str, timing: Timing = Timing { enter: 100ms, exit: 100ms }) -> Letters {
   var letters = Letters.new(timing)
-  _ = show(edit letters, values, -24h)
+  _ = show_tree(edit letters, outline, -24h)
   letters
 }
 
-// Writes a frame as "a b+25 c-50". A sign means entering or leaving, it's doubled while the item
+// Writes a frame as "a .b+25 c-50". A sign means entering or leaving, it's doubled while the item
 // waits to do so, and the number is its progress as a percentage.
 pub fn drawn(frame: Frame<Text, Text>) -> Text {
   words = frame.items.map(item => {
+    name = ".".repeat(item.depth) + item.value
     percent = item.progress * 100.0
     match item.phase {
-      :waiting_to_enter => "{item.value}++{percent}"
-      :entering => "{item.value}+{percent}"
-      :shown => "{item.value}"
-      :waiting_to_leave => "{item.value}--{percent}"
-      :leaving => "{item.value}-{percent}"
+      :waiting_to_enter => "{name}++{percent}"
+      :entering => "{name}+{percent}"
+      :shown => name
+      :waiting_to_leave => "{name}--{percent}"
+      :leaving => "{name}-{percent}"
     }
   })
 
