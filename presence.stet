@@ -120,7 +120,10 @@ fn merge<K: Key + Copy + Owned, V: Copy + Owned>(
         parent = latest.rows[row].parent.map(above => latest.values.key_at(above))
         entrance = match before.get(key) {
           some(entry) => entry.motion.toward_shown(now, timing.enter)
-          none => motion.entrance(0, arrivals.next_start(), timing.enter)
+          none => {
+            if parent is some(above) { arrivals.wait_until(entries[above].motion.start) }
+            motion.entrance(0, arrivals.next_start(), timing.enter)
+          }
         }
 
         append(edit entries, key, latest.values.value_at(row), parent, entrance)

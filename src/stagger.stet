@@ -1,15 +1,17 @@
 import ./motion { Span }
 
 // Hands out the start times for the items that arrive together, or that leave together.
-pub type Stagger { now: Duration, step: Span, max_delay: Span?, delay: Span }
+pub type Stagger { next: Duration, step: Span, deadline: Duration? }
 
 pub fn Stagger.new(now: Duration, step: Span, max_delay: Span?) -> Stagger {
-  Stagger { now, step, max_delay, delay: 0s }
+  Stagger { next: now, step, deadline: max_delay.map(delay => now + delay) }
 }
 
 pub fn Stagger.next_start(edit self) -> Duration {
-  start = @now + @delay
-  @delay += @step
-  if @max_delay is some(limit) { @delay = min(@delay, limit) }
+  start = if @deadline is some(latest) { min(@next, latest) } else { @next }
+  @next = start + @step
   start
 }
+
+// Holds back all the remaining items until `time`, so that they still start apart.
+pub fn Stagger.wait_until(edit self, time: Duration) { @next = max(@next, time) }

@@ -1,5 +1,5 @@
 import presence { Timing }
-import ./helpers { drawn, exited, settled, show }
+import ./helpers { drawn, exited, settled, show, show_tree }
 
 const staggered = Timing { enter: 100ms, exit: 100ms, enter_stagger: 50ms, exit_stagger: 25ms }
 
@@ -41,4 +41,18 @@ test "no item is held back longer than max_delay" {
   var letters = settled("", Timing { ..staggered, max_delay: 75ms })
   _ = show(edit letters, "a b c d", 0s)
   expect drawn(letters.advance(100ms)) == "a b+50 c+25 d+25"
+}
+
+test "a tree's arrivals start in drawing order" {
+  var letters = settled("", staggered)
+  _ = show_tree(edit letters, "a .b c", 0s)
+  expect drawn(letters.advance(75ms)) == "a+75 .b+25 c++0"
+}
+
+test "a new child doesn't start before a parent that's still waiting" {
+  var letters = settled("", staggered)
+  _ = show_tree(edit letters, "a b c", 0s)
+  _ = show_tree(edit letters, "a b c .x .y", 0s)
+  expect drawn(letters.advance(75ms)) == "a+75 b+25 c++0 .x++0 .y++0"
+  expect drawn(letters.advance(175ms)) == "a b c+75 .x+75 .y+25"
 }
