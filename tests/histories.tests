@@ -1,0 +1,91 @@
+// Runs generated histories of a changing tree through both the package and the model.
+
+import presence { Node, Presence, Timing }
+import random
+import ./model { Model }
+
+// There are few keys, so that steps often meet.
+type Key = Int where 0 <= it < 8
+
+// The model's steps are exact for these, since each divides a million.
+type Micros = Int where 0 <= it <= 10 and (it == 0 or 1_000_000 % it == 0)
+
+data Pace {
+  enter: Micros,
+  exit: Micros,
+  enter_stagger: Micros,
+  exit_stagger: Micros,
+  max_delay: Micros?,
+}
+
+// `toggle` hides or restores a subtree. `move` makes a key the last child of another, or a root.
+type Step = toggle(Key) | move(Key, Key?) | update | wait(Micros) | draw
+
+data Member { key: Key, parent: Key?, is_hidden: Bool = false }
+
+fn is_within(members: [Member], key: Key?, ancestor: Key) -> Bool {
+  member = members.first_where(each => each.key == key) else return false
+  member.key == ancestor or is_within(members, member.parent, ancestor)
+}
+
+fn nodes(members: [Member], parent: Key?, value: Int) -> List<Node<Int, Int>> {
+  members
+    .filter(member => member.parent == parent and not member.is_hidden)
+    .map(member => Node<Int, Int> {
+      key: member.key,
+      value,
+      children: nodes(members, member.key, value),
+    })
+}
+
+fn compare(pace: Pace, steps: [Step]) {
+  timing = Timing {
+    enter: pace.enter * 1us,
+    exit: pace.exit * 1us,
+    enter_stagger: pace.enter_stagger * 1us,
+    exit_stagger: pace.exit_stagger * 1us,
+    max_delay: if pace.max_delay is some(micros) { micros * 1us } else { none },
+  }
+
+  var tree = Presence<Int, Int>.new(timing), model = Model(timing), now = 0s
+  var members =
+    List.filled_by(8, key => Member { key, parent: if key < 2 { none } else { key / 2 - 1 } })
+  for serial, step in [Step.update] + steps + [Step.update, :wait(10), :draw] {
+    match step {
+      :toggle(key) => for edit member in members {
+        if member.key == key { member.is_hidden = not member.is_hidden }
+      }
+      :move(key, parent) => if not is_within(members, parent, key) {
+        members.retain(member => member.key != key)
+        members.push(Member { key, parent })
+      }
+      :update => {
+        roots = nodes(members, none, serial)
+        model.update(roots)
+        expect tree.update_tree(roots, now) == model.frame()
+      }
+      :wait(micros) => {
+        now += micros * 1us
+        for _ in 0..micros { model.tick() }
+      }
+      :draw => expect tree.advance(now) == model.frame()
+    }
+  }
+}
+
+test "every frame is the model's" (pace: Pace, steps: List<Step>) { compare(pace, steps) }
+
+// Generated lists are short, and seldom interrupt one animation several times.
+test "every frame of a long, busy history is the model's" (pace: Pace, seed: u64) {
+  var rng = random.new(seed)
+  steps = List.filled_by(300, _ => match rng.below(10) {
+    0..=1 => Step.toggle(rng.below(8))
+    2 => Step.move(rng.below(8), rng.below(8))
+    3 => Step.move(rng.below(8), none)
+    4..=6 => Step.update
+    7..=8 => Step.wait([1, 1, 2, 5][rng.below(4)])
+    else => Step.draw
+  })
+
+  compare(pace, steps)
+}

@@ -1,0 +1,172 @@
+// A slow, plain version of the package. It keeps a list of children for each parent, has no
+// schedule, and moves everything on one microsecond at a time.
+
+import presence { Exit, Frame, Item, Node, Phase, Timing }
+
+const top = -1
+const full = 1_000_000
+
+// `delay` is the microseconds left until the item's turn.
+data State { value: Int, is_present: Bool, level: Int, delay: Int }
+
+pub type Model {
+  timing: Timing,
+  now: Int = 0,
+  states: Map<Int, State> = Map(),
+  children: Map<Int, List<Int>> = Map.of_pairs([(top, [])]),
+  exits: List<Exit<Int, Int>> = [],
+}
+
+pub fn Model.new(timing: Timing) -> Model { Model { timing } }
+
+data Place { key: Int, parent: Int, depth: Size }
+
+fn Model.places(self, parent: Int = top, depth: Size = 0) -> List<Place> {
+  @children[parent].flat_map(key => [Place { key, parent, depth }] + @places(key, depth + 1))
+}
+
+fn gather(
+  nodes: [Node<Int, Int>],
+  parent: Int,
+  edit children: Map<Int, List<Int>>,
+  edit values: Map<Int, Int>,
+) {
+  children[parent] = nodes.map(node => node.key)
+  for node in nodes {
+    values[node.key] = node.value
+    gather(node.children, node.key, edit children, edit values)
+  }
+}
+
+// Puts each leaving sibling just after as many survivors as it had before it.
+fn woven(before: [Int], after: [Int], values: Map<Int, Int>) -> List<Int> {
+  leaving = before.filter(key => not values.has(key))
+  slots =
+    leaving.map(key => before[..before.find(key) else panic("it's there")].count(k => after.has(k)))
+  var keys = List<Int>(), passed = 0
+  for at, key in leaving {
+    if slots[at] == 0 { keys.push(key) }
+  }
+
+  for survivor in after {
+    keys.push(survivor)
+    if not before.has(survivor) { continue }
+    passed += 1
+    for at, key in leaving {
+      if slots[at] == passed { keys.push(key) }
+    }
+  }
+
+  keys
+}
+
+pub fn Model.update(edit self, roots: [Node<Int, Int>]) {
+  var children = Map<Int, List<Int>>(), values = Map<Int, Int>()
+  gather(roots, top, edit children, edit values)
+  parents = @children.keys().filter(key => not @children[key].is_empty())
+  for parent, before in @children {
+    edit after = children.get_or_insert(parent, [])
+    after = woven(before, after, values)
+  }
+
+  @children = children
+  limit = @timing.max_delay?.micros() else Int.max_value()
+  var arrival_delay = 0, departure_delay = 0
+  for place in @places() {
+    if values.get(place.key) is some(value) {
+      if not @states.has(place.key) {
+        if place.parent != top {
+          arrival_delay = max(arrival_delay, @states[place.parent].delay)
+        }
+
+        @states[place.key] = State {
+          value,
+          is_present: true,
+          level: 0,
+          delay: min(arrival_delay, limit),
+        }
+
+        arrival_delay += @timing.enter_stagger.micros()
+      }
+
+      edit state = @states[place.key]
+      state = State {
+        ..state,
+        value,
+        is_present: true,
+        delay: if state.is_present { state.delay } else { 0 },
+      }
+    } else if @states[place.key].is_present {
+      edit state = @states[place.key]
+      state.is_present = false
+      state.delay = 0
+      if state.level > 0 and not parents.has(place.key) {
+        state.delay = min(departure_delay, limit)
+        departure_delay += @timing.exit_stagger.micros()
+      }
+    }
+  }
+
+  @settle()
+}
+
+pub fn Model.tick(edit self) {
+  @now += 1
+  for place in @places() {
+    edit state = @states[place.key]
+    if state.delay > 0 {
+      state.delay -= 1
+    } else if state.is_present {
+      if state.level < full {
+        state.level = min(full, state.level + full / @timing.enter.micros())
+      }
+    } else if @children[place.key].is_empty() {
+      state.level = max(0, state.level - full / @timing.exit.micros())
+    }
+  }
+
+  @settle()
+}
+
+// Does whatever takes no time.
+fn Model.settle(edit self) {
+  for place in @places().sorted_by(place => -place.depth) {
+    state = @states[place.key]
+    if state.delay > 0 { continue }
+    if state.is_present {
+      if @timing.enter == 0s { @states[place.key].level = full }
+    } else if @children[place.key].is_empty() and (state.level == 0 or @timing.exit == 0s) {
+      @exits.push(Exit { key: place.key, value: state.value, depth: place.depth, at: @now * 1us })
+      @states.swap_remove(place.key)
+      @children.swap_remove(place.key)
+      @children[place.parent].retain(key => key != place.key)
+    }
+  }
+}
+
+fn Model.phase(self, key: Int) -> Phase {
+  state = @states[key]
+  if not state.is_present {
+    return if state.delay > 0 or not @children[key].is_empty() {
+      :waiting_to_leave
+    } else {
+      :leaving
+    }
+  }
+
+  if state.delay > 0 { :waiting_to_enter } else if state.level < full { :entering } else { :shown }
+}
+
+pub fn Model.frame(edit self) -> Frame<Int, Int> {
+  items = @places().map(place => Item<Int, Int> {
+    key: place.key,
+    value: @states[place.key].value,
+    parent: if place.parent == top { none } else { place.parent },
+    depth: place.depth,
+    phase: @phase(place.key),
+    progress: F64(@states[place.key].level) / 1e6,
+  })
+
+  is_animating = @states.any((_, state) => not state.is_present or state.level < full)
+  Frame { items, exits: replace(edit @exits, []), is_animating }
+}
