@@ -48,8 +48,9 @@ pub data Frame<K, V> {
   is_animating: Bool,
 }
 
-// The failure for data that has a `key` twice.
-pub type DuplicateKey<K> = outline.DuplicateKey<K>
+// The failure for data that has a key twice. `first` and `second` are the two positions, counting
+// from 0, and in a tree counting each parent just before its descendants.
+pub type DuplicateKey = outline.DuplicateKey
 
 type Entry<K: Owned, V: Owned> { value: V, parent: K?, depth: Size, motion: Motion }
 
@@ -71,13 +72,13 @@ pub fn Presence.new(timing: Timing = Timing {}) -> Presence<K, V> {
 // Makes `values` the data from `now` on. If two of them have the same key, it fails and changes
 // nothing.
 pub fn Presence.update(edit self, values: [V], key_of: fn(V) -> K, now: Duration) -> Frame<K, V>
-    fails DuplicateKey<K> {
+    fails DuplicateKey {
   @show(Outline.of_list(values, key_of), now)
 }
 
 // The same, for a tree. A key has to be unique in the whole tree, and may move to another parent.
 pub fn Presence.update_tree(edit self, roots: [Node<K, V>], now: Duration) -> Frame<K, V>
-    fails DuplicateKey<K> {
+    fails DuplicateKey {
   @show(Outline.of_tree(roots), now)
 }
 

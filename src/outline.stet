@@ -2,7 +2,13 @@
 
 pub data Node<K, V> { key: K, value: V, children: List<Node<K, V>> = [] }
 
-pub data DuplicateKey<K> { key: K }
+// It holds positions and not the key, since a function can only fail with one instance of a generic
+// type, and a program may well have keys of two types.
+pub data DuplicateKey { first: Size, second: Size }
+
+DuplicateKey is Shown {
+  fn text(self) -> Text { "items {@first} and {@second} have the same key" }
+}
 
 // `end` is the position just past the row's last descendant.
 pub data Row { parent: Size?, depth: Size, end: Size }
@@ -16,14 +22,14 @@ pub type Outline<K: Key + Copy + Owned, V> {
 // The nodes that are still to be laid out under one parent.
 data Siblings<K, V> { parent: Size?, nodes: [Node<K, V>] }
 
-pub fn Outline.of_list(values: [V], key_of: fn(V) -> K) -> Outline<K, V> fails DuplicateKey<K> {
+pub fn Outline.of_list(values: [V], key_of: fn(V) -> K) -> Outline<K, V> fails DuplicateKey {
   var outline = Outline<K, V> { values: Map(), rows: [] }
   for value in values { outline.add(key_of(value), value, none, 0) }
   outline
 }
 
 // It keeps a stack of its own, so that a tree may be of any depth.
-pub fn Outline.of_tree(roots: [Node<K, V>]) -> Outline<K, V> fails DuplicateKey<K> {
+pub fn Outline.of_tree(roots: [Node<K, V>]) -> Outline<K, V> fails DuplicateKey {
   var outline = Outline<K, V> { values: Map(), rows: [] }
   var stack: List<Siblings<K, V>> = [Siblings { parent: none, nodes: roots }]
   while stack.pop() is some(siblings) {
@@ -41,8 +47,8 @@ pub fn Outline.of_tree(roots: [Node<K, V>]) -> Outline<K, V> fails DuplicateKey<
 }
 
 fn Outline.add(edit self, take key: K, take value: read V, parent: Size?, depth: Size)
-    fails DuplicateKey<K> {
-  if @values.has(key) { fail DuplicateKey { key } }
+    fails DuplicateKey {
+  if @values.position(key) is some(first) { fail DuplicateKey { first, second: @rows.size } }
   @values.put(key, value)
   @rows.push(Row { parent, depth, end: @rows.size + 1 })
 }

@@ -17,5 +17,6 @@ test "a tree's rows say where each parent is, and where its descendants end" {
 
 test "a key can't be used twice, even under different parents" {
   roots = [node("a", [node("x")]), node("b", [node("x")])]
-  expect Outline.of_tree(roots) fails DuplicateKey { key: "x" }
+  expect Outline.of_tree(roots) fails DuplicateKey { first: 1, second: 3 }
+  expect "{DuplicateKey { first: 1, second: 3 }}" == "items 1 and 3 have the same key"
 }

@@ -84,7 +84,7 @@ test "an earlier time counts as no time passing" {
 test "a list with a key twice is refused, and loses no exit" {
   var letters = settled("a")
   _ = show(edit letters, "", 0s)
-  expect show(edit letters, "b1 c b2", 1s) fails DuplicateKey { key: "b" }
+  expect show(edit letters, "b1 c b2", 1s) fails DuplicateKey { first: 0, second: 2 }
   expect drawn(letters.advance(50ms)) == "a-50"
   expect exited(letters.advance(1s)) == "a@100"
 }
