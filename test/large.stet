@@ -1,0 +1,56 @@
+// Runs large lists and trees through the package. Work that grew with the square of their size
+// would take hours here.
+
+import presence { Frame, Node, Presence, Timing }
+
+const size = 200_000
+const timing = Timing { enter: 1s, exit: 1s }
+
+data Unexpected { what: Text }
+
+fn timed<K, V, E>(what: Str, items: Int, exits: Int, run: fn() -> Frame<K, V> fails E) {
+  start = Clock.monotonic()
+  frame = run()
+  Console.print("{what}: {(Clock.monotonic() - start).ms()} ms")
+  if frame.items.size != items or frame.exits.size != exits { fail Unexpected { what } }
+}
+
+fn long_list() {
+  var list = Presence<Int, Int>.new(timing)
+  all = List.filled_by(size, n => n)
+  evens = all.filter(n => n % 2 == 0).reversed()
+  timed("list arrives", size, 0, () => list.update(all, n => n, 0s))
+  timed("list is drawn", size, 0, () => list.advance(500ms))
+  timed("half leaves, and half is reversed", size, 0, () => list.update(evens, n => n, 1s))
+  timed("half exits", size / 2, size / 2, () => list.advance(2s))
+}
+
+fn wide_tree() {
+  var tree = Presence<Text, Int>.new(timing)
+  groups = List.filled_by(size / 100, group => Node<Text, Int> {
+    key: "group {group}",
+    value: group,
+    children: List.filled_by(99, n => Node<Text, Int> { key: "item {group}.{n}", value: n }),
+  })
+
+  timed("wide tree arrives", size, 0, () => tree.update_tree(groups, 0s))
+  timed("wide tree is drawn", size, 0, () => tree.advance(500ms))
+  timed("wide tree leaves", size, 0, () => tree.update_tree([], 1s))
+  timed("wide tree exits", 0, size, () => tree.advance(3s))
+}
+
+fn deep_tree() {
+  var tree = Presence<Int, Int>.new(timing)
+  var chain = List<Node<Int, Int>>()
+  for n in 0..size { chain = [Node { key: n, value: n, children: take chain }] }
+
+  timed("deep tree arrives", size, 0, () => tree.update_tree(chain, 0s))
+  timed("deep tree leaves", size, 0, () => tree.update_tree([], 1s))
+  timed("all but its root exits", 1, size - 1, () => tree.advance(size * 1s))
+}
+
+fn main() {
+  long_list()
+  wide_tree()
+  deep_tree()
+}
