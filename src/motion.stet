@@ -38,11 +38,20 @@ fn Motion.distance(self) -> Level {
 
 // The first time at which the motion has gone all the way.
 pub fn Motion.end(self) -> Duration {
+  claim @start <= result <= @start + @span
+
   micros = (i128(@span.micros()) * @distance() + (full - 1)) / full
   @start + Int(micros) * 1us
 }
 
 pub fn Motion.level_at(self, now: Duration) -> Level {
+  claim never panics
+  claim if now < @end() and now <= @start { result == @from }
+
+  // An exit is invisible from its end on, and an item that was visible stays so until then.
+  claim if @is_exit and @from > 0 { (result == 0) == (now >= @end()) }
+  claim if not @is_exit and @from < full { (result == full) == (now >= @end()) }
+
   if now >= @end() {
     return if @is_exit { 0 } else { full }
   }
@@ -54,6 +63,8 @@ pub fn Motion.level_at(self, now: Duration) -> Level {
 }
 
 pub fn Motion.phase_at(self, now: Duration) -> Phase {
+  claim result.is_present == not @is_exit
+
   if @is_exit {
     if now < @start { :waiting_to_leave } else { :leaving }
   } else if now < @start {
@@ -75,4 +86,24 @@ pub fn Motion.toward_shown(self, now: Duration, span: Span) -> Motion {
 // The motion of an item that isn't in the data at `now`. An entrance turns around where it is.
 pub fn Motion.toward_hidden(self, now: Duration, span: Span) -> Motion {
   if @is_exit { self } else { exit(@level_at(now), now, span) }
+}
+
+// A level only ever moves toward its goal.
+pub proof fn never_turns_back(motion: Motion, earlier: Duration, later: Duration) {
+  require earlier <= later
+
+  claim if motion.is_exit {
+    motion.level_at(later) <= motion.level_at(earlier)
+  } else {
+    motion.level_at(later) >= motion.level_at(earlier)
+  }
+}
+
+// Turning around makes no jump, unless the new motion takes no time. A Duration stops at the end of
+// its range, where no time is left to take.
+pub proof fn turns_smoothly(motion: Motion, now: Duration, span: Span) {
+  require now + span > now
+
+  claim motion.toward_shown(now, span).level_at(now) == motion.level_at(now)
+  claim motion.toward_hidden(now, span).level_at(now) == motion.level_at(now)
 }
