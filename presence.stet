@@ -5,10 +5,9 @@
 
 pub module
 
-import ./src/motion { Motion }
+import ./src/motion
 import ./src/outline { Outline }
-import ./src/stagger { Stagger }
-import ./src/weave { Previous }
+import ./src/stage { Stage }
 
 // A length of time that isn't negative.
 pub type Span = motion.Span
@@ -52,21 +51,18 @@ pub data Frame<K, V> {
 // from 0, and in a tree counting each parent just before its descendants.
 pub type DuplicateKey = outline.DuplicateKey
 
-type Entry<K: Owned, V: Owned> { value: V, parent: K?, depth: Size, motion: Motion }
-
 pub type Presence<K: Key + Copy + Owned, V: Copy + Owned> {
   timing: Timing,
   // The latest time that any call has given.
   now: Duration,
-  // In drawing order.
-  entries: Map<K, Entry<K, V>>,
+  stage: Stage<K, V>,
 }
 
 // No Duration is earlier, since the conversion stops at the end of the type's range.
 const earliest_time = Duration.from_ms(Int.min_value())
 
 pub fn Presence.new(timing: Timing = Timing {}) -> Presence<K, V> {
-  Presence { timing, now: earliest_time, entries: Map() }
+  Presence { timing, now: earliest_time, stage: Stage.new() }
 }
 
 // Makes `values` the data from `now` on. If two of them have the same key, it fails and changes
@@ -82,129 +78,25 @@ pub fn Presence.update_tree(edit self, roots: [Node<K, V>], now: Duration) -> Fr
   @show(Outline.of_tree(roots), now)
 }
 
-fn Presence.show(edit self, latest: Outline<K, V>, now: Duration) -> Frame<K, V> {
-  @now = max(@now, now)
-  var exits = remove_finished(edit @entries, @now)
-  @entries = merge(@entries, latest, @timing, @now)
-
-  // An exit that takes no time is already over.
-  exits.append(remove_finished(edit @entries, @now))
-  frame_of(@entries, exits, @now)
-}
-
 // Moves on to `now`, with the same data.
 pub fn Presence.advance(edit self, now: Duration) -> Frame<K, V> {
   @now = max(@now, now)
-  exits = remove_finished(edit @entries, @now)
-  frame_of(@entries, exits, @now)
+  exits = @stage.remove_finished(@now)
+  @frame(exits)
 }
 
-// Returns the entries for the new rows, with those that are leaving woven in.
-fn merge<K: Key + Copy + Owned, V: Copy + Owned>(
-  before: Map<K, Entry<K, V>>,
-  latest: Outline<K, V>,
-  timing: Timing,
-  now: Duration,
-) -> Map<K, Entry<K, V>> {
-  previous = before.map((key, entry) => Previous {
-    parent: entry.parent.map(parent => before.position(parent) else panic("a parent is drawn")),
-    row: latest.values.position(key),
-  })
+fn Presence.show(edit self, latest: Outline<K, V>, now: Duration) -> Frame<K, V> {
+  @now = max(@now, now)
+  var exits = @stage.remove_finished(@now)
+  @stage = @stage.merged(latest, @timing, @now)
 
-  var arrivals = Stagger(now, timing.enter_stagger, timing.max_delay)
-  var departures = Stagger(now, timing.exit_stagger, timing.max_delay)
-  var entries = Map<K, Entry<K, V>>()
-  for source in weave.order(previous, latest.rows) {
-    match source {
-      :row(row) => {
-        key = latest.values.key_at(row)
-        parent = latest.rows[row].parent.map(above => latest.values.key_at(above))
-        entrance = match before.get(key) {
-          some(entry) => entry.motion.toward_shown(now, timing.enter)
-          none => {
-            if parent is some(above) { arrivals.wait_until(entries[above].motion.start) }
-            motion.entrance(0, arrivals.next_start(), timing.enter)
-          }
-        }
-
-        append(edit entries, key, latest.values.value_at(row), parent, entrance)
-      }
-      :leaving(position) => {
-        entry = before.value_at(position)
-        var exit = entry.motion.toward_hidden(now, timing.exit)
-
-        // A parent's wait is worked out afresh, since a child that it waited for may have moved
-        // away. An item that never became visible has nothing to show, so it takes no turn.
-        if previous.get(position + 1)?.parent == position {
-          exit.start = now
-        } else if not entry.motion.is_exit and exit.from > 0 {
-          exit.start = departures.next_start()
-        }
-
-        append(edit entries, before.key_at(position), entry.value, entry.parent, exit)
-      }
-    }
-  }
-
-  hold_parents(edit entries)
-  entries
+  // An exit that takes no time is already over.
+  exits.append(@stage.remove_finished(@now))
+  @frame(exits)
 }
 
-fn append<K: Key + Copy + Owned, V: Copy + Owned>(
-  edit entries: Map<K, Entry<K, V>>,
-  take key: K,
-  take value: V,
-  take parent: K?,
-  motion: Motion,
-) {
-  depth = if parent is some(above) { entries[above].depth + 1 } else { 0 }
-  entries.put(key, Entry { value, parent, depth, motion })
-}
-
-// Delays each leaving parent until its children's exits have finished. Going backward settles a
-// child's own delay before its parent's.
-fn hold_parents<K: Key + Copy + Owned, V: Copy + Owned>(edit entries: Map<K, Entry<K, V>>) {
-  for position in reverse 0..entries.size {
-    child = entries.value_at(position)
-    key = child.parent else continue
-    end = child.motion.end()
-    edit parent = entries[key].motion
-    if parent.is_exit { parent.start = max(parent.start, end) }
-  }
-}
-
-fn remove_finished<K: Key + Copy + Owned, V: Copy + Owned>(
-  edit entries: Map<K, Entry<K, V>>,
-  now: Duration,
-) -> List<Exit<K, V>> {
-  var exits = List<Exit<K, V>>()
-  for key, entry in entries {
-    if entry.motion.has_left(now) {
-      exits.push(Exit { key, value: entry.value, depth: entry.depth, at: entry.motion.end() })
-    }
-  }
-
-  if not exits.is_empty() { entries.retain((_, entry) => not entry.motion.has_left(now)) }
-
-  // A parent whose own exit takes no time finishes together with its last child.
-  exits.sort_by(exit => (exit.at, -exit.depth))
-  exits
-}
-
-fn frame_of<K: Key + Copy + Owned, V: Copy + Owned>(
-  entries: Map<K, Entry<K, V>>,
-  take exits: List<Exit<K, V>>,
-  now: Duration,
-) -> Frame<K, V> {
-  items = entries.map((key, entry) => Item {
-    key,
-    value: entry.value,
-    parent: entry.parent,
-    depth: entry.depth,
-    phase: entry.motion.phase_at(now),
-    progress: F64(entry.motion.level_at(now)) / F64(motion.full),
-  })
-
+fn Presence.frame(self, take exits: List<Exit<K, V>>) -> Frame<K, V> {
+  items = @stage.items_at(@now)
   is_animating = items.any(item => item.phase != :shown)
   Frame { items, exits, is_animating }
 }

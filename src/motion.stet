@@ -83,11 +83,6 @@ pub fn Motion.toward_shown(self, now: Duration, span: Span) -> Motion {
   if @is_exit { entrance(@level_at(now), now, span) } else { self }
 }
 
-// The motion of an item that isn't in the data at `now`. An entrance turns around where it is.
-pub fn Motion.toward_hidden(self, now: Duration, span: Span) -> Motion {
-  if @is_exit { self } else { exit(@level_at(now), now, span) }
-}
-
 // A level only ever moves toward its goal.
 pub proof fn never_turns_back(motion: Motion, earlier: Duration, later: Duration) {
   require earlier <= later
@@ -105,5 +100,4 @@ pub proof fn turns_smoothly(motion: Motion, now: Duration, span: Span) {
   require now + span > now
 
   claim motion.toward_shown(now, span).level_at(now) == motion.level_at(now)
-  claim motion.toward_hidden(now, span).level_at(now) == motion.level_at(now)
 }

@@ -15,3 +15,8 @@ pub fn Stagger.next_start(edit self) -> Duration {
 
 // Holds back all the remaining items until `time`, so that they still start apart.
 pub fn Stagger.wait_until(edit self, time: Duration) { @next = max(@next, time) }
+
+// Whether every start that's still to come is at `time` or later.
+pub spec fn Stagger.is_from(self, time: Duration) -> Bool {
+  @next >= time and (@deadline else time) >= time
+}

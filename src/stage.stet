@@ -1,0 +1,121 @@
+// The items that are being drawn, each with its motion, and how new data and time change them.
+
+import ../presence { Exit, Item, Timing }
+import ./motion { Motion }
+import ./outline { Outline }
+import ./stagger { Stagger }
+import ./weave { Previous }
+
+pub data Entry<K: Owned, V: Owned> { value: V, parent: K?, depth: Size, motion: Motion }
+
+// The entries are in drawing order.
+pub type Stage<K: Key + Copy + Owned, V: Copy + Owned> { pub readonly entries: Map<K, Entry<K, V>> }
+
+pub fn Stage.new() -> Stage<K, V> { Stage { entries: Map() } }
+
+// Returns a stage that has the latest rows, with the items that are leaving woven in.
+pub fn Stage.merged(self, latest: Outline<K, V>, timing: Timing, now: Duration) -> Stage<K, V> {
+  previous = @entries.map((key, entry) => Previous {
+    parent: entry.parent.map(parent => @entries.position(parent) else panic("a parent is drawn")),
+    row: latest.values.position(key),
+  })
+
+  var arrivals = Stagger(now, timing.enter_stagger, timing.max_delay)
+  var departures = Stagger(now, timing.exit_stagger, timing.max_delay)
+  var next = Stage<K, V>.new()
+  for source in weave.order(previous, latest.rows) {
+    match source {
+      :row(row) => {
+        key = latest.values.key_at(row)
+        parent = latest.rows[row].parent.map(above => latest.values.key_at(above))
+        entrance = match @entries.get(key) {
+          some(entry) => entry.motion.toward_shown(now, timing.enter)
+          none => {
+            if parent is some(above) { arrivals.wait_until(next.entries[above].motion.start) }
+            motion.entrance(0, arrivals.next_start(), timing.enter)
+          }
+        }
+
+        next.push(key, latest.values.value_at(row), parent, entrance)
+      }
+      :leaving(position) => {
+        entry = @entries.value_at(position)
+        has_children = previous.get(position + 1)?.parent == position
+        exit = plan_exit(entry.motion, has_children, edit departures, timing.exit, now)
+        next.push(@entries.key_at(position), entry.value, entry.parent, exit)
+      }
+    }
+  }
+
+  next.hold_parents()
+  next
+}
+
+// Returns the motion of an item that isn't in the data, before any wait for its children.
+fn plan_exit(
+  current: Motion,
+  has_children: Bool,
+  edit departures: Stagger,
+  span: motion.Span,
+  now: Duration,
+) -> Motion {
+  claim result.is_exit
+  claim if now + span > now and (old departures).is_from(now) {
+    result.level_at(now) == current.level_at(now)
+  }
+
+  level = current.level_at(now)
+
+  // A parent's wait is worked out afresh, since a child that it waited for may have moved away.
+  if has_children { return motion.exit(level, now, span) }
+  if current.is_exit { return current }
+
+  // An item that never became visible has nothing to show, so it takes no turn.
+  motion.exit(level, if level == 0 { now } else { departures.next_start() }, span)
+}
+
+fn Stage.push(edit self, take key: K, take value: V, take parent: K?, motion: Motion) {
+  depth = if parent is some(above) { @entries[above].depth + 1 } else { 0 }
+  @entries.put(key, Entry { value, parent, depth, motion })
+}
+
+// Delays each leaving parent until its children's exits have finished. Going backward settles a
+// child's own delay before its parent's.
+fn Stage.hold_parents(edit self) {
+  for position in reverse 0..@entries.size {
+    child = @entries.value_at(position)
+    key = child.parent else continue
+    end = child.motion.end()
+    edit parent = @entries[key].motion
+    if parent.is_exit { parent.start = max(parent.start, end) }
+  }
+}
+
+// Removes the items whose exits have finished, and returns them.
+pub fn Stage.remove_finished(edit self, now: Duration) -> List<Exit<K, V>> {
+  var exits = List<Exit<K, V>>()
+  for key, entry in @entries {
+    if entry.motion.has_left(now) {
+      exits.push(Exit { key, value: entry.value, depth: entry.depth, at: entry.motion.end() })
+    }
+  }
+
+  if not exits.is_empty() {
+    @entries.retain((_, entry) => not entry.motion.has_left(now))
+  }
+
+  // A parent whose own exit takes no time finishes together with its last child.
+  exits.sort_by(exit => (exit.at, -exit.depth))
+  exits
+}
+
+pub fn Stage.items_at(self, now: Duration) -> List<Item<K, V>> {
+  @entries.map((key, entry) => Item {
+    key,
+    value: entry.value,
+    parent: entry.parent,
+    depth: entry.depth,
+    phase: entry.motion.phase_at(now),
+    progress: F64(entry.motion.level_at(now)) / F64(motion.full),
+  })
+}
