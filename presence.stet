@@ -7,7 +7,7 @@ pub module
 
 import ./src/motion
 import ./src/outline { Outline }
-import ./src/stage { Stage }
+import ./src/stage { Stage, times_reported }
 
 // A length of time that isn't negative.
 pub type Span = motion.Span
@@ -80,6 +80,16 @@ pub fn Presence.update_tree(edit self, roots: [Node<K, V>], now: Duration) -> Fr
 
 // Moves on to `now`, with the same data.
 pub fn Presence.advance(edit self, now: Duration) -> Frame<K, V> {
+  claim has_distinct_keys(result.items)
+  claim every key: K {
+    times_reported(result.exits, key) == if (old @stage).has_left(key, @now) { 1 } else { 0 }
+  }
+
+  claim every key: K {
+    @stage.entries.has(key)
+      == ((old @stage).entries.has(key) and times_reported(result.exits, key) == 0)
+  }
+
   @now = max(@now, now)
   exits = @stage.remove_finished(@now)
   @frame(exits)
@@ -99,4 +109,12 @@ fn Presence.frame(self, take exits: List<Exit<K, V>>) -> Frame<K, V> {
   items = @stage.items_at(@now)
   is_animating = items.any(item => item.phase != :shown)
   Frame { items, exits, is_animating }
+}
+
+// The claims above are written in these terms.
+
+spec fn has_distinct_keys<K: Key, V>(items: [Item<K, V>]) -> Bool {
+  every i in 0..items.size {
+    every j in 0..i { items[i].key != items[j].key }
+  }
 }

@@ -38,6 +38,7 @@ fn Motion.distance(self) -> Level {
 
 // The first time at which the motion has gone all the way.
 pub fn Motion.end(self) -> Duration {
+  claim never panics
   claim @start <= result <= @start + @span
 
   micros = (i128(@span.micros()) * @distance() + (full - 1)) / full

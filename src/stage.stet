@@ -93,8 +93,35 @@ fn Stage.hold_parents(edit self) {
 
 // Removes the items whose exits have finished, and returns them.
 pub fn Stage.remove_finished(edit self, now: Duration) -> List<Exit<K, V>> {
+  // Each item is either reported once and removed, or left as it was.
+  claim every key: K {
+    times_reported(result, key) == if (old self).has_left(key, now) { 1 } else { 0 }
+  }
+
+  claim every key: K {
+    if (old self).has_left(key, now) {
+      not @entries.has(key)
+    } else {
+      identical(@entries.get(key), (old @entries).get(key))
+    }
+  }
+
+  claim every exit in result { (old self).reports(exit) }
+  claim every i, later in result {
+    every j in 0..i {
+      result[j].at < later.at or (result[j].at == later.at and result[j].depth >= later.depth)
+    }
+  }
+
   var exits = List<Exit<K, V>>()
   for key, entry in @entries {
+    invariant every other: K {
+      times_reported(exits, other)
+        == if @has_left(other, now) and not _rest.has(other) { 1 } else { 0 }
+    }
+
+    invariant every exit in exits { @reports(exit) }
+
     if entry.motion.has_left(now) {
       exits.push(Exit { key, value: entry.value, depth: entry.depth, at: entry.motion.end() })
     }
@@ -110,6 +137,14 @@ pub fn Stage.remove_finished(edit self, now: Duration) -> List<Exit<K, V>> {
 }
 
 pub fn Stage.items_at(self, now: Duration) -> List<Item<K, V>> {
+  claim result.size == @entries.size
+  claim every at, item in result {
+    item.key == @entries.key_at(at)
+      and identical(item.value, @entries.value_at(at).value)
+      and item.parent == @entries.value_at(at).parent
+      and item.phase.is_present == not @entries.value_at(at).motion.is_exit
+  }
+
   @entries.map((key, entry) => Item {
     key,
     value: entry.value,
@@ -118,4 +153,21 @@ pub fn Stage.items_at(self, now: Duration) -> List<Item<K, V>> {
     phase: entry.motion.phase_at(now),
     progress: F64(entry.motion.level_at(now)) / F64(motion.full),
   })
+}
+
+// Whether the item is on the stage, and its exit is over by `now`.
+pub spec fn Stage.has_left(self, key: K, now: Duration) -> Bool {
+  @entries.get(key) is some(entry) and entry.motion.is_exit and entry.motion.end() <= now
+}
+
+// Whether an exit says just what the stage knows of its item.
+pub spec fn Stage.reports(self, exit: Exit<K, V>) -> Bool {
+  @entries.get(exit.key) is some(entry)
+    and identical(exit.value, entry.value)
+    and exit.depth == entry.depth
+    and exit.at == entry.motion.end()
+}
+
+pub spec fn times_reported<K: Key, V>(exits: [Exit<K, V>], key: K) -> Int {
+  exits.count(exit => exit.key == key)
 }
