@@ -7,7 +7,7 @@ pub module
 
 import ./src/motion
 import ./src/outline { Outline }
-import ./src/stage { Stage, times_reported }
+import ./src/stage { Stage, is_reported_first, times_reported }
 
 // A length of time that isn't negative.
 pub type Span = motion.Span
@@ -57,6 +57,7 @@ pub type Presence<K: Key + Copy + Owned, V: Copy + Owned> {
   now: Duration,
   stage: Stage<K, V>,
 }
+  claim @stage.parents_wait()
 
 // No Duration is earlier, since the conversion stops at the end of the type's range.
 const earliest_time = Duration.from_ms(Int.min_value())
@@ -88,6 +89,10 @@ pub fn Presence.advance(edit self, now: Duration) -> Frame<K, V> {
   claim every key: K {
     @stage.entries.has(key)
       == ((old @stage).entries.has(key) and times_reported(result.exits, key) == 0)
+  }
+
+  claim every key, child in (old @stage).entries {
+    if child.parent is some(parent) { is_reported_first(result.exits, key, parent) }
   }
 
   @now = max(@now, now)

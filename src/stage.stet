@@ -15,6 +15,8 @@ pub fn Stage.new() -> Stage<K, V> { Stage { entries: Map() } }
 
 // Returns a stage that has the latest rows, with the items that are leaving woven in.
 pub fn Stage.merged(self, latest: Outline<K, V>, timing: Timing, now: Duration) -> Stage<K, V> {
+  claim result.parents_wait()
+
   previous = @entries.map((key, entry) => Previous {
     parent: entry.parent.map(parent => @entries.position(parent) else panic("a parent is drawn")),
     row: latest.values.position(key),
@@ -24,6 +26,11 @@ pub fn Stage.merged(self, latest: Outline<K, V>, timing: Timing, now: Duration) 
   var departures = Stagger(now, timing.exit_stagger, timing.max_delay)
   var next = Stage<K, V>.new()
   for source in weave.order(previous, latest.rows) {
+    invariant next.is_nested()
+    invariant every key, entry in next.entries {
+      entry.motion.is_exit == not latest.values.has(key)
+    }
+
     match source {
       :row(row) => {
         key = latest.values.key_at(row)
@@ -75,6 +82,8 @@ fn plan_exit(
 }
 
 fn Stage.push(edit self, take key: K, take value: V, take parent: K?, motion: Motion) {
+  require not @entries.has(key)
+
   depth = if parent is some(above) { @entries[above].depth + 1 } else { 0 }
   @entries.put(key, Entry { value, parent, depth, motion })
 }
@@ -82,7 +91,14 @@ fn Stage.push(edit self, take key: K, take value: V, take parent: K?, motion: Mo
 // Delays each leaving parent until its children's exits have finished. Going backward settles a
 // child's own delay before its parent's.
 fn Stage.hold_parents(edit self) {
+  proved require @is_nested()
+
+  claim @parents_wait()
+
   for position in reverse 0..@entries.size {
+    invariant @entries.size == old @entries.size and @is_nested()
+    invariant every at in position..@entries.size { @is_awaited(@entries.value_at(at)) }
+
     child = @entries.value_at(position)
     key = child.parent else continue
     end = child.motion.end()
@@ -93,6 +109,8 @@ fn Stage.hold_parents(edit self) {
 
 // Removes the items whose exits have finished, and returns them.
 pub fn Stage.remove_finished(edit self, now: Duration) -> List<Exit<K, V>> {
+  proved require @parents_wait()
+
   // Each item is either reported once and removed, or left as it was.
   claim every key: K {
     times_reported(result, key) == if (old self).has_left(key, now) { 1 } else { 0 }
@@ -107,10 +125,9 @@ pub fn Stage.remove_finished(edit self, now: Duration) -> List<Exit<K, V>> {
   }
 
   claim every exit in result { (old self).reports(exit) }
-  claim every i, later in result {
-    every j in 0..i {
-      result[j].at < later.at or (result[j].at == later.at and result[j].depth >= later.depth)
-    }
+  claim @parents_wait()
+  claim every key, child in old @entries {
+    if child.parent is some(parent) { is_reported_first(result, key, parent) }
   }
 
   var exits = List<Exit<K, V>>()
@@ -133,6 +150,12 @@ pub fn Stage.remove_finished(edit self, now: Duration) -> List<Exit<K, V>> {
 
   // A parent whose own exit takes no time finishes together with its last child.
   exits.sort_by(exit => (exit.at, -exit.depth))
+  prove every key, child in old @entries {
+    if child.parent is some(parent) and (old self).has_left(parent, now) {
+      (old self).has_left(key, now) and times_reported(exits, key) == 1
+    }
+  }
+
   exits
 }
 
@@ -170,4 +193,40 @@ pub spec fn Stage.reports(self, exit: Exit<K, V>) -> Bool {
 
 pub spec fn times_reported<K: Key, V>(exits: [Exit<K, V>], key: K) -> Int {
   exits.count(exit => exit.key == key)
+}
+
+// Each parent comes before its children, and if it's leaving, then so are they.
+spec fn Stage.is_nested(self) -> Bool {
+  every at in 0..@entries.size {
+    if @entries.value_at(at).parent is some(key) {
+      @entries.position(key) is some(above)
+        and above < at
+        and can_contain(@entries.value_at(above), @entries.value_at(at))
+    }
+  }
+}
+
+spec fn can_contain<K: Owned, V: Owned>(parent: Entry<K, V>, child: Entry<K, V>) -> Bool {
+  child.depth == parent.depth + 1 and (child.motion.is_exit or not parent.motion.is_exit)
+}
+
+// Every child's parent is on the stage, and doesn't start to leave until the child has left.
+pub spec fn Stage.parents_wait(self) -> Bool {
+  every _, child in @entries { @is_awaited(child) }
+}
+
+spec fn Stage.is_awaited(self, child: Entry<K, V>) -> Bool {
+  key = child.parent else return true
+  parent = @entries.get(key) else return false
+  can_contain(parent, child)
+    and (not parent.motion.is_exit or child.motion.end() <= parent.motion.start)
+}
+
+// If the parent's exit is in the list, then the child's is before it.
+pub spec fn is_reported_first<K: Key, V>(exits: [Exit<K, V>], child: K, parent: K) -> Bool {
+  every at, exit in exits {
+    if exit.key == parent {
+      any earlier in 0..at { exits[earlier].key == child }
+    }
+  }
 }

@@ -21,8 +21,16 @@ data Departure { position: Size, slot: Slot }
 
 // Returns the new drawing order.
 pub fn order(previous: [Previous], rows: [Row]) -> List<Source> {
+  claim every source in result {
+    if source is :leaving(position) { position < previous.size and previous[position].row is none }
+  }
+
   var departures = List<Departure>()
   for position, slot in slots(previous, rows) {
+    invariant every departure in departures {
+      departure.position < previous.size and previous[departure.position].row is none
+    }
+
     if slot is some(found) { departures.push(Departure { position, slot: found }) }
   }
 
@@ -34,12 +42,18 @@ pub fn order(previous: [Previous], rows: [Row]) -> List<Source> {
 
 // Returns the slot of each previous item, or none if it isn't leaving.
 fn slots(previous: [Previous], rows: [Row]) -> List<Slot?> {
+  claim result.size == previous.size
+  claim every at, slot in result { (slot is none) == (previous[at].row is not none) }
+
   is_survivor = survivors(previous, rows)
 
   // For each set of siblings, the gap after the survivors that have been passed so far.
   var gaps = List.filled_by(rows.size + 1, first => first)
   var found = List<Slot?>()
-  for item in previous {
+  for position, item in previous {
+    invariant found.size == position
+    invariant every at, slot in found { (slot is none) == (previous[at].row is not none) }
+
     if item.parent is some(parent) and previous[parent].row is none {
       found.push(if item.row is none { found[parent] } else { none })
       continue
@@ -80,6 +94,12 @@ fn survivors(previous: [Previous], rows: [Row]) -> List<Bool> {
 
 // The departures are in order of their gaps.
 fn interleave(departures: [Departure], row_count: Size) -> List<Source> {
+  claim every source in result {
+    if source is :leaving(position) {
+      any departure in departures { departure.position == position }
+    }
+  }
+
   var sources = List<Source>(), row = 0
   for departure in departures {
     while row < departure.slot.gap {
