@@ -18,6 +18,7 @@ pub type Outline<K: Key + Copy + Owned, V> {
   pub readonly values: Map<K, read V>,
   pub readonly rows: List<Row>,
 }
+  claim @values.size == @rows.size
 
 // The nodes that are still to be laid out under one parent.
 data Siblings<K, V> { parent: Size?, nodes: [Node<K, V>] }

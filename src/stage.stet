@@ -16,6 +16,12 @@ pub fn Stage.new() -> Stage<K, V> { Stage { entries: Map() } }
 // Returns a stage that has the latest rows, with the items that are leaving woven in.
 pub fn Stage.merged(self, latest: Outline<K, V>, timing: Timing, now: Duration) -> Stage<K, V> {
   claim result.parents_wait()
+  claim result.shows(latest)
+  claim every key: K {
+    result.entries.has(key) == (@entries.has(key) or latest.values.has(key))
+  }
+
+  claim every key, entry in result.entries { @leads_to(key, entry, latest, timing, now) }
 
   previous = @entries.map((key, entry) => Previous {
     parent: entry.parent.map(parent => @entries.position(parent) else panic("a parent is drawn")),
@@ -25,7 +31,12 @@ pub fn Stage.merged(self, latest: Outline<K, V>, timing: Timing, now: Duration) 
   var arrivals = Stagger(now, timing.enter_stagger, timing.max_delay)
   var departures = Stagger(now, timing.exit_stagger, timing.max_delay)
   var next = Stage<K, V>.new()
-  for source in weave.order(previous, latest.rows) {
+  sources = weave.order(previous, latest.rows)
+  for at, source in sources {
+    invariant next.entries.size == at
+    invariant every done in 0..at { next.entries.key_at(done) == @key_of(sources[done], latest) }
+    invariant arrivals.is_from(now) and departures.is_from(now)
+    invariant every key, entry in next.entries { @leads_to(key, entry, latest, timing, now) }
     invariant next.is_nested()
     invariant every key, entry in next.entries {
       entry.motion.is_exit == not latest.values.has(key)
@@ -94,9 +105,10 @@ fn Stage.hold_parents(edit self) {
   proved require @is_nested()
 
   claim @parents_wait()
+  claim @only_delays(old self)
 
   for position in reverse 0..@entries.size {
-    invariant @entries.size == old @entries.size and @is_nested()
+    invariant @only_delays(old self) and @is_nested()
     invariant every at in position..@entries.size { @is_awaited(@entries.value_at(at)) }
 
     child = @entries.value_at(position)
@@ -229,4 +241,60 @@ pub spec fn is_reported_first<K: Key, V>(exits: [Exit<K, V>], child: K, parent: 
       any earlier in 0..at { exits[earlier].key == child }
     }
   }
+}
+
+spec fn Stage.key_of(self, source: weave.Source, latest: Outline<K, V>) -> K? {
+  match source {
+    :row(row) => if row < latest.values.size { latest.values.key_at(row) } else { none }
+    :leaving(position) => if position < @entries.size { @entries.key_at(position) } else { none }
+  }
+}
+
+// The items that aren't leaving are just those of `latest`, in its order and with its values.
+pub spec fn Stage.shows(self, latest: Outline<K, V>) -> Bool {
+  (every key, entry in @entries { entry.motion.is_exit == not latest.values.has(key) })
+    and every row in 0..latest.values.size {
+      @entries.position(latest.values.key_at(row)) is some(at)
+        and identical(@entries.value_at(at).value, latest.values.value_at(row))
+        and every earlier in 0..row {
+          (@entries.position(latest.values.key_at(earlier)) else at) < at
+        }
+    }
+}
+
+pub spec fn Stage.leads_to(
+  self,
+  key: K,
+  entry: Entry<K, V>,
+  latest: Outline<K, V>,
+  timing: Timing,
+  now: Duration,
+) -> Bool {
+  if latest.values.get(key) is some(value) {
+    identical(entry.value, value)
+      and if @entries.get(key) is some(before) {
+        entry.motion == before.motion.toward_shown(now, timing.enter)
+      }
+  } else {
+    @entries.get(key) is some(before)
+      and identical(entry.value, before.value)
+      and entry.parent == before.parent
+  }
+}
+
+// The two stages are the same, except that some exits start later on this one.
+spec fn Stage.only_delays(self, before: Stage<K, V>) -> Bool {
+  @entries.size == before.entries.size and every at in 0..@entries.size {
+    @entries.key_at(at) == before.entries.key_at(at)
+      and is_delayed(@entries.value_at(at), before.entries.value_at(at))
+  }
+}
+
+spec fn is_delayed<K: Owned, V: Owned>(entry: Entry<K, V>, before: Entry<K, V>) -> Bool {
+  identical(entry, Entry {
+    ..before,
+    motion: Motion { ..before.motion, start: entry.motion.start },
+  })
+    and (entry.motion.start == before.motion.start
+      or (before.motion.is_exit and entry.motion.start > before.motion.start))
 }

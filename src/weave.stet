@@ -25,10 +25,17 @@ pub fn order(previous: [Previous], rows: [Row]) -> List<Source> {
     if source is :leaving(position) { position < previous.size and previous[position].row is none }
   }
 
+  claim every at, item in previous { item.row is not none or result.has(:leaving(at)) }
+  claim has_rows_in_order(result, rows.size)
+
   var departures = List<Departure>()
   for position, slot in slots(previous, rows) {
     invariant every departure in departures {
       departure.position < previous.size and previous[departure.position].row is none
+    }
+
+    invariant every at in 0..position {
+      previous[at].row is not none or any departure in departures { departure.position == at }
     }
 
     if slot is some(found) { departures.push(Departure { position, slot: found }) }
@@ -94,15 +101,26 @@ fn survivors(previous: [Previous], rows: [Row]) -> List<Bool> {
 
 // The departures are in order of their gaps.
 fn interleave(departures: [Departure], row_count: Size) -> List<Source> {
+  require every departure in departures { departure.slot.gap <= row_count }
+
   claim every source in result {
     if source is :leaving(position) {
       any departure in departures { departure.position == position }
     }
   }
 
+  claim every departure in departures { result.has(:leaving(departure.position)) }
+  claim has_rows_in_order(result, row_count)
+
   var sources = List<Source>(), row = 0
-  for departure in departures {
+  for at, departure in departures {
+    invariant 0 <= row <= row_count and has_rows_in_order(sources, row)
+    invariant every done in departures[..at] { sources.has(:leaving(done.position)) }
+
     while row < departure.slot.gap {
+      invariant 0 <= row <= row_count and has_rows_in_order(sources, row)
+      invariant every done in departures[..at] { sources.has(:leaving(done.position)) }
+
       sources.push(:row(row))
       row += 1
     }
@@ -110,6 +128,26 @@ fn interleave(departures: [Departure], row_count: Size) -> List<Source> {
     sources.push(:leaving(departure.position))
   }
 
-  for rest in row..row_count { sources.push(:row(rest)) }
+  for rest in row..row_count {
+    invariant has_rows_in_order(sources, rest)
+    invariant every done in departures { sources.has(:leaving(done.position)) }
+
+    sources.push(:row(rest))
+  }
+
   sources
+}
+
+// The sources have each of the first `count` rows, in order, and no others.
+pub spec fn has_rows_in_order(sources: [Source], count: Int) -> Bool {
+  (every row in 0..count {
+    any source in sources { source is :row(found) and found == row }
+  })
+    and every at, source in sources {
+      if source is :row(row) {
+        row < count and every before in 0..at {
+          if sources[before] is :row(earlier) { earlier < row }
+        }
+      }
+    }
 }
