@@ -70,25 +70,50 @@ pub fn Presence.new(timing: Timing = Timing {}) -> Presence<K, V> {
 // nothing.
 pub fn Presence.update(edit self, values: [V], key_of: fn(V) -> K, now: Duration) -> Frame<K, V>
     fails DuplicateKey {
+  claim fails == any i in 0..values.size {
+    any j in 0..i { key_of(values[i]) == key_of(values[j]) }
+  }
+
+  claim if fails { identical(self, old self) }
+  claim if succeeds {
+    every value in values {
+      any item in result.items { item.key == key_of(value) and identical(item.value, value) }
+    }
+  }
+
+  claim if succeeds {
+    every item in result.items {
+      item.phase.is_present == values.any(value => key_of(value) == item.key)
+    }
+  }
+
+  claim if succeeds {
+    every i in 0..values.size {
+      every j in 0..i {
+        is_drawn_before(result.items, key_of(values[j]), key_of(values[i]))
+      }
+    }
+  }
+
   @show(Outline.of_list(values, key_of), now)
 }
 
 // The same, for a tree. A key has to be unique in the whole tree, and may move to another parent.
 pub fn Presence.update_tree(edit self, roots: [Node<K, V>], now: Duration) -> Frame<K, V>
     fails DuplicateKey {
+  claim if fails { identical(self, old self) }
+
   @show(Outline.of_tree(roots), now)
 }
 
 // Moves on to `now`, with the same data.
 pub fn Presence.advance(edit self, now: Duration) -> Frame<K, V> {
+  claim @now == max(old @now, now)
   claim has_distinct_keys(result.items)
+    and @stage.is_drawn_as(result.items, @now)
+    and @stage.keeps(old @stage, @now)
   claim every key: K {
     times_reported(result.exits, key) == if (old @stage).has_left(key, @now) { 1 } else { 0 }
-  }
-
-  claim every key: K {
-    @stage.entries.has(key)
-      == ((old @stage).entries.has(key) and times_reported(result.exits, key) == 0)
   }
 
   claim every key, child in (old @stage).entries {
@@ -101,6 +126,34 @@ pub fn Presence.advance(edit self, now: Duration) -> Frame<K, V> {
 }
 
 fn Presence.show(edit self, latest: Outline<K, V>, now: Duration) -> Frame<K, V> {
+  spec before = old @stage
+
+  claim @now == max(old @now, now)
+  claim has_distinct_keys(result.items)
+    and @stage.is_drawn_as(result.items, @now)
+    and @stage.shows(latest)
+
+  // An item that's missing from the data is either still drawn or reported, and never both. One
+  // that's in the data is only reported if its exit was over before it came back.
+  claim every key: K {
+    times_reported(result.exits, key)
+      == if latest.values.has(key) {
+        if before.has_left(key, @now) { 1 } else { 0 }
+      } else {
+        if before.entries.has(key) and not @stage.entries.has(key) { 1 } else { 0 }
+      }
+  }
+
+  claim every key, entry in @stage.entries {
+    before.has_left(key, @now) or before.leads_to(key, entry, latest, @timing, @now)
+  }
+
+  claim every key, child in before.entries {
+    if child.parent is some(parent) and not latest.values.has(key) {
+      is_reported_first(result.exits, key, parent)
+    }
+  }
+
   @now = max(@now, now)
   var exits = @stage.remove_finished(@now)
   @stage = @stage.merged(latest, @timing, @now)
@@ -121,5 +174,11 @@ fn Presence.frame(self, take exits: List<Exit<K, V>>) -> Frame<K, V> {
 spec fn has_distinct_keys<K: Key, V>(items: [Item<K, V>]) -> Bool {
   every i in 0..items.size {
     every j in 0..i { items[i].key != items[j].key }
+  }
+}
+
+spec fn is_drawn_before<K: Key, V>(items: [Item<K, V>], first: K, second: K) -> Bool {
+  any i in 0..items.size {
+    items[i].key == second and any j in 0..i { items[j].key == first }
   }
 }

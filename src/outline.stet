@@ -24,8 +24,19 @@ pub type Outline<K: Key + Copy + Owned, V> {
 data Siblings<K, V> { parent: Size?, nodes: [Node<K, V>] }
 
 pub fn Outline.of_list(values: [V], key_of: fn(V) -> K) -> Outline<K, V> fails DuplicateKey {
+  claim fails == any i in 0..values.size {
+    any j in 0..i { key_of(values[i]) == key_of(values[j]) }
+  }
+
+  claim if succeeds { result.lists(values, key_of) }
+
   var outline = Outline<K, V> { values: Map(), rows: [] }
-  for value in values { outline.add(key_of(value), value, none, 0) }
+  for at, value in values {
+    invariant outline.lists(values[..at], key_of)
+
+    outline.add(key_of(value), value, none, 0)
+  }
+
   outline
 }
 
@@ -52,4 +63,11 @@ fn Outline.add(edit self, take key: K, take value: read V, parent: Size?, depth:
   if @values.position(key) is some(first) { fail DuplicateKey { first, second: @rows.size } }
   @values.put(key, value)
   @rows.push(Row { parent, depth, end: @rows.size + 1 })
+}
+
+// Whether the outline has just these values, in this order.
+pub spec fn Outline.lists(self, values: [V], key_of: fn(V) -> K) -> Bool {
+  @values.size == values.size and every at, value in values {
+    @values.key_at(at) == key_of(value) and identical(@values.value_at(at), value)
+  }
 }

@@ -128,14 +128,7 @@ pub fn Stage.remove_finished(edit self, now: Duration) -> List<Exit<K, V>> {
     times_reported(result, key) == if (old self).has_left(key, now) { 1 } else { 0 }
   }
 
-  claim every key: K {
-    if (old self).has_left(key, now) {
-      not @entries.has(key)
-    } else {
-      identical(@entries.get(key), (old @entries).get(key))
-    }
-  }
-
+  claim @keeps(old self, now)
   claim every exit in result { (old self).reports(exit) }
   claim @parents_wait()
   claim every key, child in old @entries {
@@ -172,13 +165,7 @@ pub fn Stage.remove_finished(edit self, now: Duration) -> List<Exit<K, V>> {
 }
 
 pub fn Stage.items_at(self, now: Duration) -> List<Item<K, V>> {
-  claim result.size == @entries.size
-  claim every at, item in result {
-    item.key == @entries.key_at(at)
-      and identical(item.value, @entries.value_at(at).value)
-      and item.parent == @entries.value_at(at).parent
-      and item.phase.is_present == not @entries.value_at(at).motion.is_exit
-  }
+  claim @is_drawn_as(result, now)
 
   @entries.map((key, entry) => Item {
     key,
@@ -297,4 +284,31 @@ spec fn is_delayed<K: Owned, V: Owned>(entry: Entry<K, V>, before: Entry<K, V>) 
   })
     and (entry.motion.start == before.motion.start
       or (before.motion.is_exit and entry.motion.start > before.motion.start))
+}
+
+pub spec fn Stage.is_drawn_as(self, items: [Item<K, V>], now: Duration) -> Bool {
+  items.size == @entries.size and every at, item in items {
+    item.key == @entries.key_at(at)
+      and identical(item.value, @entries.value_at(at).value)
+      and item.parent == @entries.value_at(at).parent
+      and item.phase.is_present == not @entries.value_at(at).motion.is_exit
+      and identical(item.progress, F64(@entries.value_at(at).motion.level_at(now)) / 1e6)
+  }
+}
+
+// Whether this is the earlier stage, in the same order, without the items that have left by `now`.
+pub spec fn Stage.keeps(self, before: Stage<K, V>, now: Duration) -> Bool {
+  (every key: K {
+    if before.has_left(key, now) {
+      not @entries.has(key)
+    } else {
+      identical(@entries.get(key), before.entries.get(key))
+    }
+  })
+    and every at in 0..@entries.size {
+      every earlier in 0..at {
+        (before.entries.position(@entries.key_at(earlier)) else 0)
+          < (before.entries.position(@entries.key_at(at)) else 0)
+      }
+    }
 }
