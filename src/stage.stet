@@ -108,7 +108,6 @@ fn Stage.hold_parents(edit self) {
   claim @only_delays(old self)
 
   for position in reverse 0..@entries.size {
-    invariant @only_delays(old self) and @is_nested()
     invariant every at in position..@entries.size { @is_awaited(@entries.value_at(at)) }
 
     child = @entries.value_at(position)

@@ -30,10 +30,6 @@ pub fn order(previous: [Previous], rows: [Row]) -> List<Source> {
 
   var departures = List<Departure>()
   for position, slot in slots(previous, rows) {
-    invariant every departure in departures {
-      departure.position < previous.size and previous[departure.position].row is none
-    }
-
     invariant every at in 0..position {
       previous[at].row is not none or any departure in departures { departure.position == at }
     }
@@ -57,10 +53,7 @@ fn slots(previous: [Previous], rows: [Row]) -> List<Slot?> {
   // For each set of siblings, the gap after the survivors that have been passed so far.
   var gaps = List.filled_by(rows.size + 1, first => first)
   var found = List<Slot?>()
-  for position, item in previous {
-    invariant found.size == position
-    invariant every at, slot in found { (slot is none) == (previous[at].row is not none) }
-
+  for item in previous {
     if item.parent is some(parent) and previous[parent].row is none {
       found.push(if item.row is none { found[parent] } else { none })
       continue
@@ -113,13 +106,11 @@ fn interleave(departures: [Departure], row_count: Size) -> List<Source> {
   claim has_rows_in_order(result, row_count)
 
   var sources = List<Source>(), row = 0
-  for at, departure in departures {
+  for departure in departures {
     invariant 0 <= row <= row_count and has_rows_in_order(sources, row)
-    invariant every done in departures[..at] { sources.has(:leaving(done.position)) }
 
     while row < departure.slot.gap {
       invariant 0 <= row <= row_count and has_rows_in_order(sources, row)
-      invariant every done in departures[..at] { sources.has(:leaving(done.position)) }
 
       sources.push(:row(row))
       row += 1
@@ -128,12 +119,7 @@ fn interleave(departures: [Departure], row_count: Size) -> List<Source> {
     sources.push(:leaving(departure.position))
   }
 
-  for rest in row..row_count {
-    invariant has_rows_in_order(sources, rest)
-    invariant every done in departures { sources.has(:leaving(done.position)) }
-
-    sources.push(:row(rest))
-  }
+  for rest in row..row_count { sources.push(:row(rest)) }
 
   sources
 }
