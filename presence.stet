@@ -51,6 +51,7 @@ pub data Frame<K, V> {
 // from 0, and in a tree counting each parent just before its descendants.
 pub type DuplicateKey = outline.DuplicateKey
 
+// Keeps track of one list or tree, whose keys are of type K and whose values are of type V.
 pub type Presence<K: Key + Copy + Owned, V: Copy + Owned> {
   timing: Timing,
   // The latest time that any call has given.
@@ -75,6 +76,8 @@ pub fn Presence.update(edit self, values: [V], key_of: fn(V) -> K, now: Duration
   }
 
   claim if fails { identical(self, old self) }
+
+  // The present items are just these values, in this order.
   claim if succeeds {
     every value in values {
       any item in result.items { item.key == key_of(value) and identical(item.value, value) }
@@ -125,6 +128,7 @@ pub fn Presence.advance(edit self, now: Duration) -> Frame<K, V> {
   @frame(exits)
 }
 
+// Makes `latest` the data, for a list and a tree alike.
 fn Presence.show(edit self, latest: Outline<K, V>, now: Duration) -> Frame<K, V> {
   spec before = old @stage
 
@@ -144,10 +148,12 @@ fn Presence.show(edit self, latest: Outline<K, V>, now: Duration) -> Frame<K, V>
       }
   }
 
+  // An item that comes back in time turns around, and one that's leaving keeps its last value.
   claim every key, entry in @stage.entries {
     before.has_left(key, @now) or before.leads_to(key, entry, latest, @timing, @now)
   }
 
+  // A child is reported before its parent, unless it's in the data, and so has moved away.
   claim every key, child in before.entries {
     if child.parent is some(parent) and not latest.values.has(key) {
       is_reported_first(result.exits, key, parent)
@@ -155,12 +161,24 @@ fn Presence.show(edit self, latest: Outline<K, V>, now: Duration) -> Frame<K, V>
   }
 
   @now = max(@now, now)
-  var exits = @stage.remove_finished(@now)
+  earlier = @stage.remove_finished(@now)
   @stage = @stage.merged(latest, @timing, @now)
 
   // An exit that takes no time is already over.
-  exits.append(@stage.remove_finished(@now))
-  @frame(exits)
+  instant = @stage.remove_finished(@now)
+
+  // Children come first in each list, so they still do when the two are joined.
+  prove every key, child in before.entries {
+    if child.parent is some(parent) and not latest.values.has(key) {
+      if before.has_left(key, @now) {
+        times_reported(earlier, key) == 1
+      } else {
+        is_reported_first(instant, key, parent)
+      }
+    }
+  }
+
+  @frame(earlier + instant)
 }
 
 fn Presence.frame(self, take exits: List<Exit<K, V>>) -> Frame<K, V> {

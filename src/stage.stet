@@ -176,63 +176,16 @@ pub fn Stage.items_at(self, now: Duration) -> List<Item<K, V>> {
   })
 }
 
-// Whether the item is on the stage, and its exit is over by `now`.
-pub spec fn Stage.has_left(self, key: K, now: Duration) -> Bool {
-  @entries.get(key) is some(entry) and entry.motion.is_exit and entry.motion.end() <= now
-}
+// The claims here and in presence.stet are written in these terms.
 
-// Whether an exit says just what the stage knows of its item.
-pub spec fn Stage.reports(self, exit: Exit<K, V>) -> Bool {
-  @entries.get(exit.key) is some(entry)
-    and identical(exit.value, entry.value)
-    and exit.depth == entry.depth
-    and exit.at == entry.motion.end()
-}
-
-pub spec fn times_reported<K: Key, V>(exits: [Exit<K, V>], key: K) -> Int {
-  exits.count(exit => exit.key == key)
-}
-
-// Each parent comes before its children, and if it's leaving, then so are they.
-spec fn Stage.is_nested(self) -> Bool {
-  every at in 0..@entries.size {
-    if @entries.value_at(at).parent is some(key) {
-      @entries.position(key) is some(above)
-        and above < at
-        and can_contain(@entries.value_at(above), @entries.value_at(at))
-    }
-  }
-}
-
-spec fn can_contain<K: Owned, V: Owned>(parent: Entry<K, V>, child: Entry<K, V>) -> Bool {
-  child.depth == parent.depth + 1 and (child.motion.is_exit or not parent.motion.is_exit)
-}
-
-// Every child's parent is on the stage, and doesn't start to leave until the child has left.
-pub spec fn Stage.parents_wait(self) -> Bool {
-  every _, child in @entries { @is_awaited(child) }
-}
-
-spec fn Stage.is_awaited(self, child: Entry<K, V>) -> Bool {
-  key = child.parent else return true
-  parent = @entries.get(key) else return false
-  can_contain(parent, child)
-    and (not parent.motion.is_exit or child.motion.end() <= parent.motion.start)
-}
-
-// If the parent's exit is in the list, then the child's is before it.
-pub spec fn is_reported_first<K: Key, V>(exits: [Exit<K, V>], child: K, parent: K) -> Bool {
-  every at, exit in exits {
-    if exit.key == parent {
-      any earlier in 0..at { exits[earlier].key == child }
-    }
-  }
-}
-
-spec fn Stage.key_of(self, source: weave.Source, latest: Outline<K, V>) -> K? {
-  match source {
-    :row(row) => if row < latest.values.size { latest.values.key_at(row) } else { none }
-    :leaving(position) => if position < @entries.size { @entries.key_at(position) } else { none }
+// Whether the items are the entries, in order, as they are at `now`.
+pub spec fn Stage.is_drawn_as(self, items: [Item<K, V>], now: Duration) -> Bool {
+  items.size == @entries.size and every at, item in items {
+    item.key == @entries.key_at(at)
+      and identical(item.value, @entries.value_at(at).value)
+      and item.parent == @entries.value_at(at).parent
+      and item.phase.is_present == not @entries.value_at(at).motion.is_exit
+      and identical(item.progress, F64(@entries.value_at(at).motion.level_at(now)) / 1e6)
   }
 }
 
@@ -248,6 +201,8 @@ pub spec fn Stage.shows(self, latest: Outline<K, V>) -> Bool {
     }
 }
 
+// Whether `entry` is what an update may make of this stage's item. One that's in the data has its
+// new value and turns toward being shown, and one that isn't keeps its last value and its parent.
 pub spec fn Stage.leads_to(
   self,
   key: K,
@@ -268,33 +223,6 @@ pub spec fn Stage.leads_to(
   }
 }
 
-// The two stages are the same, except that some exits start later on this one.
-spec fn Stage.only_delays(self, before: Stage<K, V>) -> Bool {
-  @entries.size == before.entries.size and every at in 0..@entries.size {
-    @entries.key_at(at) == before.entries.key_at(at)
-      and is_delayed(@entries.value_at(at), before.entries.value_at(at))
-  }
-}
-
-spec fn is_delayed<K: Owned, V: Owned>(entry: Entry<K, V>, before: Entry<K, V>) -> Bool {
-  identical(entry, Entry {
-    ..before,
-    motion: Motion { ..before.motion, start: entry.motion.start },
-  })
-    and (entry.motion.start == before.motion.start
-      or (before.motion.is_exit and entry.motion.start > before.motion.start))
-}
-
-pub spec fn Stage.is_drawn_as(self, items: [Item<K, V>], now: Duration) -> Bool {
-  items.size == @entries.size and every at, item in items {
-    item.key == @entries.key_at(at)
-      and identical(item.value, @entries.value_at(at).value)
-      and item.parent == @entries.value_at(at).parent
-      and item.phase.is_present == not @entries.value_at(at).motion.is_exit
-      and identical(item.progress, F64(@entries.value_at(at).motion.level_at(now)) / 1e6)
-  }
-}
-
 // Whether this is the earlier stage, in the same order, without the items that have left by `now`.
 pub spec fn Stage.keeps(self, before: Stage<K, V>, now: Duration) -> Bool {
   (every key: K {
@@ -310,4 +238,83 @@ pub spec fn Stage.keeps(self, before: Stage<K, V>, now: Duration) -> Bool {
           < (before.entries.position(@entries.key_at(at)) else 0)
       }
     }
+}
+
+// Whether the item is on the stage, and its exit is over by `now`.
+pub spec fn Stage.has_left(self, key: K, now: Duration) -> Bool {
+  @entries.get(key) is some(entry) and entry.motion.is_exit and entry.motion.end() <= now
+}
+
+// Whether an exit says just what the stage knows of its item.
+pub spec fn Stage.reports(self, exit: Exit<K, V>) -> Bool {
+  @entries.get(exit.key) is some(entry)
+    and identical(exit.value, entry.value)
+    and exit.depth == entry.depth
+    and exit.at == entry.motion.end()
+}
+
+pub spec fn times_reported<K: Key, V>(exits: [Exit<K, V>], key: K) -> Int {
+  exits.count(exit => exit.key == key)
+}
+
+// If the parent's exit is in the list, then the child's is before it.
+pub spec fn is_reported_first<K: Key, V>(exits: [Exit<K, V>], child: K, parent: K) -> Bool {
+  every at, exit in exits {
+    if exit.key == parent {
+      any earlier in 0..at { exits[earlier].key == child }
+    }
+  }
+}
+
+// Every child's parent is on the stage, and doesn't start to leave until the child has left.
+pub spec fn Stage.parents_wait(self) -> Bool {
+  every _, child in @entries { @is_awaited(child) }
+}
+
+spec fn Stage.is_awaited(self, child: Entry<K, V>) -> Bool {
+  key = child.parent else return true
+  parent = @entries.get(key) else return false
+  can_contain(parent, child)
+    and (not parent.motion.is_exit or child.motion.end() <= parent.motion.start)
+}
+
+spec fn can_contain<K: Owned, V: Owned>(parent: Entry<K, V>, child: Entry<K, V>) -> Bool {
+  child.depth == parent.depth + 1 and (child.motion.is_exit or not parent.motion.is_exit)
+}
+
+// These describe a stage that's partway through being merged.
+
+// Each parent comes before its children, and if it's leaving, then so are they.
+spec fn Stage.is_nested(self) -> Bool {
+  every at in 0..@entries.size {
+    if @entries.value_at(at).parent is some(key) {
+      @entries.position(key) is some(above)
+        and above < at
+        and can_contain(@entries.value_at(above), @entries.value_at(at))
+    }
+  }
+}
+
+spec fn Stage.key_of(self, source: weave.Source, latest: Outline<K, V>) -> K? {
+  match source {
+    :row(row) => if row < latest.values.size { latest.values.key_at(row) } else { none }
+    :leaving(position) => if position < @entries.size { @entries.key_at(position) } else { none }
+  }
+}
+
+// The two stages are the same, except that some exits start later on this one.
+spec fn Stage.only_delays(self, before: Stage<K, V>) -> Bool {
+  @entries.size == before.entries.size and every at in 0..@entries.size {
+    @entries.key_at(at) == before.entries.key_at(at)
+      and is_delayed(@entries.value_at(at), before.entries.value_at(at))
+  }
+}
+
+spec fn is_delayed<K: Owned, V: Owned>(entry: Entry<K, V>, before: Entry<K, V>) -> Bool {
+  identical(entry, Entry {
+    ..before,
+    motion: Motion { ..before.motion, start: entry.motion.start },
+  })
+    and (entry.motion.start == before.motion.start
+      or (before.motion.is_exit and entry.motion.start > before.motion.start))
 }
