@@ -20,3 +20,19 @@ SPEC.md leaves these open. Each says what the package does for now.
 5. I hear of each completed exit exactly once, and never of one that was called off.
 6. A parent doesn't start to leave until its children have gone, and I hear of their exits first.
 7. How often I draw makes no difference to what happens.
+
+## Other rules
+- A leaving item stays under its last parent, and moves with it. It keeps its slot there: as many
+  surviving siblings come before it as did before, even if they're reordered.
+- An arrival goes after the leaving items in the same gap.
+- An item that comes back, or moves, takes no turn in a stagger.
+- A new child doesn't start to enter before its parent does. If it has to wait, so do the arrivals
+  after it in the same update.
+- An item that's removed as it enters leaves from its current progress.
+- An item that's removed while its progress is 0 takes no turn, and exits as soon as it has no
+  children. That exit is reported like any other.
+- A removed item that had children takes no turn either. It starts when the last of them has gone or
+  moved away.
+- Exits are reported earliest first. Of those that finish together, deeper ones come first, and
+  then drawing order decides. Exits that an update causes at once come after those that were due.
+- Progress moves in millionths, and a motion ends on a whole microsecond.

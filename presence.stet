@@ -75,7 +75,7 @@ pub fn Presence.update(edit self, values: [V], key_of: fn(V) -> K, now: Duration
     any j in 0..i { key_of(values[i]) == key_of(values[j]) }
   }
 
-  claim if fails { identical(self, old self) }
+  claim if fails { identical(self, old self) } else { has_distinct_keys(result.items) }
 
   // The present items are just these values, in this order.
   claim if succeeds {
@@ -104,7 +104,7 @@ pub fn Presence.update(edit self, values: [V], key_of: fn(V) -> K, now: Duration
 // The same, for a tree. A key has to be unique in the whole tree, and may move to another parent.
 pub fn Presence.update_tree(edit self, roots: [Node<K, V>], now: Duration) -> Frame<K, V>
     fails DuplicateKey {
-  claim if fails { identical(self, old self) }
+  claim if fails { identical(self, old self) } else { has_distinct_keys(result.items) }
 
   @show(Outline.of_tree(roots), now)
 }
