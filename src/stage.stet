@@ -155,9 +155,9 @@ pub fn Stage.remove_finished(edit self, now: Duration) -> List<Exit<K, V>> {
   // A parent whose own exit takes no time finishes together with its last child.
   exits.sort_by(exit => (exit.at, -exit.depth))
   prove every key, child in old @entries {
-    if child.parent is some(parent) and (old self).has_left(parent, now) {
-      (old self).has_left(key, now) and times_reported(exits, key) == 1
-    }
+    if child.parent is some(parent) { is_reported_first(exits, key, parent) }
+  } by {
+    if child.parent is some(parent) { children_sort_first(old self, exits, key, parent, now) }
   }
 
   exits
@@ -280,6 +280,35 @@ spec fn Stage.is_awaited(self, child: Entry<K, V>) -> Bool {
 
 spec fn can_contain<K: Owned, V: Owned>(parent: Entry<K, V>, child: Entry<K, V>) -> Bool {
   child.depth == parent.depth + 1 and (child.motion.is_exit or not parent.motion.is_exit)
+}
+
+// A child has finished whenever its parent has, no later and at a greater depth.
+proof fn children_sort_first<K: Key + Copy + Owned, V: Copy + Owned>(
+  stage: Stage<K, V>,
+  exits: [Exit<K, V>],
+  key: K,
+  parent: K,
+  now: Duration,
+) {
+  require stage.entries.get(key) is some(child)
+    and child.parent == parent
+    and stage.is_awaited(child)
+  require times_reported(exits, key) == if stage.has_left(key, now) { 1 } else { 0 }
+  require times_reported(exits, parent) == if stage.has_left(parent, now) { 1 } else { 0 }
+  require every exit in exits { stage.reports(exit) }
+  require every at, later in exits {
+    every earlier in exits[..at] {
+      earlier.at < later.at or (earlier.at == later.at and earlier.depth >= later.depth)
+    }
+  }
+
+  claim is_reported_first(exits, key, parent)
+
+  if stage.has_left(parent, now) {
+    prove stage.has_left(key, now)
+    prove exits.find_where(exit => exit.key == key) is some(first)
+      and every at, exit in exits { exit.key != parent or first < at }
+  }
 }
 
 // These describe a stage that's partway through being merged.
