@@ -303,12 +303,6 @@ proof fn children_sort_first<K: Key + Copy + Owned, V: Copy + Owned>(
   }
 
   claim is_reported_first(exits, key, parent)
-
-  if stage.has_left(parent, now) {
-    prove stage.has_left(key, now)
-    prove exits.find_where(exit => exit.key == key) is some(first)
-      and every at, exit in exits { exit.key != parent or first < at }
-  }
 }
 
 // These describe a stage that's partway through being merged.

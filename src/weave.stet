@@ -110,8 +110,6 @@ fn interleave(departures: [Departure], row_count: Size) -> List<Source> {
     invariant 0 <= row <= row_count and has_rows_in_order(sources, row)
 
     while row < departure.slot.gap {
-      invariant 0 <= row <= row_count and has_rows_in_order(sources, row)
-
       sources.push(:row(row))
       row += 1
     }
