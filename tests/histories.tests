@@ -7,8 +7,8 @@ import ./model { Model }
 // There are few keys, so that steps often meet.
 type Key = Int where 0 <= it < 8
 
-// The model's steps are exact for these, since each divides a million.
-type Micros = Int where 0 <= it <= 10 and (it == 0 or 1_000_000 % it == 0)
+// A motion of more than a second moves less than a millionth in each microsecond.
+type Micros = Int where 0 <= it <= 5_000_000
 
 data Pace {
   enter: Micros,
@@ -50,7 +50,7 @@ fn compare(pace: Pace, steps: [Step]) {
   var tree = Presence<Int, Int>.new(timing), model = Model(timing), now = 0s
   var members =
     List.filled_by(8, key => Member { key, parent: if key < 2 { none } else { key / 2 - 1 } })
-  for serial, step in [Step.update] + steps + [Step.update, :wait(10), :draw] {
+  for serial, step in [Step.update] + steps + [Step.update, :wait(pace.exit), :draw] {
     match step {
       :toggle(key) => for edit member in members {
         if member.key == key { member.is_hidden = not member.is_hidden }
@@ -66,7 +66,7 @@ fn compare(pace: Pace, steps: [Step]) {
       }
       :wait(micros) => {
         now += micros * 1us
-        for _ in 0..micros { model.tick() }
+        model.wait(micros)
       }
       :draw => expect tree.advance(now) == model.frame()
     }
@@ -75,15 +75,25 @@ fn compare(pace: Pace, steps: [Step]) {
 
 test "every frame is the model's" (pace: Pace, steps: List<Step>) { compare(pace, steps) }
 
-// Generated lists are short, and seldom interrupt one animation several times.
-test "every frame of a long, busy history is the model's" (pace: Pace, seed: u64) {
+// Generated lists are short, and seldom interrupt one animation several times. With the shortest
+// times, things often happen at the same moment, and with the others, most progress is rounded.
+test "every frame of a long, busy history is the model's" (seed: u64) {
+  longest = each(4, 13, 300_000, 5_000_000)
   var rng = random.new(seed)
+  pace = Pace {
+    enter: rng.below(longest),
+    exit: rng.below(longest),
+    enter_stagger: rng.below(longest),
+    exit_stagger: rng.below(longest),
+    max_delay: if rng.below(2) == 0 { rng.below(longest) } else { none },
+  }
+
   steps = List.filled_by(300, _ => match rng.below(10) {
     0..=1 => Step.toggle(rng.below(8))
     2 => Step.move(rng.below(8), rng.below(8))
     3 => Step.move(rng.below(8), none)
     4..=6 => Step.update
-    7..=8 => Step.wait([1, 1, 2, 5][rng.below(4)])
+    7..=8 => Step.wait([1, 2, rng.below(longest / 2), rng.below(longest)][rng.below(4)])
     else => Step.draw
   })
 

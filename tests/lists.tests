@@ -52,6 +52,16 @@ test "an item that's removed as it enters leaves from where it is" {
   expect exited(letters.advance(1s)) == "a@50"
 }
 
+test "an item turns around at a rounded progress, again and again" {
+  var letters = settled("", Timing { enter: 300ms, exit: 700ms })
+  _ = show(edit letters, "a", 0s)
+  expect show(edit letters, "", 100ms).items[0].progress == 0.333333
+  expect show(edit letters, "a", 200ms).items[0].progress == 0.190476
+  expect show(edit letters, "", 250ms).items[0].progress == 0.357142
+  expect letters.advance(499_999us).items[0].progress == 0.000001
+  expect exited(letters.advance(500ms)) == "a@500"
+}
+
 test "an item that comes back too late has its exit reported, and enters afresh" {
   var letters = settled("a1")
   _ = show(edit letters, "", 0s)

@@ -1,13 +1,21 @@
 // A slow, plain version of the package. It keeps a list of children for each parent, has no
-// schedule, and moves everything on one microsecond at a time.
+// schedule, and moves everything on in steps, down to a microsecond wherever a phase changes.
 
 import presence { Exit, Frame, Item, Node, Phase, Timing }
 
 const top = -1
 const full = 1_000_000
 
-// `delay` is the microseconds left until the item's turn.
-data State { value: Int, is_present: Bool, level: Int, delay: Int }
+// `delay` is the microseconds left until the item's turn. `carry` is the movement that hasn't yet
+// added up to a whole millionth, which is dropped when the item turns around.
+data State { value: Int, is_present: Bool, level: Int, delay: Int, carry: Int = 0 }
+
+// Returns how many millionths the item moves in this time, if the whole way takes `span`.
+fn State.travel(edit self, micros: Int, span: Duration) -> Int {
+  due = @carry + micros * full
+  @carry = due % span.micros()
+  due / span.micros()
+}
 
 pub type Model {
   timing: Timing,
@@ -95,11 +103,13 @@ pub fn Model.update(edit self, roots: [Node<Int, Int>]) {
         value,
         is_present: true,
         delay: if state.is_present { state.delay } else { 0 },
+        carry: if state.is_present { state.carry } else { 0 },
       }
     } else if @states[place.key].is_present {
       edit state = @states[place.key]
       state.is_present = false
       state.delay = 0
+      state.carry = 0
       if state.level > 0 and not parents.has(place.key) {
         state.delay = min(departure_delay, limit)
         departure_delay += @timing.exit_stagger.micros()
@@ -110,18 +120,32 @@ pub fn Model.update(edit self, roots: [Node<Int, Int>]) {
   @settle()
 }
 
-pub fn Model.tick(edit self) {
-  @now += 1
+// A step is halved until it changes no item's phase, or is a single microsecond.
+pub fn Model.wait(edit self, micros: Int) {
+  var ahead = copy self
+  ahead.step(micros)
+  if micros <= 1 or ahead.phases() == @phases() {
+    self = ahead
+  } else {
+    @wait(micros / 2)
+    @wait(micros - micros / 2)
+  }
+}
+
+fn Model.step(edit self, micros: Int) {
+  @now += micros
   for place in @places() {
     edit state = @states[place.key]
     if state.delay > 0 {
-      state.delay -= 1
+      state.delay = max(0, state.delay - micros)
     } else if state.is_present {
       if state.level < full {
-        state.level = min(full, state.level + full / @timing.enter.micros())
+        rise = state.travel(micros, @timing.enter)
+        state.level = min(full, state.level + rise)
       }
     } else if @children[place.key].is_empty() {
-      state.level = max(0, state.level - full / @timing.exit.micros())
+      fall = state.travel(micros, @timing.exit)
+      state.level = max(0, state.level - fall)
     }
   }
 
@@ -156,6 +180,8 @@ fn Model.phase(self, key: Int) -> Phase {
 
   if state.delay > 0 { :waiting_to_enter } else if state.level < full { :entering } else { :shown }
 }
+
+fn Model.phases(self) -> List<Phase> { @states.map((key, _) => @phase(key)) }
 
 pub fn Model.frame(edit self) -> Frame<Int, Int> {
   items = @places().map(place => Item<Int, Int> {
