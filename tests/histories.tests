@@ -1,8 +1,8 @@
 // Runs generated histories of a changing tree through both the package and the model.
 
-import presence { Node, Presence, Timing }
+import presence { DuplicateKey, Frame, Node, Presence, Timing }
 import random
-import ./model { Model }
+import ./model { Model, first_duplicate }
 
 // There are few keys, so that steps often meet.
 type Key = Int where 0 <= it < 8
@@ -19,7 +19,16 @@ data Pace {
 }
 
 // `toggle` hides or restores a subtree. `move` makes a key the last child of another, or a root.
-type Step = toggle(Key) | move(Key, Key?) | update | wait(Micros) | draw
+// `update_with` hands over the tree with one more leaf, whose key it may well have already.
+type Step =
+  | toggle(Key)
+  | move(Key, Key?)
+  | update
+  | update_with(Key, Key?)
+  | update_list(List<Key>)
+  | wait(Micros)
+  | rewind(Micros)
+  | draw
 
 data Member { key: Key, parent: Key?, is_hidden: Bool = false }
 
@@ -38,6 +47,30 @@ fn nodes(members: [Member], parent: Key?, value: Int) -> List<Node<Int, Int>> {
     })
 }
 
+fn add_leaf(edit siblings: List<Node<Int, Int>>, key: Key, parent: Key?) {
+  if parent is none { return siblings.push(Node { key, value: -1 }) }
+  for edit node in siblings {
+    add_leaf(edit node.children, key, if parent == node.key { none } else { parent })
+  }
+}
+
+// The model never hears of data that has a key twice, or of its time, so later frames show whether
+// the refusal changed anything.
+fn expect_update(
+  edit model: Model,
+  roots: [Node<Int, Int>],
+  now: Int,
+  update: fn() -> Frame<Int, Int> fails DuplicateKey,
+) {
+  if first_duplicate(roots) is some(duplicate) {
+    expect update() fails duplicate
+  } else {
+    model.advance(now)
+    model.update(roots)
+    expect update() == model.frame()
+  }
+}
+
 fn compare(pace: Pace, steps: [Step]) {
   timing = Timing {
     enter: pace.enter * 1us,
@@ -47,7 +80,7 @@ fn compare(pace: Pace, steps: [Step]) {
     max_delay: if pace.max_delay is some(micros) { micros * 1us } else { none },
   }
 
-  var tree = Presence<Int, Int>.new(timing), model = Model(timing), now = 0s
+  var tree = Presence<Int, Int>.new(timing), model = Model(timing), now = 0
   var members =
     List.filled_by(8, key => Member { key, parent: if key < 2 { none } else { key / 2 - 1 } })
   for serial, step in [Step.update] + steps + [Step.update, :wait(pace.exit), :draw] {
@@ -61,14 +94,29 @@ fn compare(pace: Pace, steps: [Step]) {
       }
       :update => {
         roots = nodes(members, none, serial)
-        model.update(roots)
-        expect tree.update_tree(roots, now) == model.frame()
+        expect_update(edit model, roots, now, () => tree.update_tree(roots, now * 1us))
       }
-      :wait(micros) => {
-        now += micros * 1us
-        model.wait(micros)
+      :update_with(key, parent) => {
+        var roots = nodes(members, none, serial)
+        add_leaf(edit roots, key, parent)
+        expect_update(edit model, roots, now, () => tree.update_tree(roots, now * 1us))
       }
-      :draw => expect tree.advance(now) == model.frame()
+      :update_list(keys) => {
+        roots = keys.map(key => Node<Int, Int> { key, value: serial * 8 + key })
+        values = roots.map(root => root.value)
+        expect_update(
+          edit model,
+          roots,
+          now,
+          () => tree.update(values, value => value % 8, now * 1us),
+        )
+      }
+      :wait(micros) => now += micros
+      :rewind(micros) => now -= micros
+      :draw => {
+        model.advance(now)
+        expect tree.advance(now * 1us) == model.frame()
+      }
     }
   }
 }
@@ -88,12 +136,15 @@ test "every frame of a long, busy history is the model's" (seed: u64) {
     max_delay: if rng.below(2) == 0 { rng.below(longest) } else { none },
   }
 
-  steps = List.filled_by(300, _ => match rng.below(10) {
-    0..=1 => Step.toggle(rng.below(8))
-    2 => Step.move(rng.below(8), rng.below(8))
-    3 => Step.move(rng.below(8), none)
-    4..=6 => Step.update
-    7..=8 => Step.wait([1, 2, rng.below(longest / 2), rng.below(longest)][rng.below(4)])
+  steps = List.filled_by(400, _ => match rng.below(26) {
+    0..=3 => Step.toggle(rng.below(8))
+    4..=5 => Step.move(rng.below(8), rng.below(8))
+    6..=7 => Step.move(rng.below(8), none)
+    8..=13 => Step.update
+    14..=15 => Step.update_with(rng.below(8), rng.below(8))
+    16 => Step.update_list(List.filled_by(rng.below(5), _ => Key(rng.below(8))))
+    17..=18 => Step.rewind([1, rng.below(longest / 2)][rng.below(2)])
+    19..=23 => Step.wait([1, 2, rng.below(longest / 2), rng.below(longest)][rng.below(4)])
     else => Step.draw
   })
 

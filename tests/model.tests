@@ -1,7 +1,7 @@
 // A slow, plain version of the package. It keeps a list of children for each parent, has no
 // schedule, and moves everything on in steps, down to a microsecond wherever a phase changes.
 
-import presence { Exit, Frame, Item, Node, Phase, Timing }
+import presence { DuplicateKey, Exit, Frame, Item, Node, Phase, Timing }
 
 const top = -1
 const full = 1_000_000
@@ -68,6 +68,20 @@ fn woven(before: [Int], after: [Int], values: Map<Int, Int>) -> List<Int> {
   keys
 }
 
+fn keys_of(nodes: [Node<Int, Int>]) -> List<Int> {
+  nodes.flat_map(node => [node.key] + keys_of(node.children))
+}
+
+// Returns the failure that this data should get, if any.
+pub fn first_duplicate(roots: [Node<Int, Int>]) -> DuplicateKey? {
+  keys = keys_of(roots)
+  for second, key in keys {
+    if keys[..second].find(key) is some(first) { return DuplicateKey { first, second } }
+  }
+
+  none
+}
+
 pub fn Model.update(edit self, roots: [Node<Int, Int>]) {
   var children = Map<Int, List<Int>>(), values = Map<Int, Int>()
   gather(roots, top, edit children, edit values)
@@ -120,8 +134,12 @@ pub fn Model.update(edit self, roots: [Node<Int, Int>]) {
   @settle()
 }
 
+pub fn Model.advance(edit self, now: Int) {
+  if now > @now { @wait(now - @now) }
+}
+
 // A step is halved until it changes no item's phase, or is a single microsecond.
-pub fn Model.wait(edit self, micros: Int) {
+fn Model.wait(edit self, micros: Int) {
   var ahead = copy self
   ahead.step(micros)
   if micros <= 1 or ahead.phases() == @phases() {
