@@ -6,7 +6,7 @@
 pub module
 
 import ./src/motion
-import ./src/outline { Outline }
+import ./src/outline { Outline, flattened, has_key_twice, is_forest }
 import ./src/stage { Stage, is_reported_first, times_reported }
 
 // A length of time that isn't negative.
@@ -77,10 +77,15 @@ pub fn Presence.update(edit self, values: [V], key_of: fn(V) -> K, now: Duration
 
   claim if fails { identical(self, old self) } else { has_distinct_keys(result.items) }
 
-  // The present items are just these values, in this order.
+  // The present items are just these values, in this order and all at the top.
   claim if succeeds {
     every value in values {
-      any item in result.items { item.key == key_of(value) and identical(item.value, value) }
+      any item in result.items {
+        item.key == key_of(value)
+          and identical(item.value, value)
+          and item.parent is none
+          and item.depth == 0
+      }
     }
   }
 
@@ -104,7 +109,34 @@ pub fn Presence.update(edit self, values: [V], key_of: fn(V) -> K, now: Duration
 // The same, for a tree. A key has to be unique in the whole tree, and may move to another parent.
 pub fn Presence.update_tree(edit self, roots: [Node<K, V>], now: Duration) -> Frame<K, V>
     fails DuplicateKey {
+  spec places = flattened(roots, none, 0)
+
+  claim fails == has_key_twice(places)
   claim if fails { identical(self, old self) } else { has_distinct_keys(result.items) }
+
+  // The present items are just the tree's nodes, in its order and under its parents.
+  claim if succeeds {
+    every place in places {
+      any item in result.items {
+        item.key == place.key
+          and identical(item.value, place.value)
+          and item.parent == place.parent
+          and item.depth == place.depth
+      }
+    }
+  }
+
+  claim if succeeds {
+    every item in result.items {
+      item.phase.is_present == places.any(place => place.key == item.key)
+    }
+  }
+
+  claim if succeeds {
+    every i in 0..places.size {
+      every j in 0..i { is_drawn_before(result.items, places[j].key, places[i].key) }
+    }
+  }
 
   @show(Outline.of_tree(roots), now)
 }
@@ -132,10 +164,17 @@ pub fn Presence.advance(edit self, now: Duration) -> Frame<K, V> {
 fn Presence.show(edit self, latest: Outline<K, V>, now: Duration) -> Frame<K, V> {
   spec before = old @stage
 
+  proved require is_forest(latest.rows)
+
   claim @now == max(old @now, now)
   claim has_distinct_keys(result.items)
     and @stage.is_drawn_as(result.items, @now)
     and @stage.shows(latest)
+  claim every i in 0..latest.values.size {
+    every j in 0..i {
+      is_drawn_before(result.items, latest.values.key_at(j), latest.values.key_at(i))
+    }
+  }
 
   // An item that's missing from the data is either still drawn or reported, and never both. One
   // that's in the data is only reported if its exit was over before it came back.

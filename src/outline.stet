@@ -1,5 +1,7 @@
 // Lays the caller's list or tree out as rows, with each parent just before its descendants.
 
+part outline_proofs
+
 pub data Node<K, V> { key: K, value: V, children: List<Node<K, V>> = [] }
 
 // It holds positions and not the key, since a function can only fail with one instance of a generic
@@ -28,7 +30,7 @@ pub fn Outline.of_list(values: [V], key_of: fn(V) -> K) -> Outline<K, V> fails D
     any j in 0..i { key_of(values[i]) == key_of(values[j]) }
   }
 
-  claim if succeeds { result.lists(values, key_of) }
+  claim if succeeds { result.lists(values, key_of) and is_forest(result.rows) }
 
   var outline = Outline<K, V> { values: Map(), rows: [] }
   for at, value in values {
@@ -42,11 +44,28 @@ pub fn Outline.of_list(values: [V], key_of: fn(V) -> K) -> Outline<K, V> fails D
 
 // It keeps a stack of its own, so that a tree may be of any depth.
 pub fn Outline.of_tree(roots: [Node<K, V>]) -> Outline<K, V> fails DuplicateKey {
+  spec places = flattened(roots, none, 0)
+
+  claim fails == has_key_twice(places)
+  claim if succeeds { result.lays_out(places) and is_forest(result.rows) }
+  claim terminates
+
   var outline = Outline<K, V> { values: Map(), rows: [] }
   var stack: List<Siblings<K, V>> = [Siblings { parent: none, nodes: roots }]
   while stack.pop() is some(siblings) {
+    invariant outline.rows.size <= places.size and outline.lays_out(places[..outline.rows.size])
+    invariant every depth, level in stack {
+      (level.parent else -1) < outline.rows.size
+        and depth == depth_under(outline.rows, level.parent)
+    }
+
+    invariant is_forest(outline.rows)
+    invariant identical(places[outline.rows.size..], still_to_come(stack, places))
+    decreases 2 * (places.size - outline.rows.size) + stack.size
+
     if siblings.nodes.first() is some(node) {
       row = outline.rows.size
+      proof takes_next(stack, siblings, places, row)
       outline.add(node.key, node.value, siblings.parent, stack.size)
       stack.push(Siblings { parent: siblings.parent, nodes: siblings.nodes[1..] })
       stack.push(Siblings { parent: row, nodes: node.children })
@@ -65,9 +84,52 @@ fn Outline.add(edit self, take key: K, take value: read V, parent: Size?, depth:
   @rows.push(Row { parent, depth, end: @rows.size + 1 })
 }
 
-// Whether the outline has just these values, in this order.
+// Where the caller put a node: under the node whose key is `parent`, or at the top.
+pub spec data Place<K, V> { key: K, value: V, parent: K?, depth: Int }
+
+// All of a tree's nodes, with each one just before its descendants.
+pub spec fn flattened<K, V>(nodes: [Node<K, V>], parent: K?, depth: Int) -> [Place<K, V>] {
+  if nodes.is_empty() { return [] }
+  [Place { key: nodes[0].key, value: nodes[0].value, parent, depth }]
+    + flattened(nodes[0].children, nodes[0].key, depth + 1)
+    + flattened(nodes[1..], parent, depth)
+}
+
+pub spec fn has_key_twice<K: Key, V>(places: [Place<K, V>]) -> Bool {
+  any i in 0..places.size {
+    any j in 0..i { places[i].key == places[j].key }
+  }
+}
+
+// Whether the outline has just these nodes, in this order and under these parents.
+pub spec fn Outline.lays_out(self, places: [Place<K, V>]) -> Bool {
+  @rows.size == places.size and @values.size == places.size and every at, place in places {
+    @values.key_at(at) == place.key
+      and identical(@values.value_at(at), place.value)
+      and @rows[at].depth == place.depth
+      and match @rows[at].parent {
+        some(above) => above < at and place.parent == places[above].key
+        none => place.parent is none
+      }
+  }
+}
+
+// Whether the outline has just these values, in this order and all at the top.
 pub spec fn Outline.lists(self, values: [V], key_of: fn(V) -> K) -> Bool {
   @values.size == values.size and every at, value in values {
-    @values.key_at(at) == key_of(value) and identical(@values.value_at(at), value)
+    @values.key_at(at) == key_of(value)
+      and identical(@values.value_at(at), value)
+      and @rows[at] == Row { parent: none, depth: 0, end: at + 1 }
   }
+}
+
+// Each row comes after its parent, and is one level deeper.
+pub spec fn is_forest(rows: [Row]) -> Bool {
+  every at, row in rows {
+    (row.parent else -1) < at and row.depth == depth_under(rows, row.parent)
+  }
+}
+
+pub spec fn depth_under(rows: [Row], parent: Size?) -> Int {
+  if parent is some(above) and above < rows.size { rows[above].depth + 1 } else { 0 }
 }

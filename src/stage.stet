@@ -2,7 +2,7 @@
 
 import ../presence { Exit, Item, Timing }
 import ./motion { Motion }
-import ./outline { Outline }
+import ./outline { Outline, is_forest }
 import ./stagger { Stagger }
 import ./weave { Previous }
 
@@ -15,6 +15,8 @@ pub fn Stage.new() -> Stage<K, V> { Stage { entries: Map() } }
 
 // Returns a stage that has the latest rows, with the items that are leaving woven in.
 pub fn Stage.merged(self, latest: Outline<K, V>, timing: Timing, now: Duration) -> Stage<K, V> {
+  proved require is_forest(latest.rows)
+
   claim result.parents_wait()
   claim result.shows(latest)
   claim every key: K {
@@ -37,6 +39,10 @@ pub fn Stage.merged(self, latest: Outline<K, V>, timing: Timing, now: Duration) 
     invariant every done in 0..at { next.entries.key_at(done) == @key_of(sources[done], latest) }
     invariant arrivals.is_from(now) and departures.is_from(now)
     invariant every key, entry in next.entries { @leads_to(key, entry, latest, timing, now) }
+    invariant every key, entry in next.entries {
+      if latest.values.position(key) is some(row) { is_placed_as(entry, latest, row) }
+    }
+
     invariant next.is_nested()
     invariant every key, entry in next.entries {
       entry.motion.is_exit == not latest.values.has(key)
@@ -189,16 +195,29 @@ pub spec fn Stage.is_drawn_as(self, items: [Item<K, V>], now: Duration) -> Bool 
   }
 }
 
-// The items that aren't leaving are just those of `latest`, in its order and with its values.
+// The items that aren't leaving are just those of `latest`, in its order, with its values and
+// under its parents.
 pub spec fn Stage.shows(self, latest: Outline<K, V>) -> Bool {
   (every key, entry in @entries { entry.motion.is_exit == not latest.values.has(key) })
     and every row in 0..latest.values.size {
       @entries.position(latest.values.key_at(row)) is some(at)
         and identical(@entries.value_at(at).value, latest.values.value_at(row))
+        and is_placed_as(@entries.value_at(at), latest, row)
         and every earlier in 0..row {
           (@entries.position(latest.values.key_at(earlier)) else at) < at
         }
     }
+}
+
+spec fn is_placed_as<K: Key + Copy + Owned, V: Owned>(
+  entry: Entry<K, V>,
+  latest: Outline<K, V>,
+  at: Int,
+) -> Bool {
+  latest.rows.get(at) is some(row) and entry.depth == row.depth and match row.parent {
+    some(above) => above < latest.values.size and entry.parent == latest.values.key_at(above)
+    none => entry.parent is none
+  }
 }
 
 // Whether `entry` is what an update may make of this stage's item. One that's in the data has its
