@@ -58,7 +58,7 @@ pub type Presence<K: Key + Copy + Owned, V: Copy + Owned> {
   now: Duration,
   stage: Stage<K, V>,
 }
-  claim @stage.parents_wait()
+  claim @stage.is_nested() and @stage.parents_wait()
 
 // No Duration is earlier, since the conversion stops at the end of the type's range.
 const earliest_time = Duration.from_ms(Int.min_value())

@@ -54,12 +54,9 @@ pub fn Outline.of_tree(roots: [Node<K, V>]) -> Outline<K, V> fails DuplicateKey 
   var stack: List<Siblings<K, V>> = [Siblings { parent: none, nodes: roots }]
   while stack.pop() is some(siblings) {
     invariant outline.rows.size <= places.size and outline.lays_out(places[..outline.rows.size])
-    invariant every depth, level in stack {
-      (level.parent else -1) < outline.rows.size
-        and depth == depth_under(outline.rows, level.parent)
-    }
-
-    invariant is_forest(outline.rows)
+    invariant is_path(stack, outline.rows)
+    invariant every at in 0..outline.rows.size { is_under_parent(outline.rows, at) }
+    invariant every at in 0..outline.rows.size { is_open_or_ended(stack, outline.rows, at) }
     invariant identical(places[outline.rows.size..], still_to_come(stack, places))
     decreases 2 * (places.size - outline.rows.size) + stack.size
 
@@ -123,12 +120,29 @@ pub spec fn Outline.lists(self, values: [V], key_of: fn(V) -> K) -> Bool {
   }
 }
 
-// Each row comes after its parent, and is one level deeper.
+// Whether the rows' parents, depths and ends describe a tree.
 pub spec fn is_forest(rows: [Row]) -> Bool {
-  every at, row in rows {
-    (row.parent else -1) < at and row.depth == depth_under(rows, row.parent)
-  }
+  every at in 0..rows.size { is_under_parent(rows, at) and has_right_end(rows, at) }
 }
+
+// The row is one level deeper than its parent, and only that parent's descendants are between them.
+pub spec fn is_under_parent(rows: [Row], at: Int) -> Bool {
+  rows.get(at) is some(row)
+    and row.above() < at
+    and row.depth == depth_under(rows, row.parent)
+    and row.depth <= at
+    and every between in row.above() + 1..at { rows[between].above() >= row.above() }
+}
+
+spec fn has_right_end(rows: [Row], at: Int) -> Bool {
+  rows.get(at) is some(row)
+    and at < row.end <= rows.size
+    and (row.end == rows.size or rows[row.end].above() < at)
+    and every inside in at + 1..row.end { rows[inside].above() >= at }
+}
+
+// The parent's position, or -1 for a row at the top.
+pub spec fn Row.above(self) -> Int { @parent else -1 }
 
 pub spec fn depth_under(rows: [Row], parent: Size?) -> Int {
   if parent is some(above) and above < rows.size { rows[above].depth + 1 } else { 0 }

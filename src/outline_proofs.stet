@@ -36,3 +36,23 @@ proof fn takes_next<K, V>(
 
   claim identical(places[row + 1..], still_to_come(below + [rest] + [children], places))
 }
+
+// The stack's parents are a line of descent, and every row since each of them is its descendant.
+spec fn is_path<K, V>(stack: [Siblings<K, V>], rows: [Row]) -> Bool {
+  every depth, level in stack {
+    level.above() < rows.size
+      and depth == depth_under(rows, level.parent)
+      and (every outer in 0..depth { stack[outer].above() < level.above() })
+      and every inside in level.above() + 1..rows.size { rows[inside].above() >= level.above() }
+  }
+}
+
+// A row is on the stack until its end is set, and after that it gets no more descendants.
+spec fn is_open_or_ended<K, V>(stack: [Siblings<K, V>], rows: [Row], at: Int) -> Bool {
+  row = rows.get(at) else return false
+  if row.depth + 1 < stack.size and stack[row.depth + 1].above() == at { return true }
+  has_right_end(rows, at)
+    and every level in stack { level.above() < at or level.above() >= row.end }
+}
+
+spec fn Siblings.above(self) -> Int { @parent else -1 }

@@ -15,9 +15,10 @@ pub fn Stage.new() -> Stage<K, V> { Stage { entries: Map() } }
 
 // Returns a stage that has the latest rows, with the items that are leaving woven in.
 pub fn Stage.merged(self, latest: Outline<K, V>, timing: Timing, now: Duration) -> Stage<K, V> {
-  proved require is_forest(latest.rows)
+  proved require @is_nested() and is_forest(latest.rows)
 
-  claim result.parents_wait()
+  claim never panics
+  claim result.is_nested() and result.parents_wait()
   claim result.shows(latest)
   claim every key: K {
     result.entries.has(key) == (@entries.has(key) or latest.values.has(key))
@@ -26,7 +27,7 @@ pub fn Stage.merged(self, latest: Outline<K, V>, timing: Timing, now: Duration) 
   claim every key, entry in result.entries { @leads_to(key, entry, latest, timing, now) }
 
   previous = @entries.map((key, entry) => Previous {
-    parent: entry.parent.map(parent => @entries.position(parent) else panic("a parent is drawn")),
+    parent: entry.parent.map(parent => @entries.position(parent) else never),
     row: latest.values.position(key),
   })
 
@@ -44,8 +45,15 @@ pub fn Stage.merged(self, latest: Outline<K, V>, timing: Timing, now: Duration) 
     }
 
     invariant next.is_nested()
+    invariant every _, entry in next.entries { entry.depth < at }
     invariant every key, entry in next.entries {
       entry.motion.is_exit == not latest.values.has(key)
+    }
+
+    prove weave.follows_parent(previous, latest.rows, sources, at)
+    prove @key_of(source, latest) is some(key) and not next.entries.has(key)
+    prove if weave.parent_of(previous, latest.rows, source) is some(parent) {
+      @key_of(parent, latest) is some(key) and next.entries.has(key)
     }
 
     match source {
@@ -110,7 +118,8 @@ fn Stage.push(edit self, take key: K, take value: V, take parent: K?, motion: Mo
 fn Stage.hold_parents(edit self) {
   proved require @is_nested()
 
-  claim @parents_wait()
+  claim never panics
+  claim @is_nested() and @parents_wait()
   claim @only_delays(old self)
 
   for position in reverse 0..@entries.size {
@@ -126,7 +135,7 @@ fn Stage.hold_parents(edit self) {
 
 // Removes the items whose exits have finished, and returns them.
 pub fn Stage.remove_finished(edit self, now: Duration) -> List<Exit<K, V>> {
-  proved require @parents_wait()
+  proved require @is_nested() and @parents_wait()
 
   // Each item is either reported once and removed, or left as it was.
   claim every key: K {
@@ -135,7 +144,7 @@ pub fn Stage.remove_finished(edit self, now: Duration) -> List<Exit<K, V>> {
 
   claim @keeps(old self, now)
   claim every exit in result { (old self).reports(exit) }
-  claim @parents_wait()
+  claim @is_nested() and @parents_wait()
   claim every key, child in old @entries {
     if child.parent is some(parent) { is_reported_first(result, key, parent) }
   }
@@ -324,18 +333,20 @@ proof fn children_sort_first<K: Key + Copy + Owned, V: Copy + Owned>(
   claim is_reported_first(exits, key, parent)
 }
 
-// These describe a stage that's partway through being merged.
-
 // Each parent comes before its children, and if it's leaving, then so are they.
-spec fn Stage.is_nested(self) -> Bool {
+pub spec fn Stage.is_nested(self) -> Bool {
   every at in 0..@entries.size {
     if @entries.value_at(at).parent is some(key) {
       @entries.position(key) is some(above)
         and above < at
         and can_contain(@entries.value_at(above), @entries.value_at(at))
+    } else {
+      @entries.value_at(at).depth == 0
     }
   }
 }
+
+// These describe a stage that's partway through being merged.
 
 spec fn Stage.key_of(self, source: weave.Source, latest: Outline<K, V>) -> K? {
   match source {

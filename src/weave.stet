@@ -4,7 +4,9 @@
 // before it as did before, and an arrival goes after it. It doesn't follow a neighbor, since a
 // neighbor that moved would drag it across the list.
 
-import ./outline { Row }
+part weave_proofs
+
+import ./outline { Row, depth_under, is_forest, is_under_parent }
 
 // An item that was drawn before. `parent` is an earlier position in that same order, and `row` is
 // the item's position in the new rows, or none if it's leaving.
@@ -21,15 +23,31 @@ data Departure { position: Size, slot: Slot }
 
 // Returns the new drawing order.
 pub fn order(previous: [Previous], rows: [Row]) -> List<Source> {
+  proved require is_forest(rows) and is_matched(previous, rows)
+
+  claim never panics
+  claim terminates
   claim every source in result {
     if source is :leaving(position) { position < previous.size and previous[position].row is none }
   }
 
   claim every at, item in previous { item.row is not none or result.has(:leaving(at)) }
   claim has_rows_in_order(result, rows.size)
+  claim every at in 0..result.size {
+    every before in 0..at { result[before] != result[at] }
+  }
 
+  claim every at in 0..result.size { follows_parent(previous, rows, result, at) }
+
+  planned = slots(previous, rows)
   var departures = List<Departure>()
-  for position, slot in slots(previous, rows) {
+  for position, slot in planned {
+    invariant every at, departure in departures {
+      departure.position < position
+        and planned[departure.position] == departure.slot
+        and every before in 0..at { departures[before].position < departure.position }
+    }
+
     invariant every at in 0..position {
       previous[at].row is not none or any departure in departures { departure.position == at }
     }
@@ -40,20 +58,40 @@ pub fn order(previous: [Previous], rows: [Row]) -> List<Source> {
   // Several subtrees may end at one gap, and the deepest has to be finished first. The sort is
   // stable, so each leaving subtree stays in one piece.
   departures.sort_by(departure => (departure.slot.gap, -departure.slot.depth))
-  interleave(departures, rows.size)
+  sources = interleave(departures, rows.size, proof_only(planned))
+  prove every at in 0..sources.size { follows_parent(previous, rows, sources, at) } by {
+    parent_is_first(previous, rows, planned, sources, at)
+  }
+
+  sources
 }
 
 // Returns the slot of each previous item, or none if it isn't leaving.
 fn slots(previous: [Previous], rows: [Row]) -> List<Slot?> {
+  proved require is_forest(rows) and is_matched(previous, rows)
+
+  claim never panics
+  claim terminates
   claim result.size == previous.size
-  claim every at, slot in result { (slot is none) == (previous[at].row is not none) }
+  claim every at in 0..result.size { has_slot(previous, rows, result, at) }
 
   is_survivor = survivors(previous, rows)
 
   // For each set of siblings, the gap after the survivors that have been passed so far.
   var gaps = List.filled_by(rows.size + 1, first => first)
   var found = List<Slot?>()
+  proof none_is_missed(previous, rows, is_survivor)
   for item in previous {
+    invariant gaps.size == rows.size + 1
+    invariant every first, gap in gaps { is_gap_under(rows, first - 1, gap) }
+    invariant every first, gap in gaps {
+      previous_survivors(previous[found.size..], rows, is_survivor, first - 1)
+        <= survivors_from(gap, rows, is_survivor, first - 1)
+    }
+
+    invariant every at in 0..found.size { has_slot(previous, rows, found, at) }
+
+    proof passes_item(previous, found.size, rows, is_survivor)
     if item.parent is some(parent) and previous[parent].row is none {
       found.push(if item.row is none { found[parent] } else { none })
       continue
@@ -67,8 +105,24 @@ fn slots(previous: [Previous], rows: [Row]) -> List<Slot?> {
     }
 
     edit gap = gaps[first_child]
+    prove is_gap_under(rows, first_child - 1, gap)
+    prove if parent_row is some(row) { is_under_parent(rows, row) }
+    prove 0 <= gap <= rows.size and depth <= rows.size
     if item.row is some(row) and is_survivor[row] {
-      while not is_survivor[gap] { gap = rows[gap].end }
+      spec ahead = survivors_from(gap, rows, is_survivor, first_child - 1)
+      prove survives_under(row, rows, is_survivor, first_child - 1)
+      prove ahead > 0
+      proof steps_over_child(gap, rows, is_survivor, first_child - 1)
+      while not is_survivor[gap] {
+        invariant 0 <= gap < rows.size and is_gap_under(rows, first_child - 1, gap)
+        invariant survivors_from(gap, rows, is_survivor, first_child - 1) == ahead
+        decreases rows.size - gap
+
+        proof steps_over_child(gap, rows, is_survivor, first_child - 1)
+        gap = rows[gap].end
+      }
+
+      proof steps_over_child(gap, rows, is_survivor, first_child - 1)
       gap = rows[gap].end
     }
 
@@ -80,8 +134,23 @@ fn slots(previous: [Previous], rows: [Row]) -> List<Slot?> {
 
 // Says which rows were drawn before, under the parent that they have now.
 fn survivors(previous: [Previous], rows: [Row]) -> List<Bool> {
+  proved require is_matched(previous, rows)
+
+  claim never panics
+  claim result.size == rows.size
+  claim every item in previous {
+    if item.row is some(row) { result[row] == was_under(previous, item, rows[row].parent) }
+  }
+
   var is_survivor = List.filled(rows.size, false)
-  for item in previous {
+  for at, item in previous {
+    invariant is_survivor.size == rows.size
+    invariant every done in 0..at {
+      if previous[done].row is some(row) {
+        is_survivor[row] == was_under(previous, previous[done], rows[row].parent)
+      }
+    }
+
     row = item.row else continue
     is_survivor[row] = match rows[row].parent {
       some(parent_row) => item.parent is some(parent) and previous[parent].row == parent_row
@@ -92,10 +161,24 @@ fn survivors(previous: [Previous], rows: [Row]) -> List<Bool> {
   is_survivor
 }
 
-// The departures are in order of their gaps.
-fn interleave(departures: [Departure], row_count: Size) -> List<Source> {
-  require every departure in departures { departure.slot.gap <= row_count }
+fn interleave(
+  departures: [Departure],
+  row_count: Size,
+  planned: ProofOnly<List<Slot?>>,
+) -> List<Source> {
+  proved require every departure in departures {
+    departure.slot.gap <= row_count
+      and departure.position < planned.size
+      and planned[departure.position] == departure.slot
+  }
 
+  proved require every at in 0..departures.size {
+    every before in 0..at {
+      precedes(planned, :leaving(departures[before].position), :leaving(departures[at].position))
+    }
+  }
+
+  claim is_in_order(planned, result)
   claim every source in result {
     if source is :leaving(position) {
       any departure in departures { departure.position == position }
@@ -106,10 +189,13 @@ fn interleave(departures: [Departure], row_count: Size) -> List<Source> {
   claim has_rows_in_order(result, row_count)
 
   var sources = List<Source>(), row = 0
-  for departure in departures {
+  for at, departure in departures {
     invariant 0 <= row <= row_count and has_rows_in_order(sources, row)
+    invariant can_go_on(planned, sources, row, departures[at..])
 
     while row < departure.slot.gap {
+      invariant can_go_on(planned, sources, row, departures[at..])
+
       sources.push(:row(row))
       row += 1
     }
@@ -117,7 +203,11 @@ fn interleave(departures: [Departure], row_count: Size) -> List<Source> {
     sources.push(:leaving(departure.position))
   }
 
-  for rest in row..row_count { sources.push(:row(rest)) }
+  for rest in row..row_count {
+    invariant can_go_on(planned, sources, rest, [])
+
+    sources.push(:row(rest))
+  }
 
   sources
 }
@@ -134,4 +224,31 @@ pub spec fn has_rows_in_order(sources: [Source], count: Int) -> Bool {
         }
       }
     }
+}
+
+// Each item comes after its parent, and no two have the same row.
+pub spec fn is_matched(previous: [Previous], rows: [Row]) -> Bool {
+  every at, item in previous {
+    (item.parent else -1) < at
+      and if item.row is some(row) {
+        row < rows.size and every before in 0..at { previous[before].row != row }
+      }
+  }
+}
+
+// If the source at `at` has a parent, then that's drawn before it.
+pub spec fn follows_parent(previous: [Previous], rows: [Row], sources: [Source], at: Int) -> Bool {
+  source = sources.get(at) else return false
+  parent = parent_of(previous, rows, source) else return true
+  any before in 0..at { sources[before] == parent }
+}
+
+pub spec fn parent_of(previous: [Previous], rows: [Row], source: Source) -> Source? {
+  match source {
+    :row(row) => Source.row(try rows.get(row)?.parent)
+    :leaving(position) => {
+      parent = try previous.get(position)?.parent
+      if previous.get(parent)?.row is some(row) { Source.row(row) } else { Source.leaving(parent) }
+    }
+  }
 }
