@@ -71,6 +71,8 @@ pub fn Presence.new(timing: Timing = Timing {}) -> Presence<K, V> {
 // nothing.
 pub fn Presence.update(edit self, values: [V], key_of: fn(V) -> K, now: Duration) -> Frame<K, V>
     fails DuplicateKey {
+  claim never panics
+  claim terminates
   claim fails == any i in 0..values.size {
     any j in 0..i { key_of(values[i]) == key_of(values[j]) }
   }
@@ -111,6 +113,8 @@ pub fn Presence.update_tree(edit self, roots: [Node<K, V>], now: Duration) -> Fr
     fails DuplicateKey {
   spec places = flattened(roots, none, 0)
 
+  claim never panics
+  claim terminates
   claim fails == has_key_twice(places)
   claim if fails { identical(self, old self) } else { has_distinct_keys(result.items) }
 
@@ -143,6 +147,8 @@ pub fn Presence.update_tree(edit self, roots: [Node<K, V>], now: Duration) -> Fr
 
 // Moves on to `now`, with the same data.
 pub fn Presence.advance(edit self, now: Duration) -> Frame<K, V> {
+  claim never panics
+  claim terminates
   claim @now == max(old @now, now)
   claim has_distinct_keys(result.items)
     and @stage.is_drawn_as(result.items, @now)
