@@ -77,7 +77,7 @@ pub fn Presence.update(edit self, values: [V], key_of: fn(V) -> K, now: Duration
     any j in 0..i { key_of(values[i]) == key_of(values[j]) }
   }
 
-  claim if fails { identical(self, old self) } else { has_distinct_keys(result.items) }
+  claim if fails { identical(self, old self) } else { is_drawable(result.items) }
 
   // The present items are just these values, in this order and all at the top.
   claim if succeeds {
@@ -116,7 +116,7 @@ pub fn Presence.update_tree(edit self, roots: [Node<K, V>], now: Duration) -> Fr
   claim never panics
   claim terminates
   claim fails == has_key_twice(places)
-  claim if fails { identical(self, old self) } else { has_distinct_keys(result.items) }
+  claim if fails { identical(self, old self) } else { is_drawable(result.items) }
 
   // The present items are just the tree's nodes, in its order and under its parents.
   claim if succeeds {
@@ -150,7 +150,7 @@ pub fn Presence.advance(edit self, now: Duration) -> Frame<K, V> {
   claim never panics
   claim terminates
   claim @now == max(old @now, now)
-  claim has_distinct_keys(result.items)
+  claim is_drawable(result.items)
     and @stage.is_drawn_as(result.items, @now)
     and @stage.keeps(old @stage, @now)
   claim every key: K {
@@ -173,7 +173,7 @@ fn Presence.show(edit self, latest: Outline<K, V>, now: Duration) -> Frame<K, V>
   proved require is_forest(latest.rows)
 
   claim @now == max(old @now, now)
-  claim has_distinct_keys(result.items)
+  claim is_drawable(result.items)
     and @stage.is_drawn_as(result.items, @now)
     and @stage.shows(latest)
   claim every i in 0..latest.values.size {
@@ -227,12 +227,34 @@ fn Presence.show(edit self, latest: Outline<K, V>, now: Duration) -> Frame<K, V>
 }
 
 fn Presence.frame(self, take exits: List<Exit<K, V>>) -> Frame<K, V> {
+  claim is_drawable(result.items) and @stage.is_drawn_as(result.items, @now)
+  claim identical(result.exits, old exits)
+
   items = @stage.items_at(@now)
   is_animating = items.any(item => item.phase != :shown)
   Frame { items, exits, is_animating }
 }
 
 // The claims above are written in these terms.
+
+spec fn is_drawable<K: Key, V>(items: [Item<K, V>]) -> Bool {
+  has_distinct_keys(items) and is_indented_by_parents(items)
+}
+
+// An item's parent is the nearest shallower item before it, and is one level up.
+spec fn is_indented_by_parents<K: Key, V>(items: [Item<K, V>]) -> Bool {
+  every at, item in items {
+    if item.parent is some(parent) {
+      any above in 0..at {
+        items[above].key == parent
+          and items[above].depth + 1 == item.depth
+          and every between in above + 1..at { items[between].depth >= item.depth }
+      }
+    } else {
+      item.depth == 0
+    }
+  }
+}
 
 spec fn has_distinct_keys<K: Key, V>(items: [Item<K, V>]) -> Bool {
   every i in 0..items.size {

@@ -1,10 +1,12 @@
 // The items that are being drawn, each with its motion, and how new data and time change them.
 
+part stage_proofs
+
 import ../presence { Exit, Item, Timing }
 import ./motion { Motion }
-import ./outline { Outline, is_forest }
+import ./outline { Outline, is_forest, is_under_parent }
 import ./stagger { Stagger }
-import ./weave { Previous }
+import ./weave { Previous, Source }
 
 pub data Entry<K: Owned, V: Owned> { value: V, parent: K?, depth: Size, motion: Motion }
 
@@ -26,40 +28,67 @@ pub fn Stage.merged(self, latest: Outline<K, V>, timing: Timing, now: Duration) 
 
   claim every key, entry in result.entries { @leads_to(key, entry, latest, timing, now) }
 
-  previous = @entries.map((key, entry) => Previous {
-    parent: entry.parent.map(parent => @entries.position(parent) else never),
+  previous = @matched(latest)
+  proof can_weave(self, latest, previous)
+  sources = weave.order(previous, latest.rows)
+  var next = @arranged(latest, previous, sources, timing, now)
+  proof {
+    comes_out_nested(self, latest, previous, sources, next)
+    comes_out_whole(self, latest, previous, sources, next)
+  }
+
+  spec unheld = next
+  next.hold_parents()
+  proof delays_move_nothing(unheld, next, latest)
+  next
+}
+
+// Finds each item's parent on this stage, and its row in the latest data.
+fn Stage.matched(self, latest: Outline<K, V>) -> List<Previous> {
+  proved require @is_nested()
+
+  claim never panics
+  claim @is_matched_as(result, latest)
+
+  @entries.map((key, entry) => Previous {
+    parent: if entry.parent is some(parent) { @entries.position(parent) else never } else { none },
     row: latest.values.position(key),
   })
+}
+
+// Returns a stage that has these sources, on which no parent waits for its children yet.
+fn Stage.arranged(
+  self,
+  latest: Outline<K, V>,
+  previous: [Previous],
+  sources: [Source],
+  timing: Timing,
+  now: Duration,
+) -> Stage<K, V> {
+  proved require @is_woven_as(sources, previous, latest)
+
+  claim never panics
+  claim @is_arranged_as(result, sources, previous, latest)
+  claim every key, entry in result.entries { @leads_to(key, entry, latest, timing, now) }
 
   var arrivals = Stagger(now, timing.enter_stagger, timing.max_delay)
   var departures = Stagger(now, timing.exit_stagger, timing.max_delay)
   var next = Stage<K, V>.new()
-  sources = weave.order(previous, latest.rows)
   for at, source in sources {
-    invariant next.entries.size == at
-    invariant every done in 0..at { next.entries.key_at(done) == @key_of(sources[done], latest) }
+    invariant @is_arranged_as(next, sources[..at], previous, latest)
     invariant arrivals.is_from(now) and departures.is_from(now)
     invariant every key, entry in next.entries { @leads_to(key, entry, latest, timing, now) }
-    invariant every key, entry in next.entries {
-      if latest.values.position(key) is some(row) { is_placed_as(entry, latest, row) }
-    }
 
-    invariant next.is_nested()
-    invariant every _, entry in next.entries { entry.depth < at }
-    invariant every key, entry in next.entries {
-      entry.motion.is_exit == not latest.values.has(key)
-    }
-
-    prove weave.follows_parent(previous, latest.rows, sources, at)
-    prove @key_of(source, latest) is some(key) and not next.entries.has(key)
-    prove if weave.parent_of(previous, latest.rows, source) is some(parent) {
-      @key_of(parent, latest) is some(key) and next.entries.has(key)
-    }
-
+    proof can_come_next(self, latest, previous, sources, next, at)
     match source {
       :row(row) => {
         key = latest.values.key_at(row)
-        parent = latest.rows[row].parent.map(above => latest.values.key_at(above))
+        parent = if latest.rows[row].parent is some(above) {
+          latest.values.key_at(above)
+        } else {
+          none
+        }
+
         entrance = match @entries.get(key) {
           some(entry) => entry.motion.toward_shown(now, timing.enter)
           none => {
@@ -79,7 +108,6 @@ pub fn Stage.merged(self, latest: Outline<K, V>, timing: Timing, now: Duration) 
     }
   }
 
-  next.hold_parents()
   next
 }
 
@@ -167,6 +195,8 @@ pub fn Stage.remove_finished(edit self, now: Duration) -> List<Exit<K, V>> {
     @entries.retain((_, entry) => not entry.motion.has_left(now))
   }
 
+  proof stays_nested(old self, self, now)
+
   // A parent whose own exit takes no time finishes together with its last child.
   exits.sort_by(exit => (exit.at, -exit.depth))
   prove every key, child in old @entries {
@@ -199,6 +229,7 @@ pub spec fn Stage.is_drawn_as(self, items: [Item<K, V>], now: Duration) -> Bool 
     item.key == @entries.key_at(at)
       and identical(item.value, @entries.value_at(at).value)
       and item.parent == @entries.value_at(at).parent
+      and item.depth == @entries.value_at(at).depth
       and item.phase.is_present == not @entries.value_at(at).motion.is_exit
       and identical(item.progress, F64(@entries.value_at(at).motion.level_at(now)) / 1e6)
   }
@@ -310,64 +341,18 @@ spec fn can_contain<K: Owned, V: Owned>(parent: Entry<K, V>, child: Entry<K, V>)
   child.depth == parent.depth + 1 and (child.motion.is_exit or not parent.motion.is_exit)
 }
 
-// A child has finished whenever its parent has, no later and at a greater depth.
-proof fn children_sort_first<K: Key + Copy + Owned, V: Copy + Owned>(
-  stage: Stage<K, V>,
-  exits: [Exit<K, V>],
-  key: K,
-  parent: K,
-  now: Duration,
-) {
-  require stage.entries.get(key) is some(child)
-    and child.parent == parent
-    and stage.is_awaited(child)
-  require times_reported(exits, key) == if stage.has_left(key, now) { 1 } else { 0 }
-  require times_reported(exits, parent) == if stage.has_left(parent, now) { 1 } else { 0 }
-  require every exit in exits { stage.reports(exit) }
-  require every at, later in exits {
-    every earlier in exits[..at] {
-      earlier.at < later.at or (earlier.at == later.at and earlier.depth >= later.depth)
-    }
-  }
-
-  claim is_reported_first(exits, key, parent)
-}
-
-// Each parent comes before its children, and if it's leaving, then so are they.
+// Each parent comes just before its descendants, and if it's leaving, then so are they.
 pub spec fn Stage.is_nested(self) -> Bool {
-  every at in 0..@entries.size {
-    if @entries.value_at(at).parent is some(key) {
-      @entries.position(key) is some(above)
-        and above < at
-        and can_contain(@entries.value_at(above), @entries.value_at(at))
-    } else {
-      @entries.value_at(at).depth == 0
-    }
-  }
+  every at in 0..@entries.size { @is_nested_at(at) }
 }
 
-// These describe a stage that's partway through being merged.
+spec fn Stage.is_nested_at(self, at: Int) -> Bool {
+  require 0 <= at < @entries.size
 
-spec fn Stage.key_of(self, source: weave.Source, latest: Outline<K, V>) -> K? {
-  match source {
-    :row(row) => if row < latest.values.size { latest.values.key_at(row) } else { none }
-    :leaving(position) => if position < @entries.size { @entries.key_at(position) } else { none }
-  }
-}
-
-// The two stages are the same, except that some exits start later on this one.
-spec fn Stage.only_delays(self, before: Stage<K, V>) -> Bool {
-  @entries.size == before.entries.size and every at in 0..@entries.size {
-    @entries.key_at(at) == before.entries.key_at(at)
-      and is_delayed(@entries.value_at(at), before.entries.value_at(at))
-  }
-}
-
-spec fn is_delayed<K: Owned, V: Owned>(entry: Entry<K, V>, before: Entry<K, V>) -> Bool {
-  identical(entry, Entry {
-    ..before,
-    motion: Motion { ..before.motion, start: entry.motion.start },
-  })
-    and (entry.motion.start == before.motion.start
-      or (before.motion.is_exit and entry.motion.start > before.motion.start))
+  entry = @entries.value_at(at)
+  key = entry.parent else return entry.depth == 0
+  @entries.position(key) is some(above)
+    and above < at
+    and can_contain(@entries.value_at(above), entry)
+    and every between in above + 1..at { @entries.value_at(between).depth >= entry.depth }
 }

@@ -27,17 +27,7 @@ pub fn order(previous: [Previous], rows: [Row]) -> List<Source> {
 
   claim never panics
   claim terminates
-  claim every source in result {
-    if source is :leaving(position) { position < previous.size and previous[position].row is none }
-  }
-
-  claim every at, item in previous { item.row is not none or result.has(:leaving(at)) }
-  claim has_rows_in_order(result, rows.size)
-  claim every at in 0..result.size {
-    every before in 0..at { result[before] != result[at] }
-  }
-
-  claim every at in 0..result.size { follows_parent(previous, rows, result, at) }
+  claim is_drawing_order(previous, rows, result)
 
   planned = slots(previous, rows)
   var departures = List<Departure>()
@@ -212,6 +202,29 @@ fn interleave(
   sources
 }
 
+// The sources are just the rows and the leaving items, each once, with the rows in order and each
+// subtree in one piece.
+pub spec fn is_drawing_order(previous: [Previous], rows: [Row], sources: [Source]) -> Bool {
+  has_every_item(previous, rows, sources)
+    and (every at in 0..sources.size {
+      every before in 0..at { sources[before] != sources[at] }
+    })
+    and every at in 0..sources.size { follows_parent(previous, rows, sources, at) }
+}
+
+spec fn has_every_item(previous: [Previous], rows: [Row], sources: [Source]) -> Bool {
+  has_rows_in_order(sources, rows.size)
+    and (every at, item in previous { item.row is not none or sources.has(:leaving(at)) })
+    and every source in sources { is_drawn(previous, rows, source) }
+}
+
+spec fn is_drawn(previous: [Previous], rows: [Row], source: Source) -> Bool {
+  match source {
+    :row(row) => row < rows.size
+    :leaving(position) => position < previous.size and previous[position].row is none
+  }
+}
+
 // The sources have each of the first `count` rows, in order, and no others.
 pub spec fn has_rows_in_order(sources: [Source], count: Int) -> Bool {
   (every row in 0..count {
@@ -226,21 +239,27 @@ pub spec fn has_rows_in_order(sources: [Source], count: Int) -> Bool {
     }
 }
 
-// Each item comes after its parent, and no two have the same row.
+// Each item comes after its parent, with only that parent's descendants between them, and no two
+// have the same row.
 pub spec fn is_matched(previous: [Previous], rows: [Row]) -> Bool {
   every at, item in previous {
-    (item.parent else -1) < at
+    item.above() < at
+      and (every between in item.above() + 1..at { previous[between].above() >= item.above() })
       and if item.row is some(row) {
         row < rows.size and every before in 0..at { previous[before].row != row }
       }
   }
 }
 
-// If the source at `at` has a parent, then that's drawn before it.
+// If the source at `at` has a parent, then that's drawn before it, with nothing shallower between.
 pub spec fn follows_parent(previous: [Previous], rows: [Row], sources: [Source], at: Int) -> Bool {
   source = sources.get(at) else return false
   parent = parent_of(previous, rows, source) else return true
-  any before in 0..at { sources[before] == parent }
+  any above in 0..at {
+    sources[above] == parent and every between in above + 1..at {
+      depth_of(previous, rows, sources[between]) >= depth_of(previous, rows, source)
+    }
+  }
 }
 
 pub spec fn parent_of(previous: [Previous], rows: [Row], source: Source) -> Source? {
@@ -252,3 +271,24 @@ pub spec fn parent_of(previous: [Previous], rows: [Row], source: Source) -> Sour
     }
   }
 }
+
+pub spec fn depth_of(previous: [Previous], rows: [Row], source: Source) -> Int {
+  match source {
+    :row(row) => rows.get(row)?.depth else 0
+    :leaving(position) => leaving_depth(previous, rows, position)
+  }
+}
+
+spec fn leaving_depth(previous: [Previous], rows: [Row], position: Size) -> Int {
+  decreases position
+
+  parent = previous.get(position)?.parent else return 0
+  if parent >= position { return 0 }
+  if previous[parent].row is some(row) {
+    depth_under(rows, row)
+  } else {
+    leaving_depth(previous, rows, parent) + 1
+  }
+}
+
+spec fn Previous.above(self) -> Int { @parent else -1 }

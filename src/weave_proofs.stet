@@ -162,20 +162,18 @@ spec fn can_go_on(planned: [Slot?], sources: [Source], next_row: Int, rest: [Dep
     }
 }
 
-// Whether the sources are just the rows and the leaving items, in the order of their slots.
-spec fn is_woven(previous: [Previous], rows: [Row], planned: [Slot?], sources: [Source]) -> Bool {
+spec fn is_planned(previous: [Previous], rows: [Row], planned: [Slot?]) -> Bool {
   is_forest(rows)
     and is_matched(previous, rows)
     and planned.size == previous.size
-    and (every at in 0..planned.size { has_slot(previous, rows, planned, at) })
+    and every at in 0..planned.size { has_slot(previous, rows, planned, at) }
+}
+
+// Whether the sources are just the rows and the leaving items, in the order of their slots.
+spec fn is_woven(previous: [Previous], rows: [Row], planned: [Slot?], sources: [Source]) -> Bool {
+  is_planned(previous, rows, planned)
     and is_in_order(planned, sources)
-    and has_rows_in_order(sources, rows.size)
-    and (every at, item in previous { item.row is not none or sources.has(:leaving(at)) })
-    and every source in sources {
-      if source is :leaving(position) {
-        position < previous.size and previous[position].row is none
-      }
-    }
+    and has_every_item(previous, rows, sources)
 }
 
 proof fn parent_is_first(
@@ -194,5 +192,128 @@ proof fn parent_is_first(
     prove if sources[at] is :row(row) { is_under_parent(rows, row) }
     prove precedes(planned, parent, sources[at])
     prove sources.has(parent)
+    prove every between in sources {
+      if precedes(planned, parent, between) and precedes(planned, between, sources[at]) {
+        depth_of(previous, rows, between) >= depth_of(previous, rows, sources[at])
+      }
+    } by {
+      splits_no_family(previous, rows, planned, parent, between, sources[at])
+    }
+  }
+}
+
+// Whatever comes between a parent and its child is at least as deep as that child.
+proof fn splits_no_family(
+  previous: [Previous],
+  rows: [Row],
+  planned: [Slot?],
+  parent: Source,
+  between: Source,
+  child: Source,
+) {
+  require is_planned(previous, rows, planned)
+  require is_drawn(previous, rows, between) and is_drawn(previous, rows, child)
+  require parent_of(previous, rows, child) == parent
+  require precedes(planned, parent, between) and precedes(planned, between, child)
+
+  claim depth_of(previous, rows, between) >= depth_of(previous, rows, child)
+
+  if between is :leaving(position) { fits_its_gap(previous, rows, planned, position) }
+  if child is :row(row) {
+    prove is_under_parent(rows, row)
+    descendants_are_deeper(rows, rows[row].parent, row)
+  }
+
+  if child is :leaving(position) {
+    prove has_slot(previous, rows, planned, position)
+    if parent is :row(row) {
+      descendants_are_deeper(rows, row, slot_at(planned, position).gap)
+    }
+
+    if parent is :leaving(top) and between is :leaving(inner) {
+      stays_inside(previous, rows, planned, top, inner)
+    }
+  }
+}
+
+proof fn descendants_are_deeper(rows: [Row], parent: Size?, end: Int) {
+  above = parent else -1
+
+  require is_forest(rows) and above < end <= rows.size
+  require every inside in above + 1..end { rows[inside].above() >= above }
+  decreases end
+
+  claim every inside in above + 1..end { rows[inside].depth >= depth_under(rows, parent) }
+
+  if end > above + 1 {
+    descendants_are_deeper(rows, parent, end - 1)
+    prove is_under_parent(rows, end - 1)
+  }
+}
+
+// A leaving item is at least as deep as its slot, which is at least as deep as the row after it.
+proof fn fits_its_gap(previous: [Previous], rows: [Row], planned: [Slot?], position: Size) {
+  slot = slot_at(planned, position)
+
+  require is_planned(previous, rows, planned) and is_drawn(previous, rows, :leaving(position))
+  decreases position
+
+  claim leaving_depth(previous, rows, position) >= slot.depth
+  claim if slot.gap < rows.size { slot.depth >= rows[slot.gap].depth }
+
+  prove has_slot(previous, rows, planned, position)
+  if previous[position].parent is some(parent) and previous[parent].row is none {
+    fits_its_gap(previous, rows, planned, parent)
+  } else if slot.gap < rows.size {
+    prove is_under_parent(rows, slot.gap)
+    descendants_are_deeper(rows, rows[slot.gap].parent, slot.gap)
+  }
+}
+
+// An item that was inside a leaving subtree, and shares its slot, is still inside it.
+proof fn stays_inside(previous: [Previous], rows: [Row], planned: [Slot?], top: Size, inner: Size) {
+  require is_planned(previous, rows, planned)
+  require is_drawn(previous, rows, :leaving(top)) and is_drawn(previous, rows, :leaving(inner))
+  require top < inner and slot_at(planned, top) == slot_at(planned, inner)
+  require every inside in top + 1..=inner { previous[inside].above() >= top }
+  decreases inner
+
+  claim leaving_depth(previous, rows, inner) > leaving_depth(previous, rows, top)
+
+  prove has_slot(previous, rows, planned, inner)
+
+  if previous[inner].parent is some(parent) and parent > top {
+    if previous[parent].row is some(row) {
+      is_not_under_later(previous, rows, planned, top, parent, row)
+    } else {
+      stays_inside(previous, rows, planned, top, parent)
+    }
+  }
+}
+
+// A leaving item's slot isn't among the children of an item that was drawn after it.
+proof fn is_not_under_later(
+  previous: [Previous],
+  rows: [Row],
+  planned: [Slot?],
+  position: Size,
+  later: Size,
+  row: Size,
+) {
+  slot = slot_at(planned, position)
+
+  require is_planned(previous, rows, planned) and is_drawn(previous, rows, :leaving(position))
+  require position < later < previous.size and previous[later].row == row
+  require is_gap_under(rows, row, slot.gap)
+  decreases position
+
+  claim slot.depth != depth_under(rows, row)
+
+  prove has_slot(previous, rows, planned, position)
+  if previous[position].parent is some(parent) and previous[parent].row is none {
+    is_not_under_later(previous, rows, planned, parent, later, row)
+  } else {
+    descendants_are_deeper(rows, row, slot.gap)
+    descendants_are_deeper(rows, parent_row_of(previous, previous[position]), slot.gap)
   }
 }

@@ -1,0 +1,227 @@
+// Why merging and removing keep a stage's rules.
+
+part of stage
+
+// These describe a stage that's partway through being merged.
+
+spec fn Stage.key_of(self, source: Source, latest: Outline<K, V>) -> K? {
+  match source {
+    :row(row) => if row < latest.values.size { latest.values.key_at(row) } else { none }
+    :leaving(position) => if position < @entries.size { @entries.key_at(position) } else { none }
+  }
+}
+
+// The two stages are the same, except that some exits start later on this one.
+spec fn Stage.only_delays(self, before: Stage<K, V>) -> Bool {
+  @entries.size == before.entries.size and every at in 0..@entries.size {
+    @entries.key_at(at) == before.entries.key_at(at)
+      and is_delayed(@entries.value_at(at), before.entries.value_at(at))
+  }
+}
+
+spec fn is_delayed<K: Owned, V: Owned>(entry: Entry<K, V>, before: Entry<K, V>) -> Bool {
+  identical(entry, Entry {
+    ..before,
+    motion: Motion { ..before.motion, start: entry.motion.start },
+  })
+    and (entry.motion.start == before.motion.start
+      or (before.motion.is_exit and entry.motion.start > before.motion.start))
+}
+
+spec fn Stage.is_matched_as(self, previous: [Previous], latest: Outline<K, V>) -> Bool {
+  previous.size == @entries.size and every at, item in previous {
+    item.row == latest.values.position(@entries.key_at(at)) and match @entries.value_at(at).parent {
+      some(parent) => item.parent == @entries.position(parent)
+      none => item.parent is none
+    }
+  }
+}
+
+spec fn Stage.is_woven_as(
+  self,
+  sources: [Source],
+  previous: [Previous],
+  latest: Outline<K, V>,
+) -> Bool {
+  opaque
+
+  @is_nested()
+    and is_forest(latest.rows)
+    and @is_matched_as(previous, latest)
+    and weave.is_drawing_order(previous, latest.rows, sources)
+}
+
+// Whether `next` has an entry for each source, with the parent and the depth that weaving gave it.
+spec fn Stage.is_arranged_as(
+  self,
+  next: Stage<K, V>,
+  sources: [Source],
+  previous: [Previous],
+  latest: Outline<K, V>,
+) -> Bool {
+  next.entries.size == sources.size and every at, source in sources {
+    next.entries.key_at(at) == @key_of(source, latest)
+      and next.entries.value_at(at).parent == @parent_key_of(source, previous, latest)
+      and next.entries.value_at(at).depth == weave.depth_of(previous, latest.rows, source)
+      and next.entries.value_at(at).depth <= at
+      and next.entries.value_at(at).motion.is_exit == (source is :leaving(_))
+  }
+}
+
+spec fn Stage.parent_key_of(
+  self,
+  source: Source,
+  previous: [Previous],
+  latest: Outline<K, V>,
+) -> K? {
+  @key_of(try weave.parent_of(previous, latest.rows, source), latest)
+}
+
+proof fn can_weave<K: Key + Copy + Owned, V: Copy + Owned>(
+  stage: Stage<K, V>,
+  latest: Outline<K, V>,
+  previous: [Previous],
+) {
+  require stage.is_nested() and stage.is_matched_as(previous, latest)
+
+  claim weave.is_matched(previous, latest.rows)
+}
+
+// The next source isn't on the new stage yet, and its parent is.
+proof fn can_come_next<K: Key + Copy + Owned, V: Copy + Owned>(
+  stage: Stage<K, V>,
+  latest: Outline<K, V>,
+  previous: [Previous],
+  sources: [Source],
+  next: Stage<K, V>,
+  at: Size,
+) {
+  require stage.is_woven_as(sources, previous, latest) and at < sources.size
+  require stage.is_arranged_as(next, sources[..at], previous, latest)
+
+  source = sources[at]
+  parent = stage.parent_key_of(source, previous, latest)
+  depth = weave.depth_of(previous, latest.rows, source)
+
+  claim stage.key_of(source, latest) is some(key) and not next.entries.has(key)
+  claim match parent {
+    some(key) => next.entries.get(key) is some(entry) and depth == entry.depth + 1 and depth <= at
+    none => depth == 0
+  }
+
+  claim match source {
+    :row(row) => row < latest.rows.size and latest.rows[row].above() < row
+    :leaving(position) => position < stage.entries.size
+      and parent == stage.entries.value_at(position).parent
+      and not latest.values.has(stage.entries.key_at(position))
+  }
+
+  unfold stage.is_woven_as(sources, previous, latest)
+  is_one_deeper(stage, latest, previous, sources, at)
+  prove weave.follows_parent(previous, latest.rows, sources, at)
+}
+
+proof fn is_one_deeper<K: Key + Copy + Owned, V: Copy + Owned>(
+  stage: Stage<K, V>,
+  latest: Outline<K, V>,
+  previous: [Previous],
+  sources: [Source],
+  at: Size,
+) {
+  require stage.is_woven_as(sources, previous, latest) and at < sources.size
+
+  claim weave.depth_of(previous, latest.rows, sources[at])
+    == match weave.parent_of(previous, latest.rows, sources[at]) {
+      some(parent) => weave.depth_of(previous, latest.rows, parent) + 1
+      none => 0
+    }
+
+  unfold stage.is_woven_as(sources, previous, latest)
+  prove if sources[at] is :row(row) { is_under_parent(latest.rows, row) }
+}
+
+proof fn comes_out_nested<K: Key + Copy + Owned, V: Copy + Owned>(
+  stage: Stage<K, V>,
+  latest: Outline<K, V>,
+  previous: [Previous],
+  sources: [Source],
+  next: Stage<K, V>,
+) {
+  require stage.is_woven_as(sources, previous, latest)
+  require stage.is_arranged_as(next, sources, previous, latest)
+
+  claim next.is_nested()
+
+  unfold stage.is_woven_as(sources, previous, latest)
+  prove every at in 0..sources.size { next.is_nested_at(at) } by {
+    is_one_deeper(stage, latest, previous, sources, at)
+    prove weave.follows_parent(previous, latest.rows, sources, at)
+  }
+}
+
+proof fn comes_out_whole<K: Key + Copy + Owned, V: Copy + Owned>(
+  stage: Stage<K, V>,
+  latest: Outline<K, V>,
+  previous: [Previous],
+  sources: [Source],
+  next: Stage<K, V>,
+) {
+  require stage.is_woven_as(sources, previous, latest)
+  require stage.is_arranged_as(next, sources, previous, latest)
+  require every key, entry in next.entries {
+    if latest.values.get(key) is some(value) { identical(entry.value, value) }
+  }
+
+  claim next.shows(latest)
+  claim every key: K {
+    next.entries.has(key) == (stage.entries.has(key) or latest.values.has(key))
+  }
+
+  unfold stage.is_woven_as(sources, previous, latest)
+}
+
+proof fn delays_move_nothing<K: Key + Copy + Owned, V: Copy + Owned>(
+  before: Stage<K, V>,
+  after: Stage<K, V>,
+  latest: Outline<K, V>,
+) {
+  require after.only_delays(before) and before.shows(latest)
+
+  claim every key: K { after.entries.position(key) == before.entries.position(key) }
+  claim after.shows(latest)
+}
+
+// No parent is removed before its children, so what's left is still a tree.
+proof fn stays_nested<K: Key + Copy + Owned, V: Copy + Owned>(
+  before: Stage<K, V>,
+  after: Stage<K, V>,
+  now: Duration,
+) {
+  require before.is_nested() and before.parents_wait() and after.keeps(before, now)
+
+  claim after.parents_wait()
+  claim after.is_nested()
+}
+
+// A child has finished whenever its parent has, no later and at a greater depth.
+proof fn children_sort_first<K: Key + Copy + Owned, V: Copy + Owned>(
+  stage: Stage<K, V>,
+  exits: [Exit<K, V>],
+  key: K,
+  parent: K,
+  now: Duration,
+) {
+  require stage.entries.get(key) is some(child)
+    and child.parent == parent
+    and stage.is_awaited(child)
+  require times_reported(exits, key) == if stage.has_left(key, now) { 1 } else { 0 }
+  require times_reported(exits, parent) == if stage.has_left(parent, now) { 1 } else { 0 }
+  require every exit in exits { stage.reports(exit) }
+  require every at, later in exits {
+    every earlier in exits[..at] {
+      earlier.at < later.at or (earlier.at == later.at and earlier.depth >= later.depth)
+    }
+  }
+
+  claim is_reported_first(exits, key, parent)
+}
