@@ -58,7 +58,7 @@ pub type Presence<K: Key + Copy + Owned, V: Copy + Owned> {
   now: Duration,
   stage: Stage<K, V>,
 }
-  claim @stage.is_nested() and @stage.parents_wait()
+  claim @stage.is_nested() and @stage.parents_wait() and @stage.exits_take(@timing.exit)
 
 // No Duration is earlier, since the conversion stops at the end of the type's range.
 const earliest_time = Duration.from_ms(Int.min_value())
@@ -105,6 +105,8 @@ pub fn Presence.update(edit self, values: [V], key_of: fn(V) -> K, now: Duration
     }
   }
 
+  claim if succeeds { @follows(old self, result, now) }
+
   @show(Outline.of_list(values, key_of), now)
 }
 
@@ -142,6 +144,8 @@ pub fn Presence.update_tree(edit self, roots: [Node<K, V>], now: Duration) -> Fr
     }
   }
 
+  claim if succeeds { @follows(old self, result, now) }
+
   @show(Outline.of_tree(roots), now)
 }
 
@@ -149,7 +153,7 @@ pub fn Presence.update_tree(edit self, roots: [Node<K, V>], now: Duration) -> Fr
 pub fn Presence.advance(edit self, now: Duration) -> Frame<K, V> {
   claim never panics
   claim terminates
-  claim @now == max(old @now, now)
+  claim @now == max(old @now, now) and @timing == old @timing
   claim is_drawable(result.items)
     and @stage.is_drawn_as(result.items, @now)
     and @stage.keeps(old @stage, @now)
@@ -157,6 +161,7 @@ pub fn Presence.advance(edit self, now: Duration) -> Frame<K, V> {
     times_reported(result.exits, key) == if (old @stage).has_left(key, @now) { 1 } else { 0 }
   }
 
+  claim every exit in result.exits { (old @stage).reports(exit) }
   claim every key, child in (old @stage).entries {
     if child.parent is some(parent) { is_reported_first(result.exits, key, parent) }
   }
@@ -168,62 +173,22 @@ pub fn Presence.advance(edit self, now: Duration) -> Frame<K, V> {
 
 // Makes `latest` the data, for a list and a tree alike.
 fn Presence.show(edit self, latest: Outline<K, V>, now: Duration) -> Frame<K, V> {
-  spec before = old @stage
-
   proved require is_forest(latest.rows)
 
-  claim @now == max(old @now, now)
-  claim is_drawable(result.items)
-    and @stage.is_drawn_as(result.items, @now)
-    and @stage.shows(latest)
+  claim is_drawable(result.items) and @stage.shows(latest)
   claim every i in 0..latest.values.size {
     every j in 0..i {
       is_drawn_before(result.items, latest.values.key_at(j), latest.values.key_at(i))
     }
   }
 
-  // An item that's missing from the data is either still drawn or reported, and never both. One
-  // that's in the data is only reported if its exit was over before it came back.
-  claim every key: K {
-    times_reported(result.exits, key)
-      == if latest.values.has(key) {
-        if before.has_left(key, @now) { 1 } else { 0 }
-      } else {
-        if before.entries.has(key) and not @stage.entries.has(key) { 1 } else { 0 }
-      }
-  }
-
-  // An item that comes back in time turns around, and one that's leaving keeps its last value.
-  claim every key, entry in @stage.entries {
-    before.has_left(key, @now) or before.leads_to(key, entry, latest, @timing, @now)
-  }
-
-  // A child is reported before its parent, unless it's in the data, and so has moved away.
-  claim every key, child in before.entries {
-    if child.parent is some(parent) and not latest.values.has(key) {
-      is_reported_first(result.exits, key, parent)
-    }
-  }
+  claim @follows(old self, result, now)
 
   @now = max(@now, now)
-  earlier = @stage.remove_finished(@now)
-  @stage = @stage.merged(latest, @timing, @now)
-
-  // An exit that takes no time is already over.
-  instant = @stage.remove_finished(@now)
-
-  // Children come first in each list, so they still do when the two are joined.
-  prove every key, child in before.entries {
-    if child.parent is some(parent) and not latest.values.has(key) {
-      if before.has_left(key, @now) {
-        times_reported(earlier, key) == 1
-      } else {
-        is_reported_first(instant, key, parent)
-      }
-    }
-  }
-
-  @frame(earlier + instant)
+  exits = @stage.update(latest, @timing, @now)
+  frame = @frame(exits)
+  proof stage.nothing_jumps(old @stage, @stage, frame, @timing, @now)
+  frame
 }
 
 fn Presence.frame(self, take exits: List<Exit<K, V>>) -> Frame<K, V> {
@@ -236,6 +201,18 @@ fn Presence.frame(self, take exits: List<Exit<K, V>>) -> Frame<K, V> {
 }
 
 // The claims above are written in these terms.
+
+// Whether an update at `now` may turn `before` into this, and return `frame`. Nothing jumps, and
+// each removed item leaves in its own time and is then reported. src/timing_rules.stet spells that
+// out.
+spec fn Presence.follows(self, before: Presence<K, V>, frame: Frame<K, V>, now: Duration) -> Bool {
+  @now == max(before.now, now)
+    and @timing == before.timing
+    and @stage.is_drawn_as(frame.items, @now)
+    and before.stage.is_continued_by(frame.items, @timing, @now)
+    and before.stage.animates_to(@stage, frame.exits, @timing, @now)
+    and before.stage.reports_children_first(@stage, frame.exits)
+}
 
 spec fn is_drawable<K: Key, V>(items: [Item<K, V>]) -> Bool {
   has_distinct_keys(items) and is_indented_by_parents(items)

@@ -41,6 +41,12 @@ pub fn Motion.end(self) -> Duration {
   claim never panics
   claim @start <= result <= @start + @span
 
+  // The whole way takes the whole span, and a part of the way takes that part, rounded up.
+  claim if @from == (if @is_exit { full } else { 0 }) { result == @start + @span }
+  claim result
+    == @start
+      + (@span.micros() * (if @is_exit { @from } else { full - @from })).ceil_div(full) * 1us
+
   micros = (i128(@span.micros()) * @distance() + (full - 1)) / full
   @start + Int(micros) * 1us
 }
@@ -48,6 +54,15 @@ pub fn Motion.end(self) -> Duration {
 pub fn Motion.level_at(self, now: Duration) -> Level {
   claim never panics
   claim if now < @end() and now <= @start { result == @from }
+  claim if now >= @end() {
+    result == if @is_exit { 0 } else { full }
+  }
+
+  // In between, it has moved for as long as it has run, at the rate of the whole way in `span`.
+  claim if @start < now < @end() {
+    (if @is_exit { @from - result } else { result - @from })
+      == (now.micros() - @start.micros()) * full / @span.micros()
+  }
 
   // An exit is invisible from its end on, and an item that was visible stays so until then.
   claim if @is_exit and @from > 0 { (result == 0) == (now >= @end()) }

@@ -1,8 +1,8 @@
 // The items that are being drawn, each with its motion, and how new data and time change them.
 
-part stage_proofs
+part timing_rules, stage_proofs, timing_proofs
 
-import ../presence { Exit, Item, Timing }
+import ../presence { Exit, Frame, Item, Timing }
 import ./motion { Motion }
 import ./outline { Outline, is_forest, is_under_parent }
 import ./stagger { Stagger }
@@ -15,9 +15,58 @@ pub type Stage<K: Key + Copy + Owned, V: Copy + Owned> { pub readonly entries: M
 
 pub fn Stage.new() -> Stage<K, V> { Stage { entries: Map() } }
 
+// Makes `latest` the data, and returns the exits that have finished.
+pub fn Stage.update(
+  edit self,
+  latest: Outline<K, V>,
+  timing: Timing,
+  now: Duration,
+) -> List<Exit<K, V>> {
+  spec before = old self
+
+  proved require @is_nested() and @parents_wait() and @exits_take(timing.exit)
+  proved require is_forest(latest.rows)
+
+  claim never panics
+  claim @is_nested() and @parents_wait() and @exits_take(timing.exit)
+  claim @shows(latest)
+  claim before.animates_to(self, result, timing, now)
+  claim before.reports_children_first(self, result)
+
+  earlier = @remove_finished(now)
+  spec current = self
+  self = @merged(latest, timing, now)
+  spec merged = self
+
+  // An exit that takes no time is already over.
+  instant = @remove_finished(now)
+
+  proof update_keeps_time(before, current, merged, self, latest, timing, now)
+  prove every exit in instant { before.is_due(exit, timing, now) } by {
+    instant_exit_is_due(before, current, merged, self, latest, timing, now, exit)
+  }
+
+  proof none_is_put_off(before, self, timing, now, before.removals(key => @is_present(key)))
+
+  // Children come first in each list, so they still do when the two are joined.
+  prove every key, child in before.entries {
+    if child.parent is some(parent) and not latest.values.has(key) {
+      if before.has_left(key, now) {
+        times_reported(earlier, key) == 1
+      } else {
+        is_reported_first(instant, key, parent)
+      }
+    }
+  }
+
+  earlier + instant
+}
+
 // Returns a stage that has the latest rows, with the items that are leaving woven in.
-pub fn Stage.merged(self, latest: Outline<K, V>, timing: Timing, now: Duration) -> Stage<K, V> {
-  proved require @is_nested() and is_forest(latest.rows)
+fn Stage.merged(self, latest: Outline<K, V>, timing: Timing, now: Duration) -> Stage<K, V> {
+  spec removals = @removals(key => latest.values.has(key))
+
+  proved require @is_nested() and @is_current(now) and is_forest(latest.rows)
 
   claim never panics
   claim result.is_nested() and result.parents_wait()
@@ -26,7 +75,7 @@ pub fn Stage.merged(self, latest: Outline<K, V>, timing: Timing, now: Duration) 
     result.entries.has(key) == (@entries.has(key) or latest.values.has(key))
   }
 
-  claim every key, entry in result.entries { @leads_to(key, entry, latest, timing, now) }
+  claim @leaves_as_it_was(result, now) and @times(result, timing, now, removals)
 
   previous = @matched(latest)
   proof can_weave(self, latest, previous)
@@ -40,6 +89,7 @@ pub fn Stage.merged(self, latest: Outline<K, V>, timing: Timing, now: Duration) 
   spec unheld = next
   next.hold_parents()
   proof delays_move_nothing(unheld, next, latest)
+  proof holding_keeps_time(self, unheld, next, timing, now, removals)
   next
 }
 
@@ -65,19 +115,27 @@ fn Stage.arranged(
   timing: Timing,
   now: Duration,
 ) -> Stage<K, V> {
-  proved require @is_woven_as(sources, previous, latest)
+  spec removals = @removals(key => latest.values.has(key))
+
+  proved require @is_woven_as(sources, previous, latest) and @is_current(now)
+  proved require @is_nested() and @is_matched_as(previous, latest)
 
   claim never panics
   claim @is_arranged_as(result, sources, previous, latest)
-  claim every key, entry in result.entries { @leads_to(key, entry, latest, timing, now) }
+  claim result.has_values_of(latest) and @leaves_as_it_was(result, now)
+  claim @plans(result, timing, now, removals)
 
+  proof turns_are_removals(self, latest, previous, sources)
   var arrivals = Stagger(now, timing.enter_stagger, timing.max_delay)
   var departures = Stagger(now, timing.exit_stagger, timing.max_delay)
   var next = Stage<K, V>.new()
   for at, source in sources {
     invariant @is_arranged_as(next, sources[..at], previous, latest)
-    invariant arrivals.is_from(now) and departures.is_from(now)
-    invariant every key, entry in next.entries { @leads_to(key, entry, latest, timing, now) }
+    invariant arrivals.is_from(now, timing.enter_stagger, timing.max_delay)
+    invariant departures.is_from(now, timing.exit_stagger, timing.max_delay)
+    invariant departures.is_within(@turns(sources[..at]), now)
+    invariant next.has_values_of(latest) and @leaves_as_it_was(next, now)
+    invariant @plans(next, timing, now, removals)
 
     proof can_come_next(self, latest, previous, sources, next, at)
     match source {
@@ -102,7 +160,13 @@ fn Stage.arranged(
       :leaving(position) => {
         entry = @entries.value_at(position)
         has_children = previous.get(position + 1)?.parent == position
+        proof first_child_is_next(self, latest, previous, position, now)
+        prove if not entry.motion.is_exit {
+          @turns(sources[..at]) < removals and departures.is_within(removals - 1, now)
+        }
+
         exit = plan_exit(entry.motion, has_children, edit departures, timing.exit, now)
+        prove allows_exit(entry.motion, exit, has_children, timing, now, removals - 1)
         next.push(@entries.key_at(position), entry.value, entry.parent, exit)
       }
     }
@@ -119,11 +183,6 @@ fn plan_exit(
   span: motion.Span,
   now: Duration,
 ) -> Motion {
-  claim result.is_exit
-  claim if now + span > now and (old departures).is_from(now) {
-    result.level_at(now) == current.level_at(now)
-  }
-
   level = current.level_at(now)
 
   // A parent's wait is worked out afresh, since a child that it waited for may have moved away.
@@ -148,10 +207,18 @@ fn Stage.hold_parents(edit self) {
 
   claim never panics
   claim @is_nested() and @parents_wait()
-  claim @only_delays(old self)
+  claim @only_delays(old self) and @is_held_by_children(old self)
 
   for position in reverse 0..@entries.size {
     invariant every at in position..@entries.size { @is_awaited(@entries.value_at(at)) }
+    invariant @only_delays(old self)
+    invariant every at in 0..@entries.size {
+      @entries.value_at(at).motion == (old @entries).value_at(at).motion
+        or any below in position..@entries.size {
+          @entries.value_at(below).parent == @entries.key_at(at)
+            and @entries.value_at(below).motion.end() == @entries.value_at(at).motion.start
+        }
+    }
 
     child = @entries.value_at(position)
     key = child.parent else continue
@@ -171,7 +238,10 @@ pub fn Stage.remove_finished(edit self, now: Duration) -> List<Exit<K, V>> {
   }
 
   claim @keeps(old self, now)
-  claim every exit in result { (old self).reports(exit) }
+  claim every exit in result {
+    (old self).has_left(exit.key, now) and (old self).reports(exit)
+  }
+
   claim @is_nested() and @parents_wait()
   claim every key, child in old @entries {
     if child.parent is some(parent) { is_reported_first(result, key, parent) }
@@ -184,7 +254,7 @@ pub fn Stage.remove_finished(edit self, now: Duration) -> List<Exit<K, V>> {
         == if @has_left(other, now) and not _rest.has(other) { 1 } else { 0 }
     }
 
-    invariant every exit in exits { @reports(exit) }
+    invariant every exit in exits { @has_left(exit.key, now) and @reports(exit) }
 
     if entry.motion.has_left(now) {
       exits.push(Exit { key, value: entry.value, depth: entry.depth, at: entry.motion.end() })
@@ -260,37 +330,19 @@ spec fn is_placed_as<K: Key + Copy + Owned, V: Owned>(
   }
 }
 
-// Whether `entry` is what an update may make of this stage's item. One that's in the data has its
-// new value and turns toward being shown, and one that isn't keeps its last value and its parent.
-pub spec fn Stage.leads_to(
-  self,
-  key: K,
-  entry: Entry<K, V>,
-  latest: Outline<K, V>,
-  timing: Timing,
-  now: Duration,
-) -> Bool {
-  if latest.values.get(key) is some(value) {
-    identical(entry.value, value)
-      and if @entries.get(key) is some(before) {
-        entry.motion == before.motion.toward_shown(now, timing.enter)
-      }
-  } else {
-    @entries.get(key) is some(before)
-      and identical(entry.value, before.value)
-      and entry.parent == before.parent
-  }
-}
-
 // Whether this is the earlier stage, in the same order, without the items that have left by `now`.
 pub spec fn Stage.keeps(self, before: Stage<K, V>, now: Duration) -> Bool {
-  (every key: K {
-    if before.has_left(key, now) {
-      not @entries.has(key)
-    } else {
-      identical(@entries.get(key), before.entries.get(key))
-    }
-  })
+  identical(
+    @entries.entry_list(),
+    before.entries.entry_list().filter(item => not item.value.motion.has_left(now)),
+  )
+    and (every key: K {
+      if before.has_left(key, now) {
+        not @entries.has(key)
+      } else {
+        identical(@entries.get(key), before.entries.get(key))
+      }
+    })
     and every at in 0..@entries.size {
       every earlier in 0..at {
         (before.entries.position(@entries.key_at(earlier)) else 0)
@@ -314,6 +366,15 @@ pub spec fn Stage.reports(self, exit: Exit<K, V>) -> Bool {
 
 pub spec fn times_reported<K: Key, V>(exits: [Exit<K, V>], key: K) -> Int {
   exits.count(exit => exit.key == key)
+}
+
+// A child is reported before its parent, unless it's present afterward, and so has moved away.
+pub spec fn Stage.reports_children_first(self, after: Stage<K, V>, exits: [Exit<K, V>]) -> Bool {
+  every key, child in @entries {
+    if child.parent is some(parent) and not after.is_present(key) {
+      is_reported_first(exits, key, parent)
+    }
+  }
 }
 
 // If the parent's exit is in the list, then the child's is before it.

@@ -28,6 +28,12 @@ spec fn is_delayed<K: Owned, V: Owned>(entry: Entry<K, V>, before: Entry<K, V>) 
       or (before.motion.is_exit and entry.motion.start > before.motion.start))
 }
 
+spec fn Stage.has_values_of(self, latest: Outline<K, V>) -> Bool {
+  every key, entry in @entries {
+    if latest.values.get(key) is some(value) { identical(entry.value, value) }
+  }
+}
+
 spec fn Stage.is_matched_as(self, previous: [Previous], latest: Outline<K, V>) -> Bool {
   previous.size == @entries.size and every at, item in previous {
     item.row == latest.values.position(@entries.key_at(at)) and match @entries.value_at(at).parent {
@@ -168,9 +174,7 @@ proof fn comes_out_whole<K: Key + Copy + Owned, V: Copy + Owned>(
 ) {
   require stage.is_woven_as(sources, previous, latest)
   require stage.is_arranged_as(next, sources, previous, latest)
-  require every key, entry in next.entries {
-    if latest.values.get(key) is some(value) { identical(entry.value, value) }
-  }
+  require next.has_values_of(latest)
 
   claim next.shows(latest)
   claim every key: K {

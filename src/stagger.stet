@@ -16,7 +16,14 @@ pub fn Stagger.next_start(edit self) -> Duration {
 // Holds back all the remaining items until `time`, so that they still start apart.
 pub fn Stagger.wait_until(edit self, time: Duration) { @next = max(@next, time) }
 
-// Whether every start that's still to come is at `time` or later.
-pub spec fn Stagger.is_from(self, time: Duration) -> Bool {
-  @next >= time and (@deadline else time) >= time
+// Whether this stagger was made with these arguments, and so gives no start before `now`.
+pub spec fn Stagger.is_from(self, now: Duration, step: Span, max_delay: Span?) -> Bool {
+  @next >= now
+    and @step == step
+    and @deadline == if max_delay is some(delay) { now + delay } else { none }
+}
+
+// Whether the next start is at most this many steps after `now`.
+pub spec fn Stagger.is_within(self, steps: Int, now: Duration) -> Bool {
+  @next.micros() <= now.micros() + steps * @step.micros()
 }

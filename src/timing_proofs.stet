@@ -1,0 +1,243 @@
+// Why an update keeps the rules in timing_rules.stet.
+
+part of stage
+
+// The number of these sources that were present until now, and so may take a turn to leave.
+spec fn Stage.turns(self, sources: [Source]) -> Int { sources.count(source => @is_removal(source)) }
+
+spec fn Stage.is_removal(self, source: Source) -> Bool {
+  source is :leaving(position)
+    and position < @entries.size
+    and not @entries.value_at(position).motion.is_exit
+}
+
+proof fn turns_are_removals<K: Key + Copy + Owned, V: Copy + Owned>(
+  stage: Stage<K, V>,
+  latest: Outline<K, V>,
+  previous: [Previous],
+  sources: [Source],
+) {
+  require stage.is_woven_as(sources, previous, latest)
+
+  claim stage.turns(sources) <= stage.removals(key => latest.values.has(key))
+
+  unfold stage.is_woven_as(sources, previous, latest)
+  takers = sources.filter(source => stage.is_removal(source))
+  removed = stage.entries.entry_list()
+    .filter(item => not item.value.motion.is_exit and not latest.values.has(item.key))
+  pigeonhole(takers, source => stage.key_of(source, latest), removed.map(item => some(item.key)))
+}
+
+proof fn first_child_is_next<K: Key + Copy + Owned, V: Copy + Owned>(
+  stage: Stage<K, V>,
+  latest: Outline<K, V>,
+  previous: [Previous],
+  position: Size,
+  now: Duration,
+) {
+  require stage.is_nested() and stage.is_current(now) and stage.is_matched_as(previous, latest)
+  require position < stage.entries.size
+
+  claim stage.has_children(stage.entries.key_at(position), now)
+    == (previous.get(position + 1)?.parent == position)
+
+  prove if position + 1 < stage.entries.size { stage.is_nested_at(position + 1) }
+}
+
+// Whether each motion on `next` is allowed, and each leaving parent is to start at once.
+spec fn Stage.plans(self, next: Stage<K, V>, timing: Timing, now: Duration, removals: Int) -> Bool {
+  every key, entry in next.entries {
+    @allows(key, entry.motion, timing, now, removals)
+      and if entry.motion.is_exit and @has_children(key, now) { entry.motion.start == now }
+  }
+}
+
+// An item only starts later than on `unheld` if a child's motion ends just then.
+spec fn Stage.is_held_by_children(self, unheld: Stage<K, V>) -> Bool {
+  every key, entry in @entries {
+    unheld.entries.get(key)?.motion == entry.motion or @has_child_until(key, entry.motion.start)
+  }
+}
+
+proof fn holding_keeps_time<K: Key + Copy + Owned, V: Copy + Owned>(
+  stage: Stage<K, V>,
+  unheld: Stage<K, V>,
+  next: Stage<K, V>,
+  timing: Timing,
+  now: Duration,
+  removals: Int,
+) {
+  require stage.plans(unheld, timing, now, removals) and stage.leaves_as_it_was(unheld, now)
+  require next.only_delays(unheld) and next.is_held_by_children(unheld) and next.parents_wait()
+
+  claim stage.leaves_as_it_was(next, now)
+  claim stage.times(next, timing, now, removals)
+
+  prove every key, entry in next.entries {
+    unheld.entries.get(key) is some(before) and is_delayed(entry, before)
+  }
+
+  prove every key, entry in next.entries {
+    unheld.entries.get(key)?.motion == entry.motion
+      or (entry.motion.is_exit and stage.has_children(key, now))
+  }
+}
+
+proof fn none_is_put_off<K: Key + Copy + Owned, V: Copy + Owned>(
+  stage: Stage<K, V>,
+  next: Stage<K, V>,
+  timing: Timing,
+  now: Duration,
+  removals: Int,
+) {
+  require next.is_nested() and stage.parents_wait() and stage.exits_take(timing.exit)
+  require stage.times(next, timing, now, removals) and stage.leaves_as_it_was(next, now)
+
+  claim stage.puts_off_no_exit(next, now)
+
+  prove every at in 0..next.entries.size {
+    not stage.is_put_off(next.entries.key_at(at), next.entries.value_at(at).motion, now)
+  } by {
+    is_not_put_off(stage, next, timing, now, removals, at)
+  }
+}
+
+// A parent waits for a child that it was already waiting for, and that child isn't put off either.
+proof fn is_not_put_off<K: Key + Copy + Owned, V: Copy + Owned>(
+  stage: Stage<K, V>,
+  next: Stage<K, V>,
+  timing: Timing,
+  now: Duration,
+  removals: Int,
+  at: Size,
+) {
+  require at < next.entries.size and next.is_nested()
+  require stage.parents_wait() and stage.exits_take(timing.exit)
+  require stage.times(next, timing, now, removals) and stage.leaves_as_it_was(next, now)
+  decreases next.entries.size - at
+
+  key = next.entries.key_at(at)
+  planned = next.entries.value_at(at).motion
+
+  claim not stage.is_put_off(key, planned, now)
+
+  if planned.is_exit
+      and stage.motion_of(key, now) is some(current)
+      and current.is_exit
+      and stage.has_children(key, now) {
+    prove now < current.start
+    prove every below in at + 1..next.entries.size {
+      if next.entries.value_at(below).parent == key {
+        next.entries.value_at(below).motion.end() <= current.start
+      }
+    } by {
+      is_not_put_off(stage, next, timing, now, removals, below)
+    }
+
+    prove planned.start <= current.start
+      and planned.from == current.from
+      and planned.span == current.span
+  }
+}
+
+// An update removes the exits that were due, merges, and then removes those that take no time.
+// `current` and `merged` are the stages in between.
+spec fn Stage.steps_to(
+  self,
+  current: Stage<K, V>,
+  merged: Stage<K, V>,
+  after: Stage<K, V>,
+  latest: Outline<K, V>,
+  timing: Timing,
+  now: Duration,
+) -> Bool {
+  current.keeps(self, now)
+    and after.keeps(merged, now)
+    and current.times(merged, timing, now, current.removals(key => latest.values.has(key)))
+    and current.leaves_as_it_was(merged, now)
+    and every key: K { merged.is_present(key) == latest.values.has(key) }
+}
+
+proof fn update_keeps_time<K: Key + Copy + Owned, V: Copy + Owned>(
+  before: Stage<K, V>,
+  current: Stage<K, V>,
+  merged: Stage<K, V>,
+  after: Stage<K, V>,
+  latest: Outline<K, V>,
+  timing: Timing,
+  now: Duration,
+) {
+  require before.steps_to(current, merged, after, latest, timing, now)
+
+  claim before.leaves_as_it_was(after, now)
+  claim before.times(after, timing, now, before.removals(key => after.is_present(key)))
+
+  prove every key: K { after.is_present(key) == latest.values.has(key) }
+  prove before.removals(key => after.is_present(key))
+    == before.removals(key => latest.values.has(key))
+  prove before.removals(key => latest.values.has(key))
+    == current.removals(key => latest.values.has(key))
+  prove every key: K { current.motion_of(key, now) == before.motion_of(key, now) }
+  prove every key: K {
+    current.has_children(key, now) == before.has_children(key, now)
+  }
+
+  prove every key, entry in after.entries {
+    if entry.motion.start > now and merged.has_child_until(key, entry.motion.start) {
+      after.has_child_until(key, entry.motion.start)
+    }
+  } by {
+    unfinished_child_stays(merged, after, key, entry.motion.start, now)
+  }
+}
+
+proof fn unfinished_child_stays<K: Key + Copy + Owned, V: Copy + Owned>(
+  before: Stage<K, V>,
+  after: Stage<K, V>,
+  parent: K,
+  end: Duration,
+  now: Duration,
+) {
+  require after.keeps(before, now) and before.has_child_until(parent, end) and end > now
+
+  claim after.has_child_until(parent, end)
+
+  prove every key, child in before.entries {
+    if child.motion.end() == end { identical(after.entries.get(key), some(child)) }
+  }
+}
+
+proof fn instant_exit_is_due<K: Key + Copy + Owned, V: Copy + Owned>(
+  before: Stage<K, V>,
+  current: Stage<K, V>,
+  merged: Stage<K, V>,
+  after: Stage<K, V>,
+  latest: Outline<K, V>,
+  timing: Timing,
+  now: Duration,
+  exit: Exit<K, V>,
+) {
+  require before.steps_to(current, merged, after, latest, timing, now)
+  require merged.has_left(exit.key, now) and merged.reports(exit)
+
+  claim before.is_due(exit, timing, now)
+}
+
+pub proof fn nothing_jumps<K: Key + Copy + Owned, V: Copy + Owned>(
+  before: Stage<K, V>,
+  after: Stage<K, V>,
+  frame: Frame<K, V>,
+  timing: Timing,
+  now: Duration,
+) {
+  require before.animates_to(after, frame.exits, timing, now)
+    and after.is_drawn_as(frame.items, now)
+
+  claim before.is_continued_by(frame.items, timing, now)
+
+  prove every key, entry in after.entries {
+    if now + (if entry.motion.is_exit { timing.exit } else { timing.enter }) > now {
+      entry.motion.level_at(now) == before.level_of(key, now)
+    }
+  }
+}

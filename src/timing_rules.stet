@@ -1,0 +1,182 @@
+// What an update may do to each item's motion. The claims on updates are written in these terms.
+
+part of stage
+
+// Whether an update at `now` may turn this stage into `after`, and report these exits.
+pub spec fn Stage.animates_to(
+  self,
+  after: Stage<K, V>,
+  exits: [Exit<K, V>],
+  timing: Timing,
+  now: Duration,
+) -> Bool {
+  @loses_nothing(after, exits, now)
+    and @times(after, timing, now, @removals(key => after.is_present(key)))
+    and @puts_off_no_exit(after, now)
+    and after.is_current(now)
+    and every exit in exits { @is_due(exit, timing, now) }
+}
+
+// An item that isn't in the data is either still drawn, with its last value and under its last
+// parent, or else reported once. One that's in the data is only reported if its exit was over
+// before it came back.
+spec fn Stage.loses_nothing(self, after: Stage<K, V>, exits: [Exit<K, V>], now: Duration) -> Bool {
+  @leaves_as_it_was(after, now) and every key: K {
+    times_reported(exits, key)
+      == Int(@has_left(key, now) or (@entries.has(key) and not after.entries.has(key)))
+  }
+}
+
+spec fn Stage.leaves_as_it_was(self, after: Stage<K, V>, now: Duration) -> Bool {
+  every key, entry in after.entries {
+    if entry.motion.is_exit {
+      @entries.get(key) is some(last)
+        and not @has_left(key, now)
+        and identical(entry.value, last.value)
+        and entry.parent == last.parent
+    }
+  }
+}
+
+// Every item has a motion that's allowed, and no parent waits for longer than its children take.
+spec fn Stage.times(
+  self,
+  after: Stage<K, V>,
+  timing: Timing,
+  now: Duration,
+  removals: Int,
+) -> Bool {
+  every key, entry in after.entries {
+    @allows(key, entry.motion, timing, now, removals)
+      and if entry.motion.is_exit and @has_children(key, now) {
+        entry.motion.start == now or after.has_child_until(key, entry.motion.start)
+      }
+  }
+}
+
+spec fn Stage.allows(
+  self,
+  key: K,
+  next: Motion,
+  timing: Timing,
+  now: Duration,
+  removals: Int,
+) -> Bool {
+  // A new item starts from 0.
+  current = @motion_of(key, now)
+    else return not next.is_exit
+      and next.from == 0
+      and next.span == timing.enter
+      and is_in_time(next.start, timing, now)
+
+  // An item that comes back turns around at once, from where it is.
+  level = current.level_at(now)
+  if not next.is_exit {
+    return next
+      == if current.is_exit {
+        Motion { is_exit: false, from: level, start: now, span: timing.enter }
+      } else {
+        current
+      }
+  }
+
+  allows_exit(current, next, @has_children(key, now), timing, now, removals - 1)
+}
+
+// A removed item leaves from where it is. Unless it has children, it waits for no more than one
+// turn for each of the `others` that are removed with it, and later updates leave it alone.
+spec fn allows_exit(
+  current: Motion,
+  next: Motion,
+  has_children: Bool,
+  timing: Timing,
+  now: Duration,
+  others: Int,
+) -> Bool {
+  if current.is_exit and not has_children { return next == current }
+  if not (next.is_exit and next.from == current.level_at(now) and next.span == timing.exit) {
+    return false
+  }
+
+  if has_children { return next.start >= now }
+  if next.from == 0 { return next.start == now }
+  is_in_time(next.start, timing, now)
+    and next.start.micros() <= now.micros() + others * timing.exit_stagger.micros()
+}
+
+spec fn is_in_time(start: Duration, timing: Timing, now: Duration) -> Bool {
+  start >= now and if timing.max_delay is some(delay) { start <= now + delay }
+}
+
+// No item is held forever, since an exit that isn't called off never ends later than it was going
+// to.
+spec fn Stage.puts_off_no_exit(self, after: Stage<K, V>, now: Duration) -> Bool {
+  every key, entry in after.entries { not @is_put_off(key, entry.motion, now) }
+}
+
+spec fn Stage.is_put_off(self, key: K, next: Motion, now: Duration) -> Bool {
+  @motion_of(key, now) is some(current)
+    and current.is_exit
+    and next.is_exit
+    and next.end() > current.end()
+}
+
+// An exit is only reported before it has run if the item is invisible, or exits take no time.
+spec fn Stage.is_due(self, exit: Exit<K, V>, timing: Timing, now: Duration) -> Bool {
+  if @has_left(exit.key, now) { return @reports(exit) }
+  @entries.get(exit.key) is some(last)
+    and identical(exit.value, last.value)
+    and exit.at == now
+    and (last.motion.level_at(now) == 0 or now + timing.exit == now)
+}
+
+// Each item has the progress that it would have had with no update, or 0 if it's new. That leaves
+// out a motion that takes no time, as each one does at the largest Duration.
+pub spec fn Stage.is_continued_by(
+  self,
+  items: [Item<K, V>],
+  timing: Timing,
+  now: Duration,
+) -> Bool {
+  every item in items {
+    if now + (if item.phase.is_present { timing.enter } else { timing.exit }) > now {
+      identical(item.progress, F64(@level_of(item.key, now)) / 1e6)
+    }
+  }
+}
+
+spec fn Stage.level_of(self, key: K, now: Duration) -> motion.Level {
+  if @entries.get(key) is some(entry) { entry.motion.level_at(now) } else { 0 }
+}
+
+pub spec fn Stage.exits_take(self, span: motion.Span) -> Bool {
+  every _, entry in @entries {
+    if entry.motion.is_exit { entry.motion.span == span }
+  }
+}
+
+// No item is still there after its exit has ended.
+spec fn Stage.is_current(self, now: Duration) -> Bool {
+  every key, _ in @entries { not @has_left(key, now) }
+}
+
+spec fn Stage.motion_of(self, key: K, now: Duration) -> Motion? {
+  if @has_left(key, now) { none } else { @entries.get(key)?.motion }
+}
+
+pub spec fn Stage.is_present(self, key: K) -> Bool {
+  @entries.get(key) is some(entry) and not entry.motion.is_exit
+}
+
+// The number of present items that aren't kept.
+spec fn Stage.removals(self, is_kept: fn(K) -> Bool) -> Int {
+  @entries.entry_list().count(item => not item.value.motion.is_exit and not is_kept(item.key))
+}
+
+spec fn Stage.has_children(self, key: K, now: Duration) -> Bool {
+  any other, child in @entries { child.parent == key and not @has_left(other, now) }
+}
+
+spec fn Stage.has_child_until(self, key: K, time: Duration) -> Bool {
+  any _, child in @entries { child.parent == key and child.motion.end() == time }
+}
