@@ -5,6 +5,8 @@
 
 pub module
 
+part src/frame_rate
+
 import ./src/motion
 import ./src/outline { Outline, flattened, has_key_twice, is_forest }
 import ./src/stage { Stage, is_reported_first, times_reported }
@@ -59,6 +61,7 @@ pub type Presence<K: Key + Copy + Owned, V: Copy + Owned> {
   stage: Stage<K, V>,
 }
   claim @stage.is_nested() and @stage.parents_wait() and @stage.exits_take(@timing.exit)
+  claim @stage.is_current(@now)
 
 // No Duration is earlier, since the conversion stops at the end of the type's range.
 const earliest_time = Duration.from_ms(Int.min_value())
@@ -161,7 +164,7 @@ pub fn Presence.advance(edit self, now: Duration) -> Frame<K, V> {
     times_reported(result.exits, key) == if (old @stage).has_left(key, @now) { 1 } else { 0 }
   }
 
-  claim every exit in result.exits { (old @stage).reports(exit) }
+  claim (old @stage).lists_exits(result.exits, @now)
   claim every key, child in (old @stage).entries {
     if child.parent is some(parent) { is_reported_first(result.exits, key, parent) }
   }
@@ -183,6 +186,7 @@ fn Presence.show(edit self, latest: Outline<K, V>, now: Duration) -> Frame<K, V>
   }
 
   claim @follows(old self, result, now)
+  claim (old @stage).updates_to(@stage, result.exits, latest, @timing, @now)
 
   @now = max(@now, now)
   exits = @stage.update(latest, @timing, @now)

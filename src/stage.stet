@@ -1,6 +1,6 @@
 // The items that are being drawn, each with its motion, and how new data and time change them.
 
-part timing_rules, stage_proofs, timing_proofs
+part timing_rules, stage_proofs, timing_proofs, frame_rate_proofs
 
 import ../presence { Exit, Frame, Item, Timing }
 import ./motion { Motion }
@@ -32,6 +32,7 @@ pub fn Stage.update(
   claim @shows(latest)
   claim before.animates_to(self, result, timing, now)
   claim before.reports_children_first(self, result)
+  claim before.updates_to(self, result, latest, timing, now)
 
   earlier = @remove_finished(now)
   spec current = self
@@ -237,10 +238,7 @@ pub fn Stage.remove_finished(edit self, now: Duration) -> List<Exit<K, V>> {
     times_reported(result, key) == if (old self).has_left(key, now) { 1 } else { 0 }
   }
 
-  claim @keeps(old self, now)
-  claim every exit in result {
-    (old self).has_left(exit.key, now) and (old self).reports(exit)
-  }
+  claim @keeps(old self, now) and (old self).lists_exits(result, now)
 
   claim @is_nested() and @parents_wait()
   claim every key, child in old @entries {
@@ -255,6 +253,10 @@ pub fn Stage.remove_finished(edit self, now: Duration) -> List<Exit<K, V>> {
     }
 
     invariant every exit in exits { @has_left(exit.key, now) and @reports(exit) }
+    invariant every at in 0..exits.size {
+      (every other, _ in _rest { @place_of(exits[at].key) < @place_of(other) })
+        and every earlier in 0..at { @place_of(exits[earlier].key) < @place_of(exits[at].key) }
+    }
 
     if entry.motion.has_left(now) {
       exits.push(Exit { key, value: entry.value, depth: entry.depth, at: entry.motion.end() })
@@ -363,6 +365,27 @@ pub spec fn Stage.reports(self, exit: Exit<K, V>) -> Bool {
     and exit.depth == entry.depth
     and exit.at == entry.motion.end()
 }
+
+// Whether these are just the exits that are over by `now`, in the order that they're reported.
+pub spec fn Stage.lists_exits(self, exits: [Exit<K, V>], now: Duration) -> Bool {
+  (every exit in exits { @has_left(exit.key, now) and @reports(exit) })
+    and (every key: K {
+      if @has_left(key, now) {
+        any exit in exits { exit.key == key }
+      }
+    })
+    and every at in 0..exits.size {
+      every earlier in 0..at { @sorts_before(exits[earlier], exits[at]) }
+    }
+}
+
+spec fn Stage.sorts_before(self, first: Exit<K, V>, second: Exit<K, V>) -> Bool {
+  if first.at != second.at { return first.at < second.at }
+  if first.depth != second.depth { return first.depth > second.depth }
+  @place_of(first.key) < @place_of(second.key)
+}
+
+spec fn Stage.place_of(self, key: K) -> Int { @entries.position(key) else 0 }
 
 pub spec fn times_reported<K: Key, V>(exits: [Exit<K, V>], key: K) -> Int {
   exits.count(exit => exit.key == key)

@@ -156,7 +156,7 @@ pub spec fn Stage.exits_take(self, span: motion.Span) -> Bool {
 }
 
 // No item is still there after its exit has ended.
-spec fn Stage.is_current(self, now: Duration) -> Bool {
+pub spec fn Stage.is_current(self, now: Duration) -> Bool {
   every key, _ in @entries { not @has_left(key, now) }
 }
 

@@ -1,0 +1,92 @@
+// How often the caller draws makes no difference. These functions are only here for their claims.
+//
+// Each takes two equal Presences, draws `often` at any number of times up to `now`, and then makes
+// the same call on both. They end up equal again, so the same goes for a whole history of calls.
+
+part of presence
+
+fn draw_then_advance<K: Key + Copy + Owned, V: Copy + Owned>(
+  edit often: Presence<K, V>,
+  edit seldom: Presence<K, V>,
+  times: [Duration],
+  now: Duration,
+) -> (Frame<K, V>, Frame<K, V>) {
+  proved require identical(often, seldom) and every time in times { time <= now }
+
+  claim identical(often, seldom) and identical(result.0, result.1)
+
+  exits = often.draw_until(times, now)
+  (with_earlier(exits, often.advance(now)), seldom.advance(now))
+}
+
+fn draw_then_update<K: Key + Copy + Owned, V: Copy + Owned>(
+  edit often: Presence<K, V>,
+  edit seldom: Presence<K, V>,
+  times: [Duration],
+  now: Duration,
+  values: [V],
+  key_of: fn(V) -> K,
+) -> (Frame<K, V>, Frame<K, V>) {
+  proved require identical(often, seldom) and every time in times { time <= now }
+
+  claim if succeeds { identical(often, seldom) and identical(result.0, result.1) }
+
+  exits = often.draw_until(times, now)
+  (with_earlier(exits, often.update(values, key_of, now)), seldom.update(values, key_of, now))
+}
+
+fn draw_then_update_tree<K: Key + Copy + Owned, V: Copy + Owned>(
+  edit often: Presence<K, V>,
+  edit seldom: Presence<K, V>,
+  times: [Duration],
+  now: Duration,
+  roots: [Node<K, V>],
+) -> (Frame<K, V>, Frame<K, V>) {
+  proved require identical(often, seldom) and every time in times { time <= now }
+
+  claim if succeeds { identical(often, seldom) and identical(result.0, result.1) }
+
+  exits = often.draw_until(times, now)
+  (with_earlier(exits, often.update_tree(roots, now)), seldom.update_tree(roots, now))
+}
+
+fn with_earlier<K: Key + Copy + Owned, V: Copy + Owned>(
+  exits: [Exit<K, V>],
+  frame: Frame<K, V>,
+) -> Frame<K, V> {
+  Frame { ..frame, exits: exits + frame.exits }
+}
+
+// Draws at each of the times, and returns all the exits. Every call begins by removing what has
+// finished, and after that no trace of these draws is left.
+fn Presence.draw_until(edit self, times: [Duration], now: Duration) -> List<Exit<K, V>> {
+  spec before = old @stage
+  spec end = max(old @now, now)
+
+  proved require every time in times { time <= now }
+
+  claim old @now <= @now <= end and @timing == old @timing
+  claim identical(@stage.caught_up(end).0, before.caught_up(end).0)
+  claim identical(result + @stage.caught_up(end).1, before.caught_up(end).1)
+
+  var exits = List<Exit<K, V>>()
+  for time in times {
+    invariant old @now <= @now <= end and @timing == old @timing
+    invariant @stage.keeps(before, @now) and before.lists_exits(exits, @now)
+
+    spec last = self
+    frame = @advance(time)
+    proof stage.removals_join(before, last.stage, @stage, exits, frame.exits, last.now, @now)
+    exits += frame.exits
+  }
+
+  (rest, late) = @stage.caught_up(max(@now, now))
+  proof {
+    (only_rest, all_exits) = before.caught_up(end)
+    stage.removals_join(before, @stage, rest, exits, late, @now, end)
+    stage.exits_are_unique(before, exits + late, all_exits, end)
+    stage.rest_is_unique(before, rest, only_rest, end)
+  }
+
+  exits
+}
