@@ -5,6 +5,8 @@
 
 pub module
 
+must only panic explicitly
+
 part src/frame_rate
 
 import ./src/motion

@@ -2,6 +2,8 @@
 
 part outline_proofs
 
+import ./bounds { in_range }
+
 pub data Node<K, V> { key: K, value: V, children: List<Node<K, V>> = [] }
 
 // It holds positions and not the key, since a function can only fail with one instance of a generic
@@ -58,7 +60,7 @@ pub fn Outline.of_tree(roots: [Node<K, V>]) -> Outline<K, V> fails DuplicateKey 
     invariant every at in 0..outline.rows.size { is_under_parent(outline.rows, at) }
     invariant every at in 0..outline.rows.size { is_open_or_ended(stack, outline.rows, at) }
     invariant identical(places[outline.rows.size..], still_to_come(stack, places))
-    decreases 2 * (places.size - outline.rows.size) + stack.size
+    decreases (Int.max_value() - outline.rows.size, stack.size)
 
     if siblings.nodes.first() is some(node) {
       row = outline.rows.size
@@ -67,7 +69,7 @@ pub fn Outline.of_tree(roots: [Node<K, V>]) -> Outline<K, V> fails DuplicateKey 
       stack.push(Siblings { parent: siblings.parent, nodes: siblings.nodes[1..] })
       stack.push(Siblings { parent: row, nodes: node.children })
     } else if siblings.parent is some(parent) {
-      outline.rows[parent].end = outline.rows.size
+      outline.rows[in_range(parent, outline.rows.size)].end = outline.rows.size
     }
   }
 
@@ -76,9 +78,29 @@ pub fn Outline.of_tree(roots: [Node<K, V>]) -> Outline<K, V> fails DuplicateKey 
 
 fn Outline.add(edit self, take key: K, take value: read V, parent: Size?, depth: Size)
     fails DuplicateKey {
+  claim if succeeds { @rows.size == old @rows.size + 1 }
+
   if @values.position(key) is some(first) { fail DuplicateKey { first, second: @rows.size } }
   @values.put(key, value)
   @rows.push(Row { parent, depth, end: @rows.size + 1 })
+}
+
+pub fn Outline.key_at(self, row: Size) -> read K {
+  proved require row < @rows.size
+
+  @values.key_at(in_range(row, @values.size))
+}
+
+pub fn Outline.value_at(self, row: Size) -> read V {
+  proved require row < @rows.size
+
+  @values.value_at(in_range(row, @values.size))
+}
+
+pub fn Outline.parent_at(self, row: Size) -> K? {
+  proved require row < @rows.size and @rows[row].above() < row
+
+  @key_at(try @rows[in_range(row, @rows.size)].parent)
 }
 
 // Where the caller put a node: under the node whose key is `parent`, or at the top.

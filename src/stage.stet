@@ -3,6 +3,7 @@
 part timing_rules, stage_proofs, timing_proofs, frame_rate_proofs
 
 import ../presence { Exit, Frame, Item, Timing }
+import ./bounds { in_range }
 import ./motion { Motion }
 import ./outline { Outline, is_forest, is_under_parent }
 import ./stagger { Stagger }
@@ -101,10 +102,15 @@ fn Stage.matched(self, latest: Outline<K, V>) -> List<Previous> {
   claim never panics
   claim @is_matched_as(result, latest)
 
-  @entries.map((key, entry) => Previous {
-    parent: if entry.parent is some(parent) { @entries.position(parent) else never } else { none },
-    row: latest.values.position(key),
-  })
+  var previous = List<Previous>()
+  previous.reserve(@entries.size)
+  for at in 0..@entries.size {
+    prove @is_nested_at(at)
+    parent = if @entries.value_at(at).parent is some(key) { @position_of(key) } else { none }
+    previous.push(Previous { parent, row: latest.values.position(@entries.key_at(at)) })
+  }
+
+  previous
 }
 
 // Returns a stage that has these sources, on which no parent waits for its children yet.
@@ -131,49 +137,69 @@ fn Stage.arranged(
   var departures = Stagger(now, timing.exit_stagger, timing.max_delay)
   var next = Stage<K, V>.new()
   for at, source in sources {
-    invariant @is_arranged_as(next, sources[..at], previous, latest)
+    invariant @is_partly_merged(next, sources[..at], previous, latest, timing, now, removals)
     invariant arrivals.is_from(now, timing.enter_stagger, timing.max_delay)
     invariant departures.is_from(now, timing.exit_stagger, timing.max_delay)
     invariant departures.is_within(@turns(sources[..at]), now)
-    invariant next.has_values_of(latest) and @leaves_as_it_was(next, now)
-    invariant @plans(next, timing, now, removals)
 
+    spec last = next
     proof can_come_next(self, latest, previous, sources, next, at)
     match source {
       :row(row) => {
-        key = latest.values.key_at(row)
-        parent = if latest.rows[row].parent is some(above) {
-          latest.values.key_at(above)
-        } else {
-          none
-        }
-
-        entrance = match @entries.get(key) {
-          some(entry) => entry.motion.toward_shown(now, timing.enter)
-          none => {
-            if parent is some(above) { arrivals.wait_until(next.entries[above].motion.start) }
-            motion.entrance(0, arrivals.next_start(), timing.enter)
-          }
-        }
-
-        next.push(key, latest.values.value_at(row), parent, entrance)
+        key = latest.key_at(row)
+        parent = latest.parent_at(row)
+        entrance = next.plan_entrance(@entries.get(key)?.motion, parent, edit arrivals, timing, now)
+        prove @allows(key, entrance, timing, now, removals)
+        next.push(key, latest.value_at(row), parent, entrance)
       }
-      :leaving(position) => {
+      :leaving(index) => {
+        position = in_range(index, @entries.size)
         entry = @entries.value_at(position)
         has_children = previous.get(position + 1)?.parent == position
         proof first_child_is_next(self, latest, previous, position, now)
-        prove if not entry.motion.is_exit {
-          @turns(sources[..at]) < removals and departures.is_within(removals - 1, now)
-        }
-
-        exit = plan_exit(entry.motion, has_children, edit departures, timing.exit, now)
-        prove allows_exit(entry.motion, exit, has_children, timing, now, removals - 1)
+        prove if not entry.motion.is_exit { @turns(sources[..at]) < removals }
+        exit = plan_exit(
+          entry.motion,
+          has_children,
+          edit departures,
+          timing,
+          now,
+          proof_only(@turns(sources[..at])),
+        )
+        prove @allows(@entries.key_at(position), exit, timing, now, removals)
         next.push(@entries.key_at(position), entry.value, entry.parent, exit)
       }
     }
+
+    proof merges_one_more(self, latest, previous, sources, last, next, at, timing, now, removals)
   }
 
+  proof unfold @is_partly_merged(next, sources, previous, latest, timing, now, removals)
   next
+}
+
+// Returns the motion of an item that's in the data, and is about to be pushed on this stage.
+fn Stage.plan_entrance(
+  self,
+  current: Motion?,
+  parent: K?,
+  edit arrivals: Stagger,
+  timing: Timing,
+  now: Duration,
+) -> Motion {
+  proved require if parent is some(key) { @entries.has(key) }
+  proved require arrivals.is_from(now, timing.enter_stagger, timing.max_delay)
+
+  claim never panics
+  claim arrivals.is_from(now, timing.enter_stagger, timing.max_delay)
+  claim not result.is_exit and allows_entrance(current, result, timing, now)
+
+  if current is some(known) { return known.toward_shown(now, timing.enter) }
+  if parent is some(key) {
+    arrivals.wait_until(@entries.value_at(@position_of(key)).motion.start)
+  }
+
+  motion.entrance(0, arrivals.next_start(), timing.enter)
 }
 
 // Returns the motion of an item that isn't in the data, before any wait for its children.
@@ -181,24 +207,67 @@ fn plan_exit(
   current: Motion,
   has_children: Bool,
   edit departures: Stagger,
-  span: motion.Span,
+  timing: Timing,
   now: Duration,
+  turns: ProofOnly<Int>,
 ) -> Motion {
+  proved require departures.is_from(now, timing.exit_stagger, timing.max_delay)
+  proved require departures.is_within(turns, now)
+
+  claim never panics
+  claim departures.is_from(now, timing.exit_stagger, timing.max_delay)
+  claim departures.is_within(turns + Int(not current.is_exit), now)
+  claim result.is_exit and allows_exit(current, result, has_children, timing, now, turns)
+  claim if has_children { result.start == now }
+
   level = current.level_at(now)
 
   // A parent's wait is worked out afresh, since a child that it waited for may have moved away.
-  if has_children { return motion.exit(level, now, span) }
+  if has_children { return motion.exit(level, now, timing.exit) }
   if current.is_exit { return current }
 
   // An item that never became visible has nothing to show, so it takes no turn.
-  motion.exit(level, if level == 0 { now } else { departures.next_start() }, span)
+  motion.exit(level, if level == 0 { now } else { departures.next_start() }, timing.exit)
 }
 
 fn Stage.push(edit self, take key: K, take value: V, take parent: K?, motion: Motion) {
-  require not @entries.has(key)
+  proved require not @entries.has(key)
+  proved require if parent is some(above) {
+    @entries.get(above) is some(entry) and entry.depth < @entries.size
+  }
 
-  depth = if parent is some(above) { @entries[above].depth + 1 } else { 0 }
+  claim never panics
+  claim identical(
+    @entries.entry_list(),
+    (old @entries).entry_list() + [
+      MapEntry {
+        key: old key,
+        value: Entry {
+          value: old value,
+          parent: old parent,
+          depth: if old parent is some(above) { (old @entries)[above].depth + 1 } else { 0 },
+          motion,
+        },
+      },
+    ],
+  )
+
+  depth = if parent is some(above) {
+    in_range(@entries.value_at(@position_of(above)).depth, @entries.size) + 1
+  } else {
+    0
+  }
+
   @entries.put(key, Entry { value, parent, depth, motion })
+}
+
+fn Stage.position_of(self, key: K) -> Size {
+  proved require @entries.has(key)
+
+  claim result < @entries.size
+  claim @entries.position(key) == result
+
+  in_range(@entries.position(key), @entries.size)
 }
 
 // Delays each leaving parent until its children's exits have finished. Going backward settles a
@@ -224,7 +293,7 @@ fn Stage.hold_parents(edit self) {
     child = @entries.value_at(position)
     key = child.parent else continue
     end = child.motion.end()
-    edit parent = @entries[key].motion
+    edit parent = @entries.value_at(@position_of(key)).motion
     if parent.is_exit { parent.start = max(parent.start, end) }
   }
 }

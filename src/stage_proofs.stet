@@ -65,13 +65,24 @@ spec fn Stage.is_arranged_as(
   previous: [Previous],
   latest: Outline<K, V>,
 ) -> Bool {
-  next.entries.size == sources.size and every at, source in sources {
-    next.entries.key_at(at) == @key_of(source, latest)
-      and next.entries.value_at(at).parent == @parent_key_of(source, previous, latest)
-      and next.entries.value_at(at).depth == weave.depth_of(previous, latest.rows, source)
-      and next.entries.value_at(at).depth <= at
-      and next.entries.value_at(at).motion.is_exit == (source is :leaving(_))
-  }
+  next.entries.size == sources.size
+    and every at, source in sources { @is_arranged_at(next, source, previous, latest, at) }
+}
+
+spec fn Stage.is_arranged_at(
+  self,
+  next: Stage<K, V>,
+  source: Source,
+  previous: [Previous],
+  latest: Outline<K, V>,
+  at: Int,
+) -> Bool {
+  0 <= at < next.entries.size
+    and next.entries.key_at(at) == @key_of(source, latest)
+    and next.entries.value_at(at).parent == @parent_key_of(source, previous, latest)
+    and next.entries.value_at(at).depth == weave.depth_of(previous, latest.rows, source)
+    and next.entries.value_at(at).depth <= at
+    and next.entries.value_at(at).motion.is_exit == (source is :leaving(_))
 }
 
 spec fn Stage.parent_key_of(

@@ -52,6 +52,78 @@ spec fn Stage.plans(self, next: Stage<K, V>, timing: Timing, now: Duration, remo
   }
 }
 
+// What's true of `next` when these sources have been pushed on it.
+spec fn Stage.is_partly_merged(
+  self,
+  next: Stage<K, V>,
+  sources: [Source],
+  previous: [Previous],
+  latest: Outline<K, V>,
+  timing: Timing,
+  now: Duration,
+  removals: Int,
+) -> Bool {
+  opaque
+
+  claim if result { @is_arranged_as(next, sources, previous, latest) }
+
+  @is_arranged_as(next, sources, previous, latest)
+    and next.has_values_of(latest)
+    and @leaves_as_it_was(next, now)
+    and @plans(next, timing, now, removals)
+}
+
+proof fn merges_one_more<K: Key + Copy + Owned, V: Copy + Owned>(
+  stage: Stage<K, V>,
+  latest: Outline<K, V>,
+  previous: [Previous],
+  sources: [Source],
+  last: Stage<K, V>,
+  next: Stage<K, V>,
+  at: Size,
+  timing: Timing,
+  now: Duration,
+  removals: Int,
+) {
+  require at < sources.size
+    and stage.is_partly_merged(last, sources[..at], previous, latest, timing, now, removals)
+  require next.entries.size == at + 1
+    and identical(next.entries.entry_list()[..at], last.entries.entry_list())
+  require stage.is_arranged_at(next, sources[at], previous, latest, at)
+  require stage.is_merged_as(
+    next.entries.key_at(at),
+    next.entries.value_at(at),
+    latest,
+    timing,
+    now,
+    removals,
+  )
+
+  claim stage.is_partly_merged(next, sources[..at + 1], previous, latest, timing, now, removals)
+
+  unfold stage.is_partly_merged(last, sources[..at], previous, latest, timing, now, removals)
+  unfold stage.is_partly_merged(next, sources[..at + 1], previous, latest, timing, now, removals)
+}
+
+spec fn Stage.is_merged_as(
+  self,
+  key: K,
+  entry: Entry<K, V>,
+  latest: Outline<K, V>,
+  timing: Timing,
+  now: Duration,
+  removals: Int,
+) -> Bool {
+  @allows(key, entry.motion, timing, now, removals)
+    and (if latest.values.get(key) is some(value) { identical(entry.value, value) })
+    and if entry.motion.is_exit {
+      @entries.get(key) is some(last)
+        and identical(entry.value, last.value)
+        and entry.parent == last.parent
+        and if @has_children(key, now) { entry.motion.start == now }
+    }
+}
+
 // An item only starts later than on `unheld` if a child's motion ends just then.
 spec fn Stage.is_held_by_children(self, unheld: Stage<K, V>) -> Bool {
   every key, entry in @entries {

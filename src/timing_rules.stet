@@ -62,25 +62,23 @@ spec fn Stage.allows(
   now: Duration,
   removals: Int,
 ) -> Bool {
-  // A new item starts from 0.
-  current = @motion_of(key, now)
-    else return not next.is_exit
-      and next.from == 0
-      and next.span == timing.enter
-      and is_in_time(next.start, timing, now)
-
-  // An item that comes back turns around at once, from where it is.
-  level = current.level_at(now)
   if not next.is_exit {
-    return next
-      == if current.is_exit {
-        Motion { is_exit: false, from: level, start: now, span: timing.enter }
-      } else {
-        current
-      }
+    return allows_entrance(@motion_of(key, now), next, timing, now)
   }
 
-  allows_exit(current, next, @has_children(key, now), timing, now, removals - 1)
+  @motion_of(key, now) is some(current)
+    and allows_exit(current, next, @has_children(key, now), timing, now, removals - 1)
+}
+
+// A new item starts from 0. One that comes back turns around at once, from where it is, and one
+// that stays carries on.
+spec fn allows_entrance(last: Motion?, next: Motion, timing: Timing, now: Duration) -> Bool {
+  match last {
+    none => next.from == 0 and next.span == timing.enter and is_in_time(next.start, timing, now)
+    some(current) if current.is_exit =>
+      next.from == current.level_at(now) and next.span == timing.enter and next.start == now
+    some(current) => next == current
+  }
 }
 
 // A removed item leaves from where it is. Unless it has children, it waits for no more than one

@@ -99,27 +99,49 @@ fn slots(previous: [Previous], rows: [Row]) -> List<Slot?> {
     prove if parent_row is some(row) { is_under_parent(rows, row) }
     prove 0 <= gap <= rows.size and depth <= rows.size
     if item.row is some(row) and is_survivor[row] {
-      spec ahead = survivors_from(gap, rows, is_survivor, first_child - 1)
       prove survives_under(row, rows, is_survivor, first_child - 1)
-      prove ahead > 0
-      proof steps_over_child(gap, rows, is_survivor, first_child - 1)
-      while not is_survivor[gap] {
-        invariant 0 <= gap < rows.size and is_gap_under(rows, first_child - 1, gap)
-        invariant survivors_from(gap, rows, is_survivor, first_child - 1) == ahead
-        decreases rows.size - gap
-
-        proof steps_over_child(gap, rows, is_survivor, first_child - 1)
-        gap = rows[gap].end
-      }
-
-      proof steps_over_child(gap, rows, is_survivor, first_child - 1)
-      gap = rows[gap].end
+      gap = past_next_survivor(gap, rows, is_survivor, proof_only(first_child - 1))
     }
 
     found.push(if item.row is none { Slot { gap, depth } } else { none })
   }
 
   found
+}
+
+// Returns the gap after the next child of the row `above` that's a survivor.
+fn past_next_survivor(from: Int, rows: [Row], is_survivor: [Bool], above: ProofOnly<Int>) -> Size {
+  spec ahead = survivors_from(from, rows, is_survivor, above)
+
+  proved require is_forest(rows) and is_survivor.size == rows.size
+  proved require is_gap_under(rows, above, from) and ahead > 0
+
+  claim never panics
+  claim terminates
+  claim is_gap_under(rows, above, result)
+  claim survivors_from(result, rows, is_survivor, above) == ahead - 1
+
+  var gap = from
+  proof steps_over_child(gap, rows, is_survivor, above)
+  while not is_survivor[gap] {
+    invariant 0 <= gap < rows.size and is_gap_under(rows, above, gap)
+    invariant survivors_from(gap, rows, is_survivor, above) == ahead
+    decreases rows.size - gap
+
+    proof steps_over_child(gap, rows, is_survivor, above)
+    gap = past_subtree(rows, gap)
+  }
+
+  proof steps_over_child(gap, rows, is_survivor, above)
+  past_subtree(rows, gap)
+}
+
+fn past_subtree(rows: [Row], at: Int) -> Size {
+  require 0 <= at < rows.size and at < rows[at].end
+
+  claim result > at
+
+  rows[at].end
 }
 
 // Says which rows were drawn before, under the parent that they have now.

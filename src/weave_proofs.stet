@@ -43,10 +43,16 @@ spec fn previous_survivors(
   is_survivor: [Bool],
   above: Int,
 ) -> Int {
+  opaque
+
+  claim result >= 0
+
   previous.count(item => survives_under(item.row else -1, rows, is_survivor, above))
 }
 
 spec fn survivors_from(gap: Int, rows: [Row], is_survivor: [Bool], above: Int) -> Int {
+  opaque
+
   range_list(gap, rows.size).count(row => survives_under(row, rows, is_survivor, above))
 }
 
@@ -55,14 +61,26 @@ spec fn survives_under(row: Int, rows: [Row], is_survivor: [Bool], above: Int) -
 }
 
 proof fn none_is_missed(previous: [Previous], rows: [Row], is_survivor: [Bool]) {
-  require is_matched(previous, rows) and is_survivor.size == rows.size
+  require is_forest(rows) and is_matched(previous, rows) and is_survivor.size == rows.size
 
   claim every above in -1..rows.size {
     previous_survivors(previous, rows, is_survivor, above)
-      <= survivors_from(0, rows, is_survivor, above)
+      <= survivors_from(above + 1, rows, is_survivor, above)
   } by {
     has_row_for_each(previous, rows, is_survivor, above)
+    none_is_above(rows, is_survivor, above)
   }
+}
+
+proof fn none_is_above(rows: [Row], is_survivor: [Bool], above: Int) {
+  require is_forest(rows) and -1 <= above < rows.size
+
+  claim survivors_from(0, rows, is_survivor, above)
+    == survivors_from(above + 1, rows, is_survivor, above)
+
+  unfold survivors_from(0, rows, is_survivor, above)
+  unfold survivors_from(above + 1, rows, is_survivor, above)
+  prove every row in 0..above + 1 { not survives_under(row, rows, is_survivor, above) }
 }
 
 // Each item crosses off a row of its own.
