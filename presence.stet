@@ -69,6 +69,9 @@ pub type Presence<K: Key + Copy + Owned, V: Copy + Owned> {
 const earliest_time = Duration.from_ms(Int.min_value())
 
 pub fn Presence.new(timing: Timing = Timing {}) -> Presence<K, V> {
+  claim result.timing == timing and result.stage.entries.is_empty()
+  claim every time: Duration { result.now <= time }
+
   Presence { timing, now: earliest_time, stage: Stage.new() }
 }
 
@@ -159,9 +162,7 @@ pub fn Presence.advance(edit self, now: Duration) -> Frame<K, V> {
   claim never panics
   claim terminates
   claim @now == max(old @now, now) and @timing == old @timing
-  claim is_drawable(result.items)
-    and @stage.is_drawn_as(result.items, @now)
-    and @stage.keeps(old @stage, @now)
+  claim is_drawable(result.items) and @is_drawn_as(result) and @stage.keeps(old @stage, @now)
   claim every key: K {
     times_reported(result.exits, key) == if (old @stage).has_left(key, @now) { 1 } else { 0 }
   }
@@ -198,7 +199,7 @@ fn Presence.show(edit self, latest: Outline<K, V>, now: Duration) -> Frame<K, V>
 }
 
 fn Presence.frame(self, take exits: List<Exit<K, V>>) -> Frame<K, V> {
-  claim is_drawable(result.items) and @stage.is_drawn_as(result.items, @now)
+  claim is_drawable(result.items) and @is_drawn_as(result)
   claim identical(result.exits, old exits)
 
   items = @stage.items_at(@now)
@@ -214,10 +215,18 @@ fn Presence.frame(self, take exits: List<Exit<K, V>>) -> Frame<K, V> {
 spec fn Presence.follows(self, before: Presence<K, V>, frame: Frame<K, V>, now: Duration) -> Bool {
   @now == max(before.now, now)
     and @timing == before.timing
-    and @stage.is_drawn_as(frame.items, @now)
+    and @is_drawn_as(frame)
     and before.stage.is_continued_by(frame.items, @timing, @now)
     and before.stage.animates_to(@stage, frame.exits, @timing, @now)
-    and before.stage.reports_children_first(@stage, frame.exits)
+    and before.stage.reports_children_first(@stage, frame.exits, @now)
+}
+
+// The frame has the items as they are now, and only lets the caller stop drawing once they're at
+// rest.
+spec fn Presence.is_drawn_as(self, frame: Frame<K, V>) -> Bool {
+  @stage.is_drawn_as(frame.items, @now)
+    and frame.is_animating
+      == any _, entry in @stage.entries { entry.motion.is_exit or @now < entry.motion.end() }
 }
 
 spec fn is_drawable<K: Key, V>(items: [Item<K, V>]) -> Bool {

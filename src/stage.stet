@@ -32,7 +32,7 @@ pub fn Stage.update(
   claim @is_nested() and @parents_wait() and @exits_take(timing.exit)
   claim @shows(latest)
   claim before.animates_to(self, result, timing, now)
-  claim before.reports_children_first(self, result)
+  claim before.reports_children_first(self, result, now)
   claim before.updates_to(self, result, latest, timing, now)
 
   earlier = @remove_finished(now)
@@ -52,7 +52,7 @@ pub fn Stage.update(
 
   // Children come first in each list, so they still do when the two are joined.
   prove every key, child in before.entries {
-    if child.parent is some(parent) and not latest.values.has(key) {
+    if child.parent is some(parent) and (before.has_left(key, now) or not latest.values.has(key)) {
       if before.has_left(key, now) {
         times_reported(earlier, key) == 1
       } else {
@@ -460,10 +460,16 @@ pub spec fn times_reported<K: Key, V>(exits: [Exit<K, V>], key: K) -> Int {
   exits.count(exit => exit.key == key)
 }
 
-// A child is reported before its parent, unless it's present afterward, and so has moved away.
-pub spec fn Stage.reports_children_first(self, after: Stage<K, V>, exits: [Exit<K, V>]) -> Bool {
+// A child is reported before its parent, unless it hasn't left and is in the data, and so has moved
+// away.
+pub spec fn Stage.reports_children_first(
+  self,
+  after: Stage<K, V>,
+  exits: [Exit<K, V>],
+  now: Duration,
+) -> Bool {
   every key, child in @entries {
-    if child.parent is some(parent) and not after.is_present(key) {
+    if child.parent is some(parent) and (@has_left(key, now) or not after.is_present(key)) {
       is_reported_first(exits, key, parent)
     }
   }
