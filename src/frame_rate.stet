@@ -16,7 +16,13 @@ fn draw_then_advance<K: Key + Copy + Owned, V: Copy + Owned>(
   claim identical(often, seldom) and identical(result.0, result.1)
 
   exits = often.draw_until(times, now)
-  (with_earlier(exits, often.advance(now)), seldom.advance(now))
+  frames = (with_earlier(exits, often.advance(now)), seldom.advance(now))
+
+  // Equal Presences make equal frames. Without this, the proof takes a long search.
+  prove identical(often, seldom)
+  prove frames.0.is_animating == frames.1.is_animating
+  prove identical(frames.0.items, frames.1.items)
+  frames
 }
 
 fn draw_then_update<K: Key + Copy + Owned, V: Copy + Owned>(

@@ -371,6 +371,7 @@ pub spec fn Stage.is_drawn_as(self, items: [Item<K, V>], now: Duration) -> Bool 
       and identical(item.value, @entries.value_at(at).value)
       and item.parent == @entries.value_at(at).parent
       and item.depth == @entries.value_at(at).depth
+      and item.phase == @entries.value_at(at).motion.phase_at(now)
       and item.phase.is_present == not @entries.value_at(at).motion.is_exit
       and identical(item.progress, F64(@entries.value_at(at).motion.level_at(now)) / 1e6)
   }
