@@ -11,6 +11,8 @@ SPEC.md leaves these open. Each says what the package does for now.
   happens then doesn't depend on how often the caller draws.
 - **What if the time goes backward?** It counts as no time passing. A frame's timestamp is often a
   little older than that of the event before it, so refusing it would break ordinary callers.
+  So an update whose time is earlier than the last draw's takes effect at that draw's time, which is
+  the one way that a draw can change what happens (rule 7).
 
 ## Rules that must always hold
 1. The items that I handed over are all drawn, in my order, under the parents that I gave them.

@@ -73,25 +73,43 @@ Each call copies the keys and values into its frame, so wrap large values in `Fr
 items, an update took 30 to 90 ms, and `advance` 7 to 22 ms.
 
 ## What's proved
-For every call that returns, with the key types, value types and key functions that demo/ and test/ use:
-- No frame has a key twice.
-- The present items are just those of your list, in your order and with your values. A list is
-  refused exactly when it has a key twice, and a refused update changes nothing. The same order holds
-  for a tree's rows, but laying a tree out as rows is only tested.
-- A removed item is drawn, with its last value, until the frame that reports its exit, and that frame
-  reports it once. `advance` reports just the exits whose time is up. An item that comes back before
-  then isn't reported.
-- An item that comes back turns around from exactly its current progress, unless `enter` is 0s or
-  `now` is the largest Duration.
-- A parent doesn't start to leave until the children that are drawn under it have left, and its exit
-  is never reported before theirs.
-
-The proofs rely on two things that are checked on every update: that weaving places no item twice,
-and that it places each parent before its children.
+These hold for lists and trees alike, with the key types, value types and key functions that demo/
+and test/ use. The claims are in presence.stet, src/timing_rules.stet and src/frame_rate.stet.
+- **Your data is drawn.** The present items are just yours, in your order, with your values and under
+  your parents. Data is refused exactly when it has a key twice, and a refusal changes nothing.
+- **No frame has a key twice,** and each parent comes just before its descendants, leaving or not.
+- **Nothing jumps.** An update leaves each item's progress as it was, and a new item's is 0. An item
+  that comes back turns around at once. Progress then moves at the steady rate that `enter` or `exit`
+  gives. The exception is a motion that takes no time, because its timing is 0s or `now` is the
+  largest Duration.
+- **A removed item is drawn, with its last value, until its exit has run.** The first frame from then
+  on reports it, once, unless it came back in time. An update only ends an exit at once if the item's
+  progress is 0, or exits take no time.
+- **No removed item is held forever.** One with no children starts to leave within one `exit_stagger`
+  for each other item that's removed with it, and within `max_delay`. No update puts off the end of
+  an exit that it doesn't call off. `is_animating` is true just while some item has yet to finish.
+- **A parent starts to leave just when its last child has gone** or moved away, and its exit is never
+  reported before theirs.
+- **How often you draw makes no difference.** Put any number of calls of `advance` before a call that
+  isn't refused, at times no later than its own. You get the same items, the same exits in the same
+  order, and the same state. That's proved for Int keys and values, on Stet's model of a Map, which
+  leaves out its hash table.
+- **Every call ends, and none panics,** as long as memory lasts. That doesn't cover your key function,
+  or a key of a recursive type that's too deep to hash.
 
 ## What's only tested
-Where leaving items go among the survivors, which parent a present item is drawn under, the staggers,
-how long each motion takes, that an item doesn't jump when it's removed, and that the frame rate makes
-no difference. Besides examples, the tests compare every frame of generated histories with a plain
-model that moves a microsecond at a time. That calls finish without a panic is also only tested,
-including on a list of 200,000 items and a tree of that depth.
+Which slot a leaving item has among its siblings, the exact turn that an item takes in a stagger, that
+a new child waits for its parent, that an arrival starts at all if there's no `max_delay`, whether a
+phase says waiting or moving, the order of unrelated exits in an update's frame, and the positions in
+a `DuplicateKey`.
+
+Besides examples, the tests compare every frame of generated histories with a plain model that has no
+schedule. Those histories have motions of any length up to five seconds, reversals at a rounded
+progress, times that go backward, and lists and trees that have a key twice. test/large.stet runs a
+list of 200,000 items, and a tree of that depth.
+
+## In your project
+`stet add` checks the proof that nothing panics, which takes about half a minute, and your first
+release proves some of the claims again for your own types. slow/release_a_user.sh tries both, so run
+it after changing a proof. That release fails if your value type is `()`, so if you only have keys,
+use each key as its own value.
