@@ -88,8 +88,8 @@ and test/ use. The claims are in presence.stet, src/timing_rules.stet and src/fr
 - **No removed item is held forever.** One with no children starts to leave within one `exit_stagger`
   for each other item that's removed with it, and within `max_delay`. No update puts off the end of
   an exit that it doesn't call off. `is_animating` is true just while some item has yet to finish.
-- **A parent starts to leave just when its last child has gone** or moved away, and its exit is never
-  reported before theirs.
+- **A removed parent starts to leave just when its last child has gone** or moved away, and its exit
+  is never reported before theirs.
 - **How often you draw makes no difference.** Put any number of calls of `advance` before a call that
   isn't refused, at times no later than its own. You get the same items, the same exits in the same
   order, and the same state. That's proved for Int keys and values, on Stet's model of a Map, which

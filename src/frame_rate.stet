@@ -20,7 +20,6 @@ fn draw_then_advance<K: Key + Copy + Owned, V: Copy + Owned>(
 
   // Equal Presences make equal frames. Without this, the proof takes a long search.
   prove identical(often, seldom)
-  prove frames.0.is_animating == frames.1.is_animating
   prove identical(frames.0.items, frames.1.items)
   frames
 }
@@ -78,6 +77,8 @@ fn Presence.draw_until(edit self, times: [Duration], now: Duration) -> List<Exit
   var exits = List<Exit<K, V>>()
   for time in times {
     invariant old @now <= @now <= end and @timing == old @timing
+
+    // The draws so far have done just what one draw at the latest of their times would have.
     invariant @stage.keeps(before, @now) and before.lists_exits(exits, @now)
 
     spec last = self

@@ -42,7 +42,6 @@ pub proof fn removals_join<K: Key + Copy + Owned, V: Copy + Owned>(
   claim first.lists_exits(early + late, now)
 
   filters_join(first.entries.entry_list(), between, now)
-  prove every exit in early { exit.at <= between }
   prove every exit in late { exit.at > between and first.reports(exit) }
   prove every at in 0..late.size {
     every earlier in 0..at { first.sorts_before(late[earlier], late[at]) }

@@ -80,7 +80,6 @@ fn Stage.merged(self, latest: Outline<K, V>, timing: Timing, now: Duration) -> S
   claim @leaves_as_it_was(result, now) and @times(result, timing, now, removals)
 
   previous = @matched(latest)
-  proof can_weave(self, latest, previous)
   sources = weave.order(previous, latest.rows)
   var next = @arranged(latest, previous, sources, timing, now)
   proof {
@@ -105,7 +104,6 @@ fn Stage.matched(self, latest: Outline<K, V>) -> List<Previous> {
   var previous = List<Previous>()
   previous.reserve(@entries.size)
   for at in 0..@entries.size {
-    prove @is_nested_at(at)
     parent = if @entries.value_at(at).parent is some(key) { @position_of(key) } else { none }
     previous.push(Previous { parent, row: latest.values.position(@entries.key_at(at)) })
   }

@@ -94,16 +94,6 @@ spec fn Stage.parent_key_of(
   @key_of(try weave.parent_of(previous, latest.rows, source), latest)
 }
 
-proof fn can_weave<K: Key + Copy + Owned, V: Copy + Owned>(
-  stage: Stage<K, V>,
-  latest: Outline<K, V>,
-  previous: [Previous],
-) {
-  require stage.is_nested() and stage.is_matched_as(previous, latest)
-
-  claim weave.is_matched(previous, latest.rows)
-}
-
 // The next source isn't on the new stage yet, and its parent is.
 proof fn can_come_next<K: Key + Copy + Owned, V: Copy + Owned>(
   stage: Stage<K, V>,
@@ -132,29 +122,6 @@ proof fn can_come_next<K: Key + Copy + Owned, V: Copy + Owned>(
       and parent == stage.entries.value_at(position).parent
       and not latest.values.has(stage.entries.key_at(position))
   }
-
-  unfold stage.is_woven_as(sources, previous, latest)
-  is_one_deeper(stage, latest, previous, sources, at)
-  prove weave.follows_parent(previous, latest.rows, sources, at)
-}
-
-proof fn is_one_deeper<K: Key + Copy + Owned, V: Copy + Owned>(
-  stage: Stage<K, V>,
-  latest: Outline<K, V>,
-  previous: [Previous],
-  sources: [Source],
-  at: Size,
-) {
-  require stage.is_woven_as(sources, previous, latest) and at < sources.size
-
-  claim weave.depth_of(previous, latest.rows, sources[at])
-    == match weave.parent_of(previous, latest.rows, sources[at]) {
-      some(parent) => weave.depth_of(previous, latest.rows, parent) + 1
-      none => 0
-    }
-
-  unfold stage.is_woven_as(sources, previous, latest)
-  prove if sources[at] is :row(row) { is_under_parent(latest.rows, row) }
 }
 
 proof fn comes_out_nested<K: Key + Copy + Owned, V: Copy + Owned>(
@@ -168,12 +135,6 @@ proof fn comes_out_nested<K: Key + Copy + Owned, V: Copy + Owned>(
   require stage.is_arranged_as(next, sources, previous, latest)
 
   claim next.is_nested()
-
-  unfold stage.is_woven_as(sources, previous, latest)
-  prove every at in 0..sources.size { next.is_nested_at(at) } by {
-    is_one_deeper(stage, latest, previous, sources, at)
-    prove weave.follows_parent(previous, latest.rows, sources, at)
-  }
 }
 
 proof fn comes_out_whole<K: Key + Copy + Owned, V: Copy + Owned>(

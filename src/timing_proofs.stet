@@ -40,8 +40,6 @@ proof fn first_child_is_next<K: Key + Copy + Owned, V: Copy + Owned>(
 
   claim stage.has_children(stage.entries.key_at(position), now)
     == (previous.get(position + 1)?.parent == position)
-
-  prove if position + 1 < stage.entries.size { stage.is_nested_at(position + 1) }
 }
 
 // Whether each motion on `next` is allowed, and each leaving parent is to start at once.
@@ -100,9 +98,6 @@ proof fn merges_one_more<K: Key + Copy + Owned, V: Copy + Owned>(
   )
 
   claim stage.is_partly_merged(next, sources[..at + 1], previous, latest, timing, now, removals)
-
-  unfold stage.is_partly_merged(last, sources[..at], previous, latest, timing, now, removals)
-  unfold stage.is_partly_merged(next, sources[..at + 1], previous, latest, timing, now, removals)
 }
 
 spec fn Stage.is_merged_as(
@@ -144,15 +139,6 @@ proof fn holding_keeps_time<K: Key + Copy + Owned, V: Copy + Owned>(
 
   claim stage.leaves_as_it_was(next, now)
   claim stage.times(next, timing, now, removals)
-
-  prove every key, entry in next.entries {
-    unheld.entries.get(key) is some(before) and is_delayed(entry, before)
-  }
-
-  prove every key, entry in next.entries {
-    unheld.entries.get(key)?.motion == entry.motion
-      or (entry.motion.is_exit and stage.has_children(key, now))
-  }
 }
 
 proof fn none_is_put_off<K: Key + Copy + Owned, V: Copy + Owned>(
@@ -273,10 +259,6 @@ proof fn unfinished_child_stays<K: Key + Copy + Owned, V: Copy + Owned>(
   require after.keeps(before, now) and before.has_child_until(parent, end) and end > now
 
   claim after.has_child_until(parent, end)
-
-  prove every key, child in before.entries {
-    if child.motion.end() == end { identical(after.entries.get(key), some(child)) }
-  }
 }
 
 proof fn instant_exit_is_due<K: Key + Copy + Owned, V: Copy + Owned>(

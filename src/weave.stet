@@ -122,9 +122,7 @@ fn past_next_survivor(from: Int, rows: [Row], is_survivor: [Bool], above: ProofO
   claim survivors_from(result, rows, is_survivor, above) == ahead - 1
 
   var gap = from
-  proof steps_over_child(gap, rows, is_survivor, above)
   while not is_survivor[gap] {
-    invariant 0 <= gap < rows.size and is_gap_under(rows, above, gap)
     invariant survivors_from(gap, rows, is_survivor, above) == ahead
     decreases rows.size - gap
 
@@ -155,14 +153,7 @@ fn survivors(previous: [Previous], rows: [Row]) -> List<Bool> {
   }
 
   var is_survivor = List.filled(rows.size, false)
-  for at, item in previous {
-    invariant is_survivor.size == rows.size
-    invariant every done in 0..at {
-      if previous[done].row is some(row) {
-        is_survivor[row] == was_under(previous, previous[done], rows[row].parent)
-      }
-    }
-
+  for item in previous {
     row = item.row else continue
     is_survivor[row] = match rows[row].parent {
       some(parent_row) => item.parent is some(parent) and previous[parent].row == parent_row
@@ -202,7 +193,7 @@ fn interleave(
 
   var sources = List<Source>(), row = 0
   for at, departure in departures {
-    invariant 0 <= row <= row_count and has_rows_in_order(sources, row)
+    // Everything that has been placed belongs before everything that hasn't.
     invariant can_go_on(planned, sources, row, departures[at..])
 
     while row < departure.slot.gap {
@@ -215,11 +206,7 @@ fn interleave(
     sources.push(:leaving(departure.position))
   }
 
-  for rest in row..row_count {
-    invariant can_go_on(planned, sources, rest, [])
-
-    sources.push(:row(rest))
-  }
+  for rest in row..row_count { sources.push(:row(rest)) }
 
   sources
 }

@@ -68,19 +68,7 @@ proof fn none_is_missed(previous: [Previous], rows: [Row], is_survivor: [Bool]) 
       <= survivors_from(above + 1, rows, is_survivor, above)
   } by {
     has_row_for_each(previous, rows, is_survivor, above)
-    none_is_above(rows, is_survivor, above)
   }
-}
-
-proof fn none_is_above(rows: [Row], is_survivor: [Bool], above: Int) {
-  require is_forest(rows) and -1 <= above < rows.size
-
-  claim survivors_from(0, rows, is_survivor, above)
-    == survivors_from(above + 1, rows, is_survivor, above)
-
-  unfold survivors_from(0, rows, is_survivor, above)
-  unfold survivors_from(above + 1, rows, is_survivor, above)
-  prove every row in 0..above + 1 { not survives_under(row, rows, is_survivor, above) }
 }
 
 // Each item crosses off a row of its own.
@@ -96,11 +84,6 @@ proof fn has_row_for_each(previous: [Previous], rows: [Row], is_survivor: [Bool]
   if previous[previous.size - 1].row is some(last) {
     crossed_off = is_survivor.with_item_at(last, false)
     has_row_for_each(others, rows, crossed_off, above)
-    count_same(
-      others,
-      item => survives_under(item.row else -1, rows, is_survivor, above),
-      item => survives_under(item.row else -1, rows, crossed_off, above),
-    )
     count_differs_at(
       range_list(0, rows.size),
       last,
@@ -206,10 +189,6 @@ proof fn parent_is_first(
   claim follows_parent(previous, rows, sources, at)
 
   if parent_of(previous, rows, sources[at]) is some(parent) {
-    prove if sources[at] is :leaving(position) { has_slot(previous, rows, planned, position) }
-    prove if sources[at] is :row(row) { is_under_parent(rows, row) }
-    prove precedes(planned, parent, sources[at])
-    prove sources.has(parent)
     prove every between in sources {
       if precedes(planned, parent, between) and precedes(planned, between, sources[at]) {
         depth_of(previous, rows, between) >= depth_of(previous, rows, sources[at])
@@ -237,13 +216,9 @@ proof fn splits_no_family(
   claim depth_of(previous, rows, between) >= depth_of(previous, rows, child)
 
   if between is :leaving(position) { fits_its_gap(previous, rows, planned, position) }
-  if child is :row(row) {
-    prove is_under_parent(rows, row)
-    descendants_are_deeper(rows, rows[row].parent, row)
-  }
+  if child is :row(row) { descendants_are_deeper(rows, rows[row].parent, row) }
 
   if child is :leaving(position) {
-    prove has_slot(previous, rows, planned, position)
     if parent is :row(row) {
       descendants_are_deeper(rows, row, slot_at(planned, position).gap)
     }
@@ -263,10 +238,7 @@ proof fn descendants_are_deeper(rows: [Row], parent: Size?, end: Int) {
 
   claim every inside in above + 1..end { rows[inside].depth >= depth_under(rows, parent) }
 
-  if end > above + 1 {
-    descendants_are_deeper(rows, parent, end - 1)
-    prove is_under_parent(rows, end - 1)
-  }
+  if end > above + 1 { descendants_are_deeper(rows, parent, end - 1) }
 }
 
 // A leaving item is at least as deep as its slot, which is at least as deep as the row after it.
@@ -279,11 +251,9 @@ proof fn fits_its_gap(previous: [Previous], rows: [Row], planned: [Slot?], posit
   claim leaving_depth(previous, rows, position) >= slot.depth
   claim if slot.gap < rows.size { slot.depth >= rows[slot.gap].depth }
 
-  prove has_slot(previous, rows, planned, position)
   if previous[position].parent is some(parent) and previous[parent].row is none {
     fits_its_gap(previous, rows, planned, parent)
   } else if slot.gap < rows.size {
-    prove is_under_parent(rows, slot.gap)
     descendants_are_deeper(rows, rows[slot.gap].parent, slot.gap)
   }
 }
@@ -297,8 +267,6 @@ proof fn stays_inside(previous: [Previous], rows: [Row], planned: [Slot?], top: 
   decreases inner
 
   claim leaving_depth(previous, rows, inner) > leaving_depth(previous, rows, top)
-
-  prove has_slot(previous, rows, planned, inner)
 
   if previous[inner].parent is some(parent) and parent > top {
     if previous[parent].row is some(row) {
@@ -327,7 +295,6 @@ proof fn is_not_under_later(
 
   claim slot.depth != depth_under(rows, row)
 
-  prove has_slot(previous, rows, planned, position)
   if previous[position].parent is some(parent) and previous[parent].row is none {
     is_not_under_later(previous, rows, planned, parent, later, row)
   } else {
