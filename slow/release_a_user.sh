@@ -24,7 +24,12 @@ fn main() {
 
   var tree = Presence<Id, Frozen<Task>>.new()
   _ = tree.update_tree([Node { key: :heading("chores"), value: Frozen.of(wash) }], 0s)
-  Console.print("{list.advance(1s).items.size} {tree.advance(1s).items.size}")
+
+  var keys = Presence<Int, ()>.new()
+  _ = keys.update_tree([Node { key: 1, value: () }], 0s)
+
+  sizes = [list.advance(1s).items.size, tree.advance(1s).items.size, keys.advance(1s).items.size]
+  Console.print("{sizes}")
 }
 END
 
@@ -34,4 +39,4 @@ stet add "$package" ui/presence >added.txt 2>&1 || { cat added.txt; exit 1; }
 if grep -E 'panic|guard|terminate' added.txt; then exit 1; fi
 
 stet release
-test "$(out/main)" = "1 1"
+test "$(out/main)" = "[1, 1, 1]"
