@@ -10,33 +10,36 @@ cd "$user"
 
 stet new . tool empty >/dev/null
 rm -rf src/*.tests test
-cat >src/main.stet <<'END'
-import ui/presence { Node, Presence }
-
-data Task { id: Int, title: Text, weight: F64 = 0.5, tags: Map<Text, Int> = Map() }
-
-type Id = heading(Text) | cell(Int, List<u8>)
-
-fn main() {
-  wash = Task { id: 1, title: "wash" }
-  var list = Presence<Int, Task>.new()
-  _ = list.update([wash], task => task.id, 0s)
-
-  var tree = Presence<Id, Frozen<Task>>.new()
-  _ = tree.update_tree([Node { key: :heading("chores"), value: Frozen.of(wash) }], 0s)
-
-  var keys = Presence<Int, ()>.new()
-  _ = keys.update_tree([Node { key: 1, value: () }], 0s)
-
-  sizes = [list.advance(1s).items.size, tree.advance(1s).items.size, keys.advance(1s).items.size]
-  Console.print("{sizes}")
-}
-END
 
 stet add "$package" ui/presence >added.txt 2>&1 || { cat added.txt; exit 1; }
 
 # Whoever adds the package should be told of no panic, guard or endless loop.
 if grep -E 'panic|guard|terminate' added.txt; then exit 1; fi
 
-stet release
-test "$(out/main)" = "[1, 1, 1]"
+# Takes a key type, a key, a value type and a value, and releases a program that makes every call.
+release_with() {
+  cat >src/main.stet <<END
+import ui/presence { Node, Presence }
+
+pub data Task { id: Int, title: Text, weight: F64 = 0.5, tags: Map<Text, Int> = Map() }
+pub data Folder { inside: List<Folder> = [] }
+
+pub type Id = heading(Text) | cell(Int, List<u8>)
+
+fn main() {
+  var shown = Presence<$1, $3>.new()
+  _ = shown.update([$4], _ => $2, 0s)
+  _ = shown.update_tree([Node { key: $2, value: $4 }], 0s)
+  Console.print("{shown.advance(1s).items.size}")
+}
+END
+
+  stet release
+  test "$(out/main)" = 1
+}
+
+# There's a line for each shape of value: empty, a record, shared and recursive.
+release_with Int 1 '()' '()'
+release_with Int 1 Task 'Task { id: 1, title: "wash" }'
+release_with Id 'Id.heading("chores")' 'Frozen<Task>' 'Frozen.of(Task { id: 1, title: "wash" })'
+release_with Bool true Folder 'Folder {}'
