@@ -111,5 +111,4 @@ list of 200,000 items, and a tree of that depth.
 ## In your project
 `stet add` checks the proof that nothing panics, which takes about half a minute, and your first
 release proves some of the claims again for your own types. slow/release_a_user.sh tries both, so run
-it after changing a proof. That release fails if your value type is `()`, so if you only have keys,
-use each key as its own value.
+it after changing a proof.

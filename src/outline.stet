@@ -17,9 +17,13 @@ DuplicateKey is Shown {
 // `end` is the position just past the row's last descendant.
 pub data Row { parent: Size?, depth: Size, end: Size }
 
+// One of the caller's values. With a bare `read V` in the Map, a user's release can't prove
+// Outline's claim if V is `()`.
+pub data Borrowed<V> { value: read V }
+
 // `values` and `rows` are in the same order.
 pub type Outline<K: Key + Copy + Owned, V> {
-  pub readonly values: Map<K, read V>,
+  pub readonly values: Map<K, Borrowed<V>>,
   pub readonly rows: List<Row>,
 }
   claim @values.size == @rows.size
@@ -81,7 +85,7 @@ fn Outline.add(edit self, take key: K, take value: read V, parent: Size?, depth:
   claim if succeeds { @rows.size == old @rows.size + 1 }
 
   if @values.position(key) is some(first) { fail DuplicateKey { first, second: @rows.size } }
-  @values.put(key, value)
+  @values.put(key, Borrowed { value })
   @rows.push(Row { parent, depth, end: @rows.size + 1 })
 }
 
@@ -94,7 +98,7 @@ pub fn Outline.key_at(self, row: Size) -> read K {
 pub fn Outline.value_at(self, row: Size) -> read V {
   proved require row < @rows.size
 
-  @values.value_at(in_range(row, @values.size))
+  @values.value_at(in_range(row, @values.size)).value
 }
 
 pub fn Outline.parent_at(self, row: Size) -> K? {
@@ -124,7 +128,7 @@ pub spec fn has_key_twice<K: Key, V>(places: [Place<K, V>]) -> Bool {
 pub spec fn Outline.lays_out(self, places: [Place<K, V>]) -> Bool {
   @rows.size == places.size and @values.size == places.size and every at, place in places {
     @values.key_at(at) == place.key
-      and identical(@values.value_at(at), place.value)
+      and identical(@values.value_at(at).value, place.value)
       and @rows[at].depth == place.depth
       and match @rows[at].parent {
         some(above) => above < at and place.parent == places[above].key
@@ -137,7 +141,7 @@ pub spec fn Outline.lays_out(self, places: [Place<K, V>]) -> Bool {
 pub spec fn Outline.lists(self, values: [V], key_of: fn(V) -> K) -> Bool {
   @values.size == values.size and every at, value in values {
     @values.key_at(at) == key_of(value)
-      and identical(@values.value_at(at), value)
+      and identical(@values.value_at(at).value, value)
       and @rows[at] == Row { parent: none, depth: 0, end: at + 1 }
   }
 }

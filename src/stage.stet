@@ -381,7 +381,7 @@ pub spec fn Stage.shows(self, latest: Outline<K, V>) -> Bool {
   (every key, entry in @entries { entry.motion.is_exit == not latest.values.has(key) })
     and every row in 0..latest.values.size {
       @entries.position(latest.values.key_at(row)) is some(at)
-        and identical(@entries.value_at(at).value, latest.values.value_at(row))
+        and identical(@entries.value_at(at).value, latest.values.value_at(row).value)
         and is_placed_as(@entries.value_at(at), latest, row)
         and every earlier in 0..row {
           (@entries.position(latest.values.key_at(earlier)) else at) < at

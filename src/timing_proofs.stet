@@ -110,7 +110,7 @@ spec fn Stage.is_merged_as(
   removals: Int,
 ) -> Bool {
   @allows(key, entry.motion, timing, now, removals)
-    and (if latest.values.get(key) is some(value) { identical(entry.value, value) })
+    and (if latest.values.get(key) is some(given) { identical(entry.value, given.value) })
     and if entry.motion.is_exit {
       @entries.get(key) is some(last)
         and identical(entry.value, last.value)
