@@ -12,7 +12,12 @@ SPEC.md leaves these open. Each says what the package does for now.
 - **What if the time goes backward?** It counts as no time passing. A frame's timestamp is often a
   little older than that of the event before it, so refusing it would break ordinary callers.
   So an update whose time is earlier than the last draw's takes effect at that draw's time, which is
-  the one way that a draw can change what happens (rule 7).
+  the one way that a draw can change what happens (rule 7). And if the clock is set back an hour,
+  new items stay invisible for that hour. The alternative is to carry on from the new time.
+- **Should a stagger close up when the items ahead are taken out of it?** It doesn't, and an item
+  keeps its turn. If 1,000 items arrive 40ms apart and are then filtered down to the last, that one
+  stays invisible for 40s. `max_delay` limits the wait, but has no default. The alternatives are to
+  give it one, or to hand out the turns again at each update.
 
 ## Rules that must always hold
 1. The items that I handed over are all drawn, in my order, under the parents that I gave them.

@@ -66,8 +66,11 @@ for both directions, and a reversal stays smooth.
 | `enter_stagger`, `exit_stagger` | 0s | How far apart one update's arrivals, or departures, start. |
 | `max_delay` | none | The longest that a stagger holds an item back. Set it for long lists. |
 
-To show the first list with no animation, give its update a time in the past, such as `-1h`, and
-then advance to the present.
+Time never goes back: a call with an earlier time than the latest so far takes effect at that latest
+time. So use a monotonic clock. If yours is set back an hour, nothing moves for an hour.
+
+To show a list with no animation, make a new Presence, give its very first call, the update, a time
+in the past, such as `-1h`, and then advance to the present. That doesn't work once you've drawn.
 
 Each call copies the keys and values into its frame, so wrap large values in `Frozen`. With 200,000
 items, an update took 30 to 90 ms, and `advance` 7 to 22 ms.
@@ -100,8 +103,8 @@ and test/ use. The claims are in presence.stet, src/timing_rules.stet and src/fr
 ## What's only tested
 Which slot a leaving item has among its siblings, the exact turn that an item takes in a stagger, that
 a new child waits for its parent, that an arrival starts at all if there's no `max_delay`, whether a
-phase says waiting or moving, the order of unrelated exits in an update's frame, and the positions in
-a `DuplicateKey`.
+phase says waiting or moving, the order of unrelated exits in an update's frame, the `depth` of an
+exit that an update causes at once, and the positions in a `DuplicateKey`.
 
 Besides examples, the tests compare every frame of generated histories with a plain model that has no
 schedule. Those histories have motions of any length up to five seconds, reversals at a rounded
@@ -109,6 +112,10 @@ progress, times that go backward, and lists and trees that have a key twice. tes
 list of 200,000 items, and a tree of that depth.
 
 ## In your project
-`stet add` checks the proof that nothing panics, which takes about half a minute, and your first
+`stet add` checks the proof that nothing panics, which takes up to a minute, and your first
 release proves some of the claims again for your own types. slow/release_a_user.sh tries both, so run
 it after changing a proof.
+
+A release is refused if you call an update under `must not panic`, since Stet doesn't take this
+package's proofs of its guards there. Write `must only panic explicitly`. It may also be refused for
+a tree whose key type is `()`, so give a lone item a key such as 0.

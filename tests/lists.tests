@@ -98,3 +98,14 @@ test "a list with a key twice is refused, and loses no exit" {
   expect drawn(letters.advance(50ms)) == "a-50"
   expect exited(letters.advance(1s)) == "a@100"
 }
+
+test "an update in the past skips the animation, but only before the first draw" {
+  var fresh = Letters.new()
+  _ = show(edit fresh, "a", -1h)
+  expect drawn(fresh.advance(0s)) == "a"
+
+  var already_drawn = Letters.new()
+  _ = already_drawn.advance(0s)
+  _ = show(edit already_drawn, "a", -1h)
+  expect drawn(already_drawn.advance(0s)) == "a+0"
+}
