@@ -12,6 +12,9 @@ pub spec fn Stage.animates_to(
 ) -> Bool {
   @loses_nothing(after, exits, now)
     and @times(after, timing, now, @removals(key => after.is_present(key)))
+    and @closes_up(after, now)
+    and @lets_none_overtake(after, now)
+    and @puts_off_no_start(after)
     and @puts_off_no_exit(after, now)
     and after.is_current(now)
     and every exit in exits { @is_due(exit, timing, now) }
@@ -47,7 +50,7 @@ spec fn Stage.times(
   removals: Int,
 ) -> Bool {
   every key, entry in after.entries {
-    @allows(key, entry.motion, timing, now, removals)
+    (@allows(key, entry.motion, timing, now, removals) or @moves_up(key, entry.motion, now))
       and if entry.motion.is_exit and @has_children(key, now) {
         entry.motion.start == now or after.has_child_until(key, entry.motion.start)
       }
@@ -104,6 +107,49 @@ spec fn allows_exit(
 
 spec fn is_in_time(start: Duration, timing: Timing, now: Duration) -> Bool {
   start >= now and if timing.max_delay is some(delay) { start <= now + delay }
+}
+
+// An item that's in line may start sooner, though not yet.
+spec fn Stage.moves_up(self, key: K, next: Motion, now: Duration) -> Bool {
+  @is_in_line(key, now)
+    and @entries.get(key) is some(entry)
+    and next == Motion { ..entry.motion, start: next.start }
+    and now < next.start <= entry.motion.start
+}
+
+// The items that stay in a line take its earliest turns, in order. So one that has n of them ahead
+// of it takes the turn of whichever item had n ahead of it.
+spec fn Stage.closes_up(self, after: Stage<K, V>, now: Duration) -> Bool {
+  every key: K {
+    if @stays_in_line(key, after, now) {
+      any other: K {
+        @share_line(other, key, now)
+          and after.turn_of(key) == @turn_of(other)
+          and @count_ahead(other, _ => true, now)
+            == @count_ahead(key, ahead => @stays_in_line(ahead, after, now), now)
+      }
+    }
+  }
+}
+
+// An item never starts before one that was ahead of it, as a parent is of its new child.
+spec fn Stage.lets_none_overtake(self, after: Stage<K, V>, now: Duration) -> Bool {
+  every first: K {
+    every second: K {
+      if @is_ahead(first, second, now)
+          and @stays_in_line(first, after, now)
+          and @stays_in_line(second, after, now) {
+        after.turn_of(first) <= after.turn_of(second)
+      }
+    }
+  }
+}
+
+// An item that's kept in the data never starts later than it was going to.
+spec fn Stage.puts_off_no_start(self, after: Stage<K, V>) -> Bool {
+  every key: K {
+    if @is_present(key) and after.is_present(key) { after.turn_of(key) <= @turn_of(key) }
+  }
 }
 
 // No item is held forever, since an exit that isn't called off never ends later than it was going
@@ -177,4 +223,32 @@ spec fn Stage.has_children(self, key: K, now: Duration) -> Bool {
 
 spec fn Stage.has_child_until(self, key: K, time: Duration) -> Bool {
   any _, child in @entries { child.parent == key and child.motion.end() == time }
+}
+
+// The time at which an item is due to start.
+spec fn Stage.turn_of(self, key: K) -> Duration { @entries.get(key)?.motion.start else 0s }
+
+// Whether the item is waiting for its turn, and not for its children.
+spec fn Stage.is_in_line(self, key: K, now: Duration) -> Bool {
+  @entries.has(key) and now < @turn_of(key) and (@is_present(key) or not @has_children(key, now))
+}
+
+spec fn Stage.stays_in_line(self, key: K, after: Stage<K, V>, now: Duration) -> Bool {
+  @is_in_line(key, now) and after.is_present(key) == @is_present(key)
+}
+
+// The arrivals have one line, and the departures another.
+spec fn Stage.share_line(self, one: K, other: K, now: Duration) -> Bool {
+  @is_in_line(one, now) and @is_in_line(other, now) and @is_present(one) == @is_present(other)
+}
+
+// A line is in order of turn, and then in drawing order.
+spec fn Stage.is_ahead(self, first: K, second: K, now: Duration) -> Bool {
+  @share_line(first, second, now)
+    and (@turn_of(first) < @turn_of(second)
+      or (@turn_of(first) == @turn_of(second) and @place_of(first) < @place_of(second)))
+}
+
+spec fn Stage.count_ahead(self, key: K, counts: fn(K) -> Bool, now: Duration) -> Int {
+  @entries.entry_list().count(item => @is_ahead(item.key, key, now) and counts(item.key))
 }

@@ -82,9 +82,28 @@ pub fn first_duplicate(roots: [Node<Int, Int>]) -> DuplicateKey? {
   none
 }
 
+// Hands the turns in the arrivals' line, or the departures', to the items that stay in it. A parent
+// that waits for its children has no delay, so it's in neither.
+fn Model.close_up(edit self, is_present: Bool, stays: fn(Int) -> Bool) {
+  var line = List<(Int, Int)>()
+  for place in @places() {
+    state = @states[place.key]
+    if state.is_present == is_present and state.delay > 0 {
+      line.insert(line.count(((_, delay)) => delay <= state.delay), (place.key, state.delay))
+    }
+  }
+
+  var turns = line.map(((_, delay)) => delay)
+  for (key, _) in line {
+    if stays(key) { @states[key].delay = turns.remove(0) }
+  }
+}
+
 pub fn Model.update(edit self, roots: [Node<Int, Int>]) {
   var children = Map<Int, List<Int>>(), values = Map<Int, Int>()
   gather(roots, top, edit children, edit values)
+  @close_up(true, key => values.has(key))
+  @close_up(false, key => not values.has(key))
   parents = @children.keys().filter(key => not @children[key].is_empty())
   for parent, before in @children {
     edit after = children.get_or_insert(parent, [])
