@@ -14,10 +14,6 @@ SPEC.md leaves these open. Each says what the package does for now.
   So an update whose time is earlier than the last draw's takes effect at that draw's time, which is
   the one way that a draw can change what happens (rule 7). And if the clock is set back an hour,
   new items stay invisible for that hour. The alternative is to carry on from the new time.
-- **Should a stagger close up when the items ahead are taken out of it?** It doesn't, and an item
-  keeps its turn. If 1,000 items arrive 40ms apart and are then filtered down to the last, that one
-  stays invisible for 40s. `max_delay` limits the wait, but has no default. The alternatives are to
-  give it one, or to hand out the turns again at each update.
 
 ## Rules that must always hold
 1. The items that I handed over are all drawn, in my order, under the parents that I gave them.
@@ -27,14 +23,20 @@ SPEC.md leaves these open. Each says what the package does for now.
 5. I hear of each completed exit exactly once, and never of one that was called off.
 6. A parent doesn't start to leave until its children have gone, and I hear of their exits first.
 7. How often I draw makes no difference to what happens.
+8. Every item that I keep in my data starts to enter in the end, and no later update puts off its
+   start.
+9. Closing up never lets an item overtake another in its line, or a new child start before its
+   parent.
+10. Handing over the same data again changes no item's timing.
 
 ## Other rules
 - A leaving item stays under its last parent, and moves with it. It keeps its slot there: as many
   surviving siblings come before it as did before, even if they're reordered.
 - An arrival goes after the leaving items in the same gap.
-- An item that comes back, or moves, takes no turn in a stagger.
-- A new child doesn't start to enter before its parent does. If it has to wait, so do the arrivals
-  after it in the same update.
+- An item that comes back takes no turn in a stagger. One that moves takes no new turn, so if it's
+  still waiting, it may start before its new parent.
+- A new child doesn't start to enter before its parent does, at the turn that the parent has after
+  closing up. If the child has to wait, so do the arrivals after it in the same update.
 - An item that's removed as it enters leaves from its current progress.
 - An item that's removed while its progress is 0 takes no turn, and exits as soon as it has no
   children. That exit is reported like any other.

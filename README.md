@@ -66,6 +66,14 @@ for both directions, and a reversal stays smooth.
 | `enter_stagger`, `exit_stagger` | 0s | How far apart one update's arrivals, or departures, start. |
 | `max_delay` | none | The longest that a stagger holds an item back. Set it for long lists. |
 
+A stagger closes up when items drop out of it. The items that are still waiting to enter form one
+line, whichever update brought them, and those that are waiting for a turn to leave form another. A
+line is in order of turn, and equal turns go in the drawing order from before the update. When an
+update removes items from the first line, or brings some back from the second, the rest keep their
+order and take that line's earliest turns. An item whose turn is now has started, and is in no line,
+and nor is a parent that's waiting for its children. An update's own arrivals and departures start a
+stagger of their own.
+
 Time never goes back: a call with an earlier time than the latest so far takes effect at that latest
 time. So use a monotonic clock. If yours is set back an hour, nothing moves for an hour.
 

@@ -6,7 +6,7 @@ import ../presence { Exit, Frame, Item, Timing }
 import ./bounds { in_range }
 import ./motion { Motion }
 import ./outline { Outline, is_forest, is_under_parent }
-import ./stagger { Stagger }
+import ./stagger { Stagger, Waiter }
 import ./weave { Previous, Source }
 
 pub data Entry<K: Owned, V: Owned> { value: V, parent: K?, depth: Size, motion: Motion }
@@ -65,8 +65,9 @@ pub fn Stage.update(
 }
 
 // Returns a stage that has the latest rows, with the items that are leaving woven in.
-fn Stage.merged(self, latest: Outline<K, V>, timing: Timing, now: Duration) -> Stage<K, V> {
-  spec removals = @removals(key => latest.values.has(key))
+fn Stage.merged(take self, latest: Outline<K, V>, timing: Timing, now: Duration) -> Stage<K, V> {
+  spec before = old self
+  spec removals = before.removals(key => latest.values.has(key))
 
   proved require @is_nested() and @is_current(now) and is_forest(latest.rows)
 
@@ -74,12 +75,13 @@ fn Stage.merged(self, latest: Outline<K, V>, timing: Timing, now: Duration) -> S
   claim result.is_nested() and result.parents_wait()
   claim result.shows(latest)
   claim every key: K {
-    result.entries.has(key) == (@entries.has(key) or latest.values.has(key))
+    result.entries.has(key) == (before.entries.has(key) or latest.values.has(key))
   }
 
-  claim @leaves_as_it_was(result, now) and @times(result, timing, now, removals)
+  claim before.leaves_as_it_was(result, now) and before.times(result, timing, now, removals)
 
   previous = @matched(latest)
+  @close_up(previous, now)
   sources = weave.order(previous, latest.rows)
   var next = @arranged(latest, previous, sources, timing, now)
   proof {
@@ -109,6 +111,29 @@ fn Stage.matched(self, latest: Outline<K, V>) -> List<Previous> {
   }
 
   previous
+}
+
+// Hands on the turns of the waiting items that are being removed, or brought back.
+fn Stage.close_up(edit self, previous: [Previous], now: Duration) {
+  arrivals = stagger.closed_up(@line(previous, now, is_exit: false))
+  departures = stagger.closed_up(@line(previous, now, is_exit: true))
+  for waiter in arrivals + departures {
+    @entries.value_at(in_range(waiter.position, @entries.size)).motion.start = waiter.turn
+  }
+}
+
+// Returns the items that are waiting for a turn to leave, or else to enter, in drawing order.
+fn Stage.line(self, previous: [Previous], now: Duration, is_exit: Bool) -> List<Waiter> {
+  var line = List<Waiter>()
+  for position, item in previous {
+    planned = @entries.value_at(in_range(position, @entries.size)).motion
+    waits_for_children = planned.is_exit and previous.get(position + 1)?.parent == position
+    if planned.is_exit == is_exit and now < planned.start and not waits_for_children {
+      line.push(Waiter { position, turn: planned.start, stays: (item.row is none) == is_exit })
+    }
+  }
+
+  line
 }
 
 // Returns a stage that has these sources, on which no parent waits for its children yet.

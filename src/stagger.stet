@@ -16,6 +16,20 @@ pub fn Stagger.next_start(edit self) -> Duration {
 // Holds back all the remaining items until `time`, so that they still start apart.
 pub fn Stagger.wait_until(edit self, time: Duration) { @next = max(@next, time) }
 
+// An item that's waiting for its turn, at `position` in the drawing order.
+pub data Waiter { position: Size, turn: Duration, stays: Bool }
+
+// Takes a line in drawing order, and returns those that stay in it, with its earliest turns.
+pub fn closed_up(take line: List<Waiter>) -> List<Waiter> {
+  if line.all(waiter => waiter.stays) { return line }
+
+  // The sort is stable, so equal turns stay in drawing order.
+  line.sort_by(waiter => waiter.turn)
+  var staying = line.filter(waiter => waiter.stays)
+  for at in 0..staying.size { staying[at].turn = line[at].turn }
+  staying
+}
+
 // Whether this stagger was made with these arguments, and so gives no start before `now`.
 pub spec fn Stagger.is_from(self, now: Duration, step: Span, max_delay: Span?) -> Bool {
   @next >= now

@@ -25,6 +25,21 @@ fn long_list() {
   timed("half exits", size / 2, size / 2, () => list.advance(2s))
 }
 
+fn long_lines() {
+  var list = Presence<Int, Int>.new(Timing { ..timing, enter_stagger: 1ms, exit_stagger: 1ms })
+  all = List.filled_by(size, n => n)
+  mixed = all.map(n => n * 7919 % size)
+  evens = all.filter(n => n % 2 == 0)
+  half = size / 2
+  timed("line arrives", size, 0, () => list.update(all, n => n, 0s))
+  timed("line is handed over again", size, 0, () => list.update(all, n => n, 0s))
+  timed("line is mixed up", size, 0, () => list.update(mixed, n => n, 0s))
+  timed("half drops out", half, half, () => list.update(evens, n => n, 0s))
+  timed("line leaves", half, 0, () => list.update([], n => n, 1h))
+  timed("its first half comes back", half, 0, () => list.update(evens[..half / 2], n => n, 1h))
+  timed("the rest exits", half / 2, half / 2, () => list.advance(1h + half / 2 * 1ms + 1s))
+}
+
 fn wide_tree() {
   var tree = Presence<Text, Int>.new(timing)
   groups = List.filled_by(size / 100, group => Node<Text, Int> {
@@ -51,6 +66,7 @@ fn deep_tree() {
 
 fn main() {
   long_list()
+  long_lines()
   wide_tree()
   deep_tree()
 }
