@@ -1,19 +1,7 @@
 # Notes
 
 ## Open questions
-SPEC.md leaves these open. Each says what the package does for now.
-
-- **Is a key unique in the whole tree, or only among its siblings?** In the whole tree, since "no key
-  appears twice". So a key that turns up under another parent has moved, and neither leaves nor
-  enters. Data that has a key twice is refused.
-- **What if an item comes back after its exit has finished, but before any call has reported it?**
-  The exit did complete, so it's reported, and the item enters afresh in the same frame. What
-  happens then doesn't depend on how often the caller draws.
-- **What if the time goes backward?** It counts as no time passing. A frame's timestamp is often a
-  little older than that of the event before it, so refusing it would break ordinary callers.
-  So an update whose time is earlier than the last draw's takes effect at that draw's time, which is
-  the one way that a draw can change what happens (rule 7). And if the clock is set back an hour,
-  new items stay invisible for that hour. The alternative is to carry on from the new time.
+None.
 
 ## Rules that must always hold
 1. The items that I handed over are all drawn, in my order, under the parents that I gave them.
@@ -22,7 +10,9 @@ SPEC.md leaves these open. Each says what the package does for now.
 4. An item never jumps. If it comes back while it's leaving, it turns around from where it is.
 5. I hear of each completed exit exactly once, and never of one that was called off.
 6. A parent doesn't start to leave until its children have gone, and I hear of their exits first.
-7. How often I draw makes no difference to what happens.
+7. How often I draw makes no difference to what happens, with one exception. An earlier time counts
+   as no time passing, so an update whose time is earlier than a draw's takes effect at that draw's
+   time.
 8. Every item that I keep in my data starts to enter in the end, and no later update puts off its
    start.
 9. Closing up never lets an item overtake another in its line, or a new child start before its
@@ -30,6 +20,10 @@ SPEC.md leaves these open. Each says what the package does for now.
 10. Handing over the same data again changes no item's timing.
 
 ## Other rules
+- A key is unique in the whole tree. So one that turns up under another parent has moved, and neither
+  leaves nor enters.
+- An item that comes back after its exit has finished is reported, if no call has reported it yet,
+  and enters afresh in the same frame.
 - A leaving item stays under its last parent, and moves with it. It keeps its slot there: as many
   surviving siblings come before it as did before, even if they're reordered.
 - An arrival goes after the leaving items in the same gap.

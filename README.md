@@ -125,5 +125,5 @@ release proves some of the claims again for your own types. slow/release_a_user.
 it after changing a proof.
 
 A release is refused if you call an update under `must not panic`, since Stet doesn't take this
-package's proofs of its guards there. Write `must only panic explicitly`. It may also be refused for
-a tree whose key type is `()`, so give a lone item a key such as 0.
+package's proofs of its guards there. Write `must only panic explicitly`. A release is also refused
+for a tree whose key type is `()`, so give a lone item a key such as 0.
