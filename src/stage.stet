@@ -1,6 +1,6 @@
 // The items that are being drawn, each with its motion, and how new data and time change them.
 
-part timing_rules, stage_proofs, timing_proofs, frame_rate_proofs
+part timing_rules, stage_proofs, timing_proofs, line_proofs, frame_rate_proofs
 
 import ../presence { Exit, Frame, Item, Timing }
 import ./bounds { in_range }
@@ -48,6 +48,9 @@ pub fn Stage.update(
     instant_exit_is_due(before, current, merged, self, latest, timing, now, exit)
   }
 
+  proof update_closes_up(before, current, merged, self, latest, timing, now)
+  proof none_overtakes(before, self, now)
+  proof no_start_is_put_off(before, self, timing, now, before.removals(key => @is_present(key)))
   proof none_is_put_off(before, self, timing, now, before.removals(key => @is_present(key)))
 
   // Children come first in each list, so they still do when the two are joined.
@@ -79,9 +82,11 @@ fn Stage.merged(take self, latest: Outline<K, V>, timing: Timing, now: Duration)
   }
 
   claim before.leaves_as_it_was(result, now) and before.times(result, timing, now, removals)
+  claim before.closes_up(result, key => latest.values.has(key), now)
 
   previous = @matched(latest)
-  @close_up(previous, now)
+  @close_up(previous, now, proof_only(latest))
+  proof hastening_moves_nothing(before, self, previous, latest, now)
   sources = weave.order(previous, latest.rows)
   var next = @arranged(latest, previous, sources, timing, now)
   proof {
@@ -93,6 +98,7 @@ fn Stage.merged(take self, latest: Outline<K, V>, timing: Timing, now: Duration)
   next.hold_parents()
   proof delays_move_nothing(unheld, next, latest)
   proof holding_keeps_time(self, unheld, next, timing, now, removals)
+  proof hastening_keeps_time(before, self, next, latest, timing, now, removals)
   next
 }
 
@@ -114,18 +120,65 @@ fn Stage.matched(self, latest: Outline<K, V>) -> List<Previous> {
 }
 
 // Hands on the turns of the waiting items that are being removed, or brought back.
-fn Stage.close_up(edit self, previous: [Previous], now: Duration) {
-  arrivals = stagger.closed_up(@line(previous, now, is_exit: false))
-  departures = stagger.closed_up(@line(previous, now, is_exit: true))
-  for waiter in arrivals + departures {
+fn Stage.close_up(
+  edit self,
+  previous: [Previous],
+  now: Duration,
+  latest: ProofOnly<Outline<K, V>>,
+) {
+  spec before = old self
+
+  proved require @is_nested() and @is_current(now) and @is_matched_as(previous, latest)
+
+  claim never panics
+  claim before.hands_on(self, latest, now)
+
+  arrivals = stagger.closed_up(@line(previous, now, is_exit: false, latest: latest))
+  departures = stagger.closed_up(@line(previous, now, is_exit: true, latest: latest))
+  proof {
+    takes_new_turns(self, latest, arrivals, now, false)
+    takes_new_turns(self, latest, departures, now, true)
+  }
+
+  staying = arrivals + departures
+  prove every waiter in staying { before.is_moved_up(waiter, latest, now) }
+  for done, waiter in staying {
+    invariant @only_retimes(before)
+    invariant every at in 0..@entries.size {
+      if any moved in staying[..done] { moved.position == at } {
+        any moved in staying[..done] {
+          moved.position == at and moved.turn == @entries.value_at(at).motion.start
+        }
+      } else {
+        @entries.value_at(at).motion.start == before.entries.value_at(at).motion.start
+      }
+    }
+
     @entries.value_at(in_range(waiter.position, @entries.size)).motion.start = waiter.turn
   }
 }
 
 // Returns the items that are waiting for a turn to leave, or else to enter, in drawing order.
-fn Stage.line(self, previous: [Previous], now: Duration, is_exit: Bool) -> List<Waiter> {
+fn Stage.line(
+  self,
+  previous: [Previous],
+  now: Duration,
+  is_exit: Bool,
+  latest: ProofOnly<Outline<K, V>>,
+) -> List<Waiter> {
+  proved require @is_nested() and @is_current(now) and @is_matched_as(previous, latest)
+
+  claim never panics
+  claim stagger.is_in_drawing_order(result)
+  claim result == @waiters(@entries.entry_list(), latest, now, is_exit)
+
   var line = List<Waiter>()
   for position, item in previous {
+    invariant stagger.is_in_drawing_order(line)
+      and every waiter in line { waiter.position < position }
+    invariant line == @waiters(@entries.entry_list()[..position], latest, now, is_exit)
+
+    proof first_child_is_next(self, latest, previous, position, now)
     planned = @entries.value_at(in_range(position, @entries.size)).motion
     waits_for_children = planned.is_exit and previous.get(position + 1)?.parent == position
     if planned.is_exit == is_exit and now < planned.start and not waits_for_children {

@@ -21,12 +21,44 @@ pub data Waiter { position: Size, turn: Duration, stays: Bool }
 
 // Takes a line in drawing order, and returns those that stay in it, with its earliest turns.
 pub fn closed_up(take line: List<Waiter>) -> List<Waiter> {
+  spec given = old line
+
+  proved require is_in_drawing_order(line)
+
+  claim never panics
+  claim is_closed_up(given, result)
+
   if line.all(waiter => waiter.stays) { return line }
 
   // The sort is stable, so equal turns stay in drawing order.
   line.sort_by(waiter => waiter.turn)
+  prove is_in_line_order(line)
   var staying = line.filter(waiter => waiter.stays)
-  for at in 0..staying.size { staying[at].turn = line[at].turn }
+  spec unmoved = staying
+  for at in 0..staying.size {
+    invariant staying.size == unmoved.size
+    invariant every other, waiter in staying {
+      waiter == Waiter {
+        ..unmoved[other],
+        turn: if other < at { line[other].turn } else { unmoved[other].turn },
+      }
+    }
+
+    staying[at].turn = line[at].turn
+  }
+
+  prove is_in_line_order(unmoved)
+  prove every at in 0..staying.size { takes_turn(given, unmoved[at], line[at].turn) } by {
+    has_as_many_ahead(line, at)
+    has_as_many_ahead(unmoved, at)
+    prove given.count(other => other.is_ahead_of(line[at])) == at
+    prove given.count(other => other.is_ahead_of(unmoved[at]) and other.stays) == at
+    prove given.count(other => other.is_ahead_of(unmoved[at])) >= at
+    prove line.count(other => other.is_ahead_of(unmoved[at])) >= at
+    is_no_later(line, at, unmoved[at])
+    prove given.has(line[at])
+  }
+
   staying
 }
 
@@ -40,4 +72,60 @@ pub spec fn Stagger.is_from(self, now: Duration, step: Span, max_delay: Span?) -
 // Whether the next start is at most this many steps after `now`.
 pub spec fn Stagger.is_within(self, steps: Int, now: Duration) -> Bool {
   @next.micros() <= now.micros() + steps * @step.micros()
+}
+
+pub spec fn is_in_drawing_order(line: [Waiter]) -> Bool {
+  every at in 0..line.size {
+    every earlier in 0..at { line[earlier].position < line[at].position }
+  }
+}
+
+// Whether `staying` has just the waiters that stay in the line, each with the turn that it takes.
+pub spec fn is_closed_up(line: [Waiter], staying: [Waiter]) -> Bool {
+  (every waiter in line {
+    if waiter.stays {
+      any moved in staying { moved.position == waiter.position }
+    }
+  })
+    and every moved in staying {
+      any waiter in line {
+        waiter.stays and waiter.position == moved.position and takes_turn(line, waiter, moved.turn)
+      }
+    }
+}
+
+pub spec fn takes_turn(line: [Waiter], waiter: Waiter, turn: Duration) -> Bool {
+  turn <= waiter.turn and any giver in line {
+    giver.turn == turn
+      and line.count(other => other.is_ahead_of(giver))
+        == line.count(other => other.is_ahead_of(waiter) and other.stays)
+  }
+}
+
+pub spec fn Waiter.is_ahead_of(self, other: Waiter) -> Bool {
+  @turn < other.turn or (@turn == other.turn and @position < other.position)
+}
+
+spec fn is_in_line_order(line: [Waiter]) -> Bool {
+  every at in 0..line.size {
+    every earlier in 0..at { line[earlier].is_ahead_of(line[at]) }
+  }
+}
+
+proof fn has_as_many_ahead(line: [Waiter], at: Int) {
+  require is_in_line_order(line) and 0 <= at < line.size
+
+  claim line.count(other => other.is_ahead_of(line[at])) == at
+
+  prove line[..at].count(other => other.is_ahead_of(line[at])) == at
+  prove line[at..].count(other => other.is_ahead_of(line[at])) == 0
+}
+
+proof fn is_no_later(line: [Waiter], at: Int, waiter: Waiter) {
+  require is_in_line_order(line) and 0 <= at < line.size and line.has(waiter)
+  require line.count(other => other.is_ahead_of(waiter)) >= at
+
+  claim line[at].turn <= waiter.turn
+
+  if line.find(waiter) is some(found) { has_as_many_ahead(line, found) }
 }

@@ -139,6 +139,7 @@ proof fn holding_keeps_time<K: Key + Copy + Owned, V: Copy + Owned>(
 
   claim stage.leaves_as_it_was(next, now)
   claim stage.times(next, timing, now, removals)
+  claim every key, entry in next.entries { stage.allows(key, entry.motion, timing, now, removals) }
 }
 
 proof fn none_is_put_off<K: Key + Copy + Owned, V: Copy + Owned>(

@@ -12,7 +12,7 @@ pub spec fn Stage.animates_to(
 ) -> Bool {
   @loses_nothing(after, exits, now)
     and @times(after, timing, now, @removals(key => after.is_present(key)))
-    and @closes_up(after, now)
+    and @closes_up(after, key => after.is_present(key), now)
     and @lets_none_overtake(after, now)
     and @puts_off_no_start(after)
     and @puts_off_no_exit(after, now)
@@ -41,7 +41,8 @@ spec fn Stage.leaves_as_it_was(self, after: Stage<K, V>, now: Duration) -> Bool 
   }
 }
 
-// Every item has a motion that's allowed, and no parent waits for longer than its children take.
+// Every item has a motion that's allowed, or else moves up in its line, and no parent waits for
+// longer than its children take.
 spec fn Stage.times(
   self,
   after: Stage<K, V>,
@@ -85,7 +86,7 @@ spec fn allows_entrance(last: Motion?, next: Motion, timing: Timing, now: Durati
 }
 
 // A removed item leaves from where it is. Unless it has children, it waits for no more than one
-// turn for each of the `others` that are removed with it, and later updates leave it alone.
+// turn for each of the `others` that are removed with it, and then carries on.
 spec fn allows_exit(
   current: Motion,
   next: Motion,
@@ -117,18 +118,25 @@ spec fn Stage.moves_up(self, key: K, next: Motion, now: Duration) -> Bool {
     and now < next.start <= entry.motion.start
 }
 
-// The items that stay in a line take its earliest turns, in order. So one that has n of them ahead
-// of it takes the turn of whichever item had n ahead of it.
-spec fn Stage.closes_up(self, after: Stage<K, V>, now: Duration) -> Bool {
+// The items that stay in a line take its earliest turns, in order.
+spec fn Stage.closes_up(self, after: Stage<K, V>, is_kept: fn(K) -> Bool, now: Duration) -> Bool {
   every key: K {
-    if @stays_in_line(key, after, now) {
-      any other: K {
-        @share_line(other, key, now)
-          and after.turn_of(key) == @turn_of(other)
-          and @count_ahead(other, _ => true, now)
-            == @count_ahead(key, ahead => @stays_in_line(ahead, after, now), now)
-      }
-    }
+    if @stays_in_line(key, is_kept, now) { @is_new_turn(key, after.turn_of(key), is_kept, now) }
+  }
+}
+
+// If n of the items ahead of this one stay, it takes the turn of whichever had n items ahead of it.
+spec fn Stage.is_new_turn(
+  self,
+  key: K,
+  turn: Duration,
+  is_kept: fn(K) -> Bool,
+  now: Duration,
+) -> Bool {
+  any giver: K {
+    @share_line(giver, key, now)
+      and turn == @turn_of(giver)
+      and @count_ahead(giver, now) == @count_staying_ahead(key, is_kept, now)
   }
 }
 
@@ -137,8 +145,8 @@ spec fn Stage.lets_none_overtake(self, after: Stage<K, V>, now: Duration) -> Boo
   every first: K {
     every second: K {
       if @is_ahead(first, second, now)
-          and @stays_in_line(first, after, now)
-          and @stays_in_line(second, after, now) {
+          and after.is_present(first) == @is_present(first)
+          and after.is_present(second) == @is_present(second) {
         after.turn_of(first) <= after.turn_of(second)
       }
     }
@@ -233,8 +241,8 @@ spec fn Stage.is_in_line(self, key: K, now: Duration) -> Bool {
   @entries.has(key) and now < @turn_of(key) and (@is_present(key) or not @has_children(key, now))
 }
 
-spec fn Stage.stays_in_line(self, key: K, after: Stage<K, V>, now: Duration) -> Bool {
-  @is_in_line(key, now) and after.is_present(key) == @is_present(key)
+spec fn Stage.stays_in_line(self, key: K, is_kept: fn(K) -> Bool, now: Duration) -> Bool {
+  @is_in_line(key, now) and is_kept(key) == @is_present(key)
 }
 
 // The arrivals have one line, and the departures another.
@@ -249,6 +257,11 @@ spec fn Stage.is_ahead(self, first: K, second: K, now: Duration) -> Bool {
       or (@turn_of(first) == @turn_of(second) and @place_of(first) < @place_of(second)))
 }
 
-spec fn Stage.count_ahead(self, key: K, counts: fn(K) -> Bool, now: Duration) -> Int {
-  @entries.entry_list().count(item => @is_ahead(item.key, key, now) and counts(item.key))
+spec fn Stage.count_ahead(self, key: K, now: Duration) -> Int {
+  @entries.entry_list().count(item => @is_ahead(item.key, key, now))
+}
+
+spec fn Stage.count_staying_ahead(self, key: K, is_kept: fn(K) -> Bool, now: Duration) -> Int {
+  @entries.entry_list()
+    .count(item => @is_ahead(item.key, key, now) and @stays_in_line(item.key, is_kept, now))
 }
