@@ -141,7 +141,6 @@ fn Stage.close_up(
   }
 
   staying = arrivals + departures
-  prove every waiter in staying { before.is_moved_up(waiter, latest, now) }
   for done, waiter in staying {
     invariant @only_retimes(before)
     invariant every at in 0..@entries.size {
@@ -174,8 +173,6 @@ fn Stage.line(
 
   var line = List<Waiter>()
   for position, item in previous {
-    invariant stagger.is_in_drawing_order(line)
-      and every waiter in line { waiter.position < position }
     invariant line == @waiters(@entries.entry_list()[..position], latest, now, is_exit)
 
     proof first_child_is_next(self, latest, previous, position, now)

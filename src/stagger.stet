@@ -1,3 +1,5 @@
+part stagger_proofs
+
 import ./motion { Span }
 
 // Hands out the start times for the items that arrive together, or that leave together.
@@ -32,31 +34,12 @@ pub fn closed_up(take line: List<Waiter>) -> List<Waiter> {
 
   // The sort is stable, so equal turns stay in drawing order.
   line.sort_by(waiter => waiter.turn)
-  prove is_in_line_order(line)
   var staying = line.filter(waiter => waiter.stays)
   spec unmoved = staying
-  for at in 0..staying.size {
-    invariant staying.size == unmoved.size
-    invariant every other, waiter in staying {
-      waiter == Waiter {
-        ..unmoved[other],
-        turn: if other < at { line[other].turn } else { unmoved[other].turn },
-      }
-    }
+  for at in 0..staying.size { staying[at].turn = line[at].turn }
 
-    staying[at].turn = line[at].turn
-  }
-
-  prove is_in_line_order(unmoved)
   prove every at in 0..staying.size { takes_turn(given, unmoved[at], line[at].turn) } by {
-    has_as_many_ahead(line, at)
-    has_as_many_ahead(unmoved, at)
-    prove given.count(other => other.is_ahead_of(line[at])) == at
-    prove given.count(other => other.is_ahead_of(unmoved[at]) and other.stays) == at
-    prove given.count(other => other.is_ahead_of(unmoved[at])) >= at
-    prove line.count(other => other.is_ahead_of(unmoved[at])) >= at
-    is_no_later(line, at, unmoved[at])
-    prove given.has(line[at])
+    takes_turn_at(given, line, at)
   }
 
   staying
@@ -94,7 +77,8 @@ pub spec fn is_closed_up(line: [Waiter], staying: [Waiter]) -> Bool {
     }
 }
 
-pub spec fn takes_turn(line: [Waiter], waiter: Waiter, turn: Duration) -> Bool {
+// With n of those ahead of it staying, a waiter takes the turn of whichever had n ahead of it.
+spec fn takes_turn(line: [Waiter], waiter: Waiter, turn: Duration) -> Bool {
   turn <= waiter.turn and any giver in line {
     giver.turn == turn
       and line.count(other => other.is_ahead_of(giver))
@@ -104,28 +88,4 @@ pub spec fn takes_turn(line: [Waiter], waiter: Waiter, turn: Duration) -> Bool {
 
 pub spec fn Waiter.is_ahead_of(self, other: Waiter) -> Bool {
   @turn < other.turn or (@turn == other.turn and @position < other.position)
-}
-
-spec fn is_in_line_order(line: [Waiter]) -> Bool {
-  every at in 0..line.size {
-    every earlier in 0..at { line[earlier].is_ahead_of(line[at]) }
-  }
-}
-
-proof fn has_as_many_ahead(line: [Waiter], at: Int) {
-  require is_in_line_order(line) and 0 <= at < line.size
-
-  claim line.count(other => other.is_ahead_of(line[at])) == at
-
-  prove line[..at].count(other => other.is_ahead_of(line[at])) == at
-  prove line[at..].count(other => other.is_ahead_of(line[at])) == 0
-}
-
-proof fn is_no_later(line: [Waiter], at: Int, waiter: Waiter) {
-  require is_in_line_order(line) and 0 <= at < line.size and line.has(waiter)
-  require line.count(other => other.is_ahead_of(waiter)) >= at
-
-  claim line[at].turn <= waiter.turn
-
-  if line.find(waiter) is some(found) { has_as_many_ahead(line, found) }
 }
