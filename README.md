@@ -81,7 +81,7 @@ To show a list with no animation, make a new Presence, give its very first call,
 in the past, such as `-1h`, and then advance to the present. That doesn't work once you've drawn.
 
 Each call copies the keys and values into its frame, so wrap large values in `Frozen`. With 200,000
-items, an update took 30 to 90 ms, and `advance` 7 to 22 ms.
+items, an update took 30 to 100 ms, and `advance` 7 to 22 ms.
 
 ## What's proved
 These hold for lists and trees alike, with the key types, value types and key functions that demo/
@@ -99,6 +99,9 @@ and test/ use. The claims are in presence.stet, src/timing_rules.stet and src/fr
 - **No removed item is held forever.** One with no children starts to leave within one `exit_stagger`
   for each other item that's removed with it, and within `max_delay`. No update puts off the end of
   an exit that it doesn't call off. `is_animating` is true just while some item has yet to finish.
+- **A stagger closes up.** The items that stay in a line take just its earliest turns, in order, so
+  none overtakes another. No update puts off the start of an item that you keep in your data, or
+  changes the motion of one that has started and that it neither removes nor brings back.
 - **A removed parent starts to leave just when its last child has gone** or moved away, and its exit
   is never reported before theirs.
 - **How often you draw makes no difference.** Put any number of calls of `advance` before a call that
@@ -109,15 +112,16 @@ and test/ use. The claims are in presence.stet, src/timing_rules.stet and src/fr
   or a key of a recursive type that's too deep to hash.
 
 ## What's only tested
-Which slot a leaving item has among its siblings, the exact turn that an item takes in a stagger, that
-a new child waits for its parent, that an arrival starts at all if there's no `max_delay`, whether a
-phase says waiting or moving, the order of unrelated exits in an update's frame, the `depth` of an
-exit that an update causes at once, and the positions in a `DuplicateKey`.
+Which slot a leaving item has among its siblings, the exact turn that an item is first given in a
+stagger, that a new child's first turn is no earlier than its parent's, that an arrival starts at all
+if there's no `max_delay`, that handing over the same data again changes no timing, whether a phase
+says waiting or moving, the order of unrelated exits in an update's frame, the `depth` of an exit
+that an update causes at once, and the positions in a `DuplicateKey`.
 
 Besides examples, the tests compare every frame of generated histories with a plain model that has no
 schedule. Those histories have motions of any length up to five seconds, reversals at a rounded
 progress, times that go backward, and lists and trees that have a key twice. test/large.stet runs a
-list of 200,000 items, and a tree of that depth.
+list of 200,000 items, a line of that length, and a tree of that depth.
 
 ## In your project
 `stet add` checks the proof that nothing panics, which takes up to a minute, and your first
