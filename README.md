@@ -81,7 +81,7 @@ To show a list with no animation, make a new Presence, give its very first call,
 in the past, such as `-1h`, and then advance to the present. That doesn't work once you've drawn.
 
 Each call copies the keys and values into its frame, so wrap large values in `Frozen`. With 200,000
-items, an update took 30 to 100 ms, and `advance` 7 to 22 ms.
+items, an update took 30 to 120 ms, and `advance` 7 to 22 ms.
 
 ## What's proved
 These hold for lists and trees alike, with the key types, value types and key functions that demo/
