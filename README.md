@@ -124,7 +124,7 @@ progress, times that go backward, and lists and trees that have a key twice. tes
 list of 200,000 items, a line of that length, and a tree of that depth.
 
 ## In your project
-`stet add` checks the proof that nothing panics, which takes up to a minute, and your first
+`stet add` checks the proof that nothing panics, which takes a minute or so, and your first
 release proves some of the claims again for your own types. slow/release_a_user.sh tries both, so run
 it after changing a proof.
 
