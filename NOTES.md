@@ -1,13 +1,18 @@
 # Notes
 
 ## Open questions
-None.
+- Programs that give no sizes and no slide time have to build unchanged and get the same answers,
+  but `Timing`, `Node`, `Item` and `Frame` have to gain fields. Each new field has a default, so a
+  program that builds or reads those records is unchanged. One that takes a record apart by naming
+  every field needs a `..`, and one that prints or compares a whole Item or Frame sees the new
+  fields. Is that acceptable? I saw no way to add a slide time or a length without it.
 
 ## Rules that must always hold
 1. The items that I handed over are all drawn, in my order, under the parents that I gave them.
 2. No key is drawn twice.
 3. An item that I remove is drawn, with its last value, until its exit has finished.
-4. An item never jumps. If it comes back while it's leaving, it turns around from where it is.
+4. An item's progress never jumps. If it comes back while it's leaving, it turns around from where
+   it is.
 5. I hear of each completed exit exactly once, and never of one that was called off.
 6. A parent doesn't start to leave until its children have gone, and I hear of their exits first.
 7. How often I draw makes no difference to what happens, with one exception. An earlier time counts
@@ -18,6 +23,12 @@ None.
 9. Closing up never lets an item overtake another in its line, or a new child start before its
    parent.
 10. Handing over the same data again changes no item's timing.
+11. With a slide time above 0s, an update leaves the length, and every visible item that's still
+    drawn, just where it was.
+12. A sliding item is always between where it set out from and its place. Once nothing is animating,
+    the items lie exactly end to end from 0.
+13. Neither how often I draw, nor handing over the same data again, makes a difference to any
+    position. Rule 7's exception applies here too.
 
 ## Other rules
 - A key is unique in the whole tree. So one that turns up under another parent has moved, and neither
@@ -39,3 +50,8 @@ None.
 - Exits are reported earliest first. Of those that finish together, deeper ones come first, and
   then drawing order decides. Exits that an update causes at once come after those that were due.
 - Progress moves in millionths, and a motion ends on a whole microsecond.
+- A size is part of the data, so an update that gives none makes it 1, whatever it was before.
+- An item of size 0 is visible if its progress is above 0, and so it slides like any other.
+- A slide's distance from its place is rounded toward the place, to a millionth of a unit. That
+  rounded position is where the next slide sets out from.
+- A slide always takes its whole time, so one that would end after the largest Duration never ends.
