@@ -9,12 +9,16 @@ must only panic explicitly
 
 part src/frame_rate
 
+import ./src/axis { default_size }
 import ./src/motion
 import ./src/outline { Outline, flattened, has_key_twice, is_forest }
 import ./src/stage { Stage, is_reported_first, times_reported }
 
 // A length of time that isn't negative.
 pub type Span = motion.Span
+
+// An item's size, such as its height: a whole number from 0 to 1,000,000.
+pub type Extent = axis.Extent
 
 // One of waiting_to_enter, entering, shown, waiting_to_leave and leaving. `phase.is_present` is
 // true of the first three, whose items are in the caller's data.
@@ -32,12 +36,21 @@ pub data Timing {
   max_delay: Span? = none,
 }
 
-// One item of a tree: `Node { key, value, children }`, where `children` may be left out.
+// One item of a tree: `Node { key, value, children, size }`, where the last two may be left out.
+// Its size doesn't include its children's.
 pub type Node<K, V> = outline.Node<K, V>
 
 // One thing to draw. `progress` is 0 when it's hidden and 1 when it's fully shown, so it falls
 // during an exit. An item at the top has no parent, and a depth of 0.
-pub data Item<K, V> { key: K, value: V, parent: K?, depth: Size, phase: Phase, progress: F64 }
+pub data Item<K, V> {
+  key: K,
+  value: V,
+  parent: K?,
+  depth: Size,
+  phase: Phase,
+  progress: F64,
+  size: Extent = default_size,
+}
 
 // An item whose exit finished at the time `at`.
 pub data Exit<K, V> { key: K, value: V, depth: Size, at: Duration }
@@ -77,8 +90,13 @@ pub fn Presence.new(timing: Timing = Timing {}) -> Presence<K, V> {
 
 // Makes `values` the data from `now` on. If two of them have the same key, it fails and changes
 // nothing.
-pub fn Presence.update(edit self, values: [V], key_of: fn(V) -> K, now: Duration) -> Frame<K, V>
-    fails DuplicateKey {
+pub fn Presence.update(
+  edit self,
+  values: [V],
+  key_of: fn(V) -> K,
+  now: Duration,
+  size_of: fn(V) -> Extent = default_size_of,
+) -> Frame<K, V> fails DuplicateKey {
   claim never panics
   claim terminates
   claim fails == any i in 0..values.size {
@@ -95,6 +113,7 @@ pub fn Presence.update(edit self, values: [V], key_of: fn(V) -> K, now: Duration
           and identical(item.value, value)
           and item.parent is none
           and item.depth == 0
+          and item.size == size_of(value)
       }
     }
   }
@@ -115,8 +134,11 @@ pub fn Presence.update(edit self, values: [V], key_of: fn(V) -> K, now: Duration
 
   claim if succeeds { @follows(old self, result, now) }
 
-  @show(Outline.of_list(values, key_of), now)
+  @show(Outline.of_list(values, key_of, size_of), now)
 }
+
+// The `size_of` of an update that gives none.
+pub fn default_size_of<V>(_value: V) -> Extent { default_size }
 
 // The same, for a tree. A key has to be unique in the whole tree, and may move to another parent.
 pub fn Presence.update_tree(edit self, roots: [Node<K, V>], now: Duration) -> Frame<K, V>
@@ -136,6 +158,7 @@ pub fn Presence.update_tree(edit self, roots: [Node<K, V>], now: Duration) -> Fr
           and identical(item.value, place.value)
           and item.parent == place.parent
           and item.depth == place.depth
+          and item.size == place.size
       }
     }
   }

@@ -31,13 +31,15 @@ fn draw_then_update<K: Key + Copy + Owned, V: Copy + Owned>(
   now: Duration,
   values: [V],
   key_of: fn(V) -> K,
+  size_of: fn(V) -> Extent,
 ) -> (Frame<K, V>, Frame<K, V>) {
   proved require identical(often, seldom) and every time in times { time <= now }
 
   claim if succeeds { identical(often, seldom) and identical(result.0, result.1) }
 
   exits = often.draw_until(times, now)
-  (with_earlier(exits, often.update(values, key_of, now)), seldom.update(values, key_of, now))
+  frame = often.update(values, key_of, now, size_of)
+  (with_earlier(exits, frame), seldom.update(values, key_of, now, size_of))
 }
 
 fn draw_then_update_tree<K: Key + Copy + Owned, V: Copy + Owned>(

@@ -2,9 +2,15 @@
 
 part outline_proofs
 
+import ./axis { Extent, default_size }
 import ./bounds { in_range }
 
-pub data Node<K, V> { key: K, value: V, children: List<Node<K, V>> = [] }
+pub data Node<K, V> {
+  key: K,
+  value: V,
+  children: List<Node<K, V>> = [],
+  size: Extent = default_size,
+}
 
 // It holds positions and not the key, since a function can only fail with one instance of a generic
 // type, and a program may well have keys of two types.
@@ -17,13 +23,12 @@ DuplicateKey is Shown {
 // `end` is the position just past the row's last descendant.
 pub data Row { parent: Size?, depth: Size, end: Size }
 
-// One of the caller's values. With a bare `read V` in the Map, a user's release can't prove
-// Outline's claim if V is `()`.
-pub data Borrowed<V> { value: read V }
+// One of the caller's values, and the size that they gave it.
+pub data Given<V> { value: read V, size: Extent }
 
 // `values` and `rows` are in the same order.
 pub type Outline<K: Key + Copy + Owned, V> {
-  pub readonly values: Map<K, Borrowed<V>>,
+  pub readonly values: Map<K, Given<V>>,
   pub readonly rows: List<Row>,
 }
   claim @values.size == @rows.size
@@ -31,18 +36,21 @@ pub type Outline<K: Key + Copy + Owned, V> {
 // The nodes that are still to be laid out under one parent.
 data Siblings<K, V> { parent: Size?, nodes: [Node<K, V>] }
 
-pub fn Outline.of_list(values: [V], key_of: fn(V) -> K) -> Outline<K, V> fails DuplicateKey {
+pub fn Outline.of_list(values: [V], key_of: fn(V) -> K, size_of: fn(V) -> Extent) -> Outline<K, V>
+    fails DuplicateKey {
   claim fails == any i in 0..values.size {
     any j in 0..i { key_of(values[i]) == key_of(values[j]) }
   }
 
-  claim if succeeds { result.lists(values, key_of) and is_forest(result.rows) }
+  claim if succeeds {
+    result.lists(values, key_of, size_of) and is_forest(result.rows)
+  }
 
   var outline = Outline<K, V> { values: Map(), rows: [] }
   for at, value in values {
-    invariant outline.lists(values[..at], key_of)
+    invariant outline.lists(values[..at], key_of, size_of)
 
-    outline.add(key_of(value), value, none, 0)
+    outline.add(key_of(value), value, size_of(value), none, 0)
   }
 
   outline
@@ -69,7 +77,7 @@ pub fn Outline.of_tree(roots: [Node<K, V>]) -> Outline<K, V> fails DuplicateKey 
     if siblings.nodes.first() is some(node) {
       row = outline.rows.size
       proof takes_next(stack, siblings, places, row)
-      outline.add(node.key, node.value, siblings.parent, stack.size)
+      outline.add(node.key, node.value, node.size, siblings.parent, stack.size)
       stack.push(Siblings { parent: siblings.parent, nodes: siblings.nodes[1..] })
       stack.push(Siblings { parent: row, nodes: node.children })
     } else if siblings.parent is some(parent) {
@@ -80,12 +88,12 @@ pub fn Outline.of_tree(roots: [Node<K, V>]) -> Outline<K, V> fails DuplicateKey 
   outline
 }
 
-fn Outline.add(edit self, take key: K, take value: read V, parent: Size?, depth: Size)
+fn Outline.add(edit self, take key: K, take value: read V, size: Extent, parent: Size?, depth: Size)
     fails DuplicateKey {
   claim if succeeds { @rows.size == old @rows.size + 1 }
 
   if @values.position(key) is some(first) { fail DuplicateKey { first, second: @rows.size } }
-  @values.put(key, Borrowed { value })
+  @values.put(key, Given { value, size })
   @rows.push(Row { parent, depth, end: @rows.size + 1 })
 }
 
@@ -101,6 +109,12 @@ pub fn Outline.value_at(self, row: Size) -> read V {
   @values.value_at(in_range(row, @values.size)).value
 }
 
+pub fn Outline.size_at(self, row: Size) -> Extent {
+  proved require row < @rows.size
+
+  @values.value_at(in_range(row, @values.size)).size
+}
+
 pub fn Outline.parent_at(self, row: Size) -> K? {
   proved require row < @rows.size and @rows[row].above() < row
 
@@ -108,12 +122,12 @@ pub fn Outline.parent_at(self, row: Size) -> K? {
 }
 
 // Where the caller put a node: under the node whose key is `parent`, or at the top.
-pub spec data Place<K, V> { key: K, value: V, parent: K?, depth: Int }
+pub spec data Place<K, V> { key: K, value: V, size: Extent, parent: K?, depth: Int }
 
 // All of a tree's nodes, with each one just before its descendants.
 pub spec fn flattened<K, V>(nodes: [Node<K, V>], parent: K?, depth: Int) -> [Place<K, V>] {
   if nodes.is_empty() { return [] }
-  [Place { key: nodes[0].key, value: nodes[0].value, parent, depth }]
+  [Place { key: nodes[0].key, value: nodes[0].value, size: nodes[0].size, parent, depth }]
     + flattened(nodes[0].children, nodes[0].key, depth + 1)
     + flattened(nodes[1..], parent, depth)
 }
@@ -129,6 +143,7 @@ pub spec fn Outline.lays_out(self, places: [Place<K, V>]) -> Bool {
   @rows.size == places.size and @values.size == places.size and every at, place in places {
     @values.key_at(at) == place.key
       and identical(@values.value_at(at).value, place.value)
+      and @values.value_at(at).size == place.size
       and @rows[at].depth == place.depth
       and match @rows[at].parent {
         some(above) => above < at and place.parent == places[above].key
@@ -138,10 +153,11 @@ pub spec fn Outline.lays_out(self, places: [Place<K, V>]) -> Bool {
 }
 
 // Whether the outline has just these values, in this order and all at the top.
-pub spec fn Outline.lists(self, values: [V], key_of: fn(V) -> K) -> Bool {
+pub spec fn Outline.lists(self, values: [V], key_of: fn(V) -> K, size_of: fn(V) -> Extent) -> Bool {
   @values.size == values.size and every at, value in values {
     @values.key_at(at) == key_of(value)
       and identical(@values.value_at(at).value, value)
+      and @values.value_at(at).size == size_of(value)
       and @rows[at] == Row { parent: none, depth: 0, end: at + 1 }
   }
 }

@@ -30,6 +30,7 @@ proof fn takes_next<K, V>(
   claim row < places.size and identical(places[row], Place {
     key: node.key,
     value: node.value,
+    size: node.size,
     parent: key_of_row(places, top.parent),
     depth: below.size,
   })

@@ -3,13 +3,20 @@
 part timing_rules, stage_proofs, timing_proofs, line_proofs, frame_rate_proofs
 
 import ../presence { Exit, Frame, Item, Timing }
+import ./axis { Extent }
 import ./bounds { in_range }
 import ./motion { Motion }
 import ./outline { Outline, is_forest, is_under_parent }
 import ./stagger { Stagger, Waiter }
 import ./weave { Previous, Source }
 
-pub data Entry<K: Owned, V: Owned> { value: V, parent: K?, depth: Size, motion: Motion }
+pub data Entry<K: Owned, V: Owned> {
+  value: V,
+  size: Extent,
+  parent: K?,
+  depth: Size,
+  motion: Motion,
+}
 
 // The entries are in drawing order.
 pub type Stage<K: Key + Copy + Owned, V: Copy + Owned> { pub readonly entries: Map<K, Entry<K, V>> }
@@ -223,7 +230,7 @@ fn Stage.arranged(
         parent = latest.parent_at(row)
         entrance = next.plan_entrance(@entries.get(key)?.motion, parent, edit arrivals, timing, now)
         prove @allows(key, entrance, timing, now, removals)
-        next.push(key, latest.value_at(row), parent, entrance)
+        next.push(key, latest.value_at(row), latest.size_at(row), parent, entrance)
       }
       :leaving(index) => {
         position = in_range(index, @entries.size)
@@ -240,7 +247,7 @@ fn Stage.arranged(
           proof_only(@turns(sources[..at])),
         )
         prove @allows(@entries.key_at(position), exit, timing, now, removals)
-        next.push(@entries.key_at(position), entry.value, entry.parent, exit)
+        next.push(@entries.key_at(position), entry.value, entry.size, entry.parent, exit)
       }
     }
 
@@ -303,7 +310,14 @@ fn plan_exit(
   motion.exit(level, if level == 0 { now } else { departures.next_start() }, timing.exit)
 }
 
-fn Stage.push(edit self, take key: K, take value: V, take parent: K?, motion: Motion) {
+fn Stage.push(
+  edit self,
+  take key: K,
+  take value: V,
+  size: Extent,
+  take parent: K?,
+  motion: Motion,
+) {
   proved require not @entries.has(key)
   proved require if parent is some(above) {
     @entries.get(above) is some(entry) and entry.depth < @entries.size
@@ -317,6 +331,7 @@ fn Stage.push(edit self, take key: K, take value: V, take parent: K?, motion: Mo
         key: old key,
         value: Entry {
           value: old value,
+          size,
           parent: old parent,
           depth: if old parent is some(above) { (old @entries)[above].depth + 1 } else { 0 },
           motion,
@@ -331,7 +346,7 @@ fn Stage.push(edit self, take key: K, take value: V, take parent: K?, motion: Mo
     0
   }
 
-  @entries.put(key, Entry { value, parent, depth, motion })
+  @entries.put(key, Entry { value, size, parent, depth, motion })
 }
 
 fn Stage.position_of(self, key: K) -> Size {
@@ -432,6 +447,7 @@ pub fn Stage.items_at(self, now: Duration) -> List<Item<K, V>> {
     depth: entry.depth,
     phase: entry.motion.phase_at(now),
     progress: F64(entry.motion.level_at(now)) / F64(motion.full),
+    size: entry.size,
   })
 }
 
@@ -442,6 +458,7 @@ pub spec fn Stage.is_drawn_as(self, items: [Item<K, V>], now: Duration) -> Bool 
   items.size == @entries.size and every at, item in items {
     item.key == @entries.key_at(at)
       and identical(item.value, @entries.value_at(at).value)
+      and item.size == @entries.value_at(at).size
       and item.parent == @entries.value_at(at).parent
       and item.depth == @entries.value_at(at).depth
       and item.phase == @entries.value_at(at).motion.phase_at(now)
@@ -451,12 +468,13 @@ pub spec fn Stage.is_drawn_as(self, items: [Item<K, V>], now: Duration) -> Bool 
 }
 
 // The items that aren't leaving are just those of `latest`, in its order, with its values and
-// under its parents.
+// sizes, and under its parents.
 pub spec fn Stage.shows(self, latest: Outline<K, V>) -> Bool {
   (every key, entry in @entries { entry.motion.is_exit == not latest.values.has(key) })
     and every row in 0..latest.values.size {
       @entries.position(latest.values.key_at(row)) is some(at)
         and identical(@entries.value_at(at).value, latest.values.value_at(row).value)
+        and @entries.value_at(at).size == latest.values.value_at(row).size
         and is_placed_as(@entries.value_at(at), latest, row)
         and every earlier in 0..row {
           (@entries.position(latest.values.key_at(earlier)) else at) < at

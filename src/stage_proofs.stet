@@ -30,7 +30,9 @@ spec fn is_delayed<K: Owned, V: Owned>(entry: Entry<K, V>, before: Entry<K, V>) 
 
 spec fn Stage.has_values_of(self, latest: Outline<K, V>) -> Bool {
   every key, entry in @entries {
-    if latest.values.get(key) is some(given) { identical(entry.value, given.value) }
+    if latest.values.get(key) is some(given) {
+      identical(entry.value, given.value) and entry.size == given.size
+    }
   }
 }
 

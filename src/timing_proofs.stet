@@ -110,10 +110,13 @@ spec fn Stage.is_merged_as(
   removals: Int,
 ) -> Bool {
   @allows(key, entry.motion, timing, now, removals)
-    and (if latest.values.get(key) is some(given) { identical(entry.value, given.value) })
+    and (if latest.values.get(key) is some(given) {
+      identical(entry.value, given.value) and entry.size == given.size
+    })
     and if entry.motion.is_exit {
       @entries.get(key) is some(last)
         and identical(entry.value, last.value)
+        and entry.size == last.size
         and entry.parent == last.parent
         and if @has_children(key, now) { entry.motion.start == now }
     }

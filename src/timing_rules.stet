@@ -20,8 +20,8 @@ pub spec fn Stage.animates_to(
     and every exit in exits { @is_due(exit, timing, now) }
 }
 
-// An item that isn't in the data is either still drawn, with its last value and under its last
-// parent, or else reported once. One that's in the data is only reported if its exit was over
+// An item that isn't in the data is either still drawn, with its last value and size and under its
+// last parent, or else reported once. One that's in the data is only reported if its exit was over
 // before it came back.
 spec fn Stage.loses_nothing(self, after: Stage<K, V>, exits: [Exit<K, V>], now: Duration) -> Bool {
   @leaves_as_it_was(after, now) and every key: K {
@@ -36,6 +36,7 @@ spec fn Stage.leaves_as_it_was(self, after: Stage<K, V>, now: Duration) -> Bool 
       @entries.get(key) is some(last)
         and not @has_left(key, now)
         and identical(entry.value, last.value)
+        and entry.size == last.size
         and entry.parent == last.parent
     }
   }

@@ -1,12 +1,15 @@
-import presence { Frame, Node, Presence, Timing }
+import presence { Extent, Frame, Node, Presence, Timing }
 
 pub type Letters = Presence<Text, Text>
 
 // A value's key is its first letter, so "a2" is a new value for "a1".
 pub fn key_of(value: Text) -> Text { value.first_bytes(1) }
 
+// A value's size is 10, unless it has one after a colon, as "b:30" does.
+fn size_of(value: Text) -> Extent { value.cut(':').1?.to_int() else 10 }
+
 pub fn show(edit letters: Letters, values: Str, now: Duration) -> Frame<Text, Text> {
-  letters.update(values.words().map(value => "{value}"), key_of, now)
+  letters.update(values.words().map(value => "{value}"), key_of, now, size_of)
 }
 
 // Takes an outline such as "a .b ..c d", in which each dot is one level of depth.
@@ -24,6 +27,7 @@ fn parse_nodes(words: [Str], depth: Int) -> List<Node<Text, Text>> {
       key: key_of(value),
       value,
       children: parse_nodes(words[at + 1..], depth + 1),
+      size: size_of(value),
     })
   }
 

@@ -1,6 +1,6 @@
 // Runs generated histories of a changing tree through both the package and the model.
 
-import presence { DuplicateKey, Frame, Node, Presence, Timing }
+import presence { DuplicateKey, Extent, Frame, Node, Presence, Timing }
 import random
 import ./model { Model, first_duplicate }
 
@@ -23,6 +23,7 @@ data Pace {
 type Step =
   | toggle(Key)
   | move(Key, Key?)
+  | resize(Key, Extent)
   | update
   | update_with(Key, Key?)
   | update_list(List<Key>)
@@ -30,11 +31,15 @@ type Step =
   | rewind(Micros)
   | draw
 
-data Member { key: Key, parent: Key?, is_hidden: Bool = false }
+data Member { key: Key, parent: Key?, is_hidden: Bool = false, size: Extent = 1 }
 
 fn is_within(members: [Member], key: Key?, ancestor: Key) -> Bool {
   member = members.first_where(each => each.key == key) else return false
   member.key == ancestor or is_within(members, member.parent, ancestor)
+}
+
+fn size_of(members: [Member], key: Int) -> Extent {
+  members.first_where(member => member.key == key)?.size else panic("every key is a member")
 }
 
 fn nodes(members: [Member], parent: Key?, value: Int) -> List<Node<Int, Int>> {
@@ -44,6 +49,7 @@ fn nodes(members: [Member], parent: Key?, value: Int) -> List<Node<Int, Int>> {
       key: member.key,
       value,
       children: nodes(members, member.key, value),
+      size: member.size,
     })
 }
 
@@ -89,8 +95,12 @@ fn compare(pace: Pace, steps: [Step]) {
         if member.key == key { member.is_hidden = not member.is_hidden }
       }
       :move(key, parent) => if not is_within(members, parent, key) {
+        size = size_of(members, key)
         members.retain(member => member.key != key)
-        members.push(Member { key, parent })
+        members.push(Member { key, parent, size })
+      }
+      :resize(key, size) => for edit member in members {
+        if member.key == key { member.size = size }
       }
       :update => {
         roots = nodes(members, none, serial)
@@ -102,13 +112,23 @@ fn compare(pace: Pace, steps: [Step]) {
         expect_update(edit model, roots, now, () => tree.update_tree(roots, now * 1us))
       }
       :update_list(keys) => {
-        roots = keys.map(key => Node<Int, Int> { key, value: serial * 8 + key })
+        roots = keys.map(key => Node<Int, Int> {
+          key,
+          value: serial * 8 + key,
+          size: size_of(members, key),
+        })
+
         values = roots.map(root => root.value)
         expect_update(
           edit model,
           roots,
           now,
-          () => tree.update(values, value => value % 8, now * 1us),
+          () => tree.update(
+            values,
+            value => value % 8,
+            now * 1us,
+            value => size_of(members, value % 8),
+          ),
         )
       }
       :wait(micros) => now += micros
@@ -136,7 +156,7 @@ test "every frame of a long, busy history is the model's" (seed: u64) {
     max_delay: if rng.below(2) == 0 { rng.below(longest) } else { none },
   }
 
-  steps = List.filled_by(400, _ => match rng.below(26) {
+  steps = List.filled_by(400, _ => match rng.below(28) {
     0..=3 => Step.toggle(rng.below(8))
     4..=5 => Step.move(rng.below(8), rng.below(8))
     6..=7 => Step.move(rng.below(8), none)
@@ -145,6 +165,7 @@ test "every frame of a long, busy history is the model's" (seed: u64) {
     16 => Step.update_list(List.filled_by(rng.below(5), _ => Key(rng.below(8))))
     17..=18 => Step.rewind([1, rng.below(longest / 2)][rng.below(2)])
     19..=23 => Step.wait([1, 2, rng.below(longest / 2), rng.below(longest)][rng.below(4)])
+    24..=25 => Step.resize(rng.below(8), [0, 1, 7, 1_000_000][rng.below(4)])
     else => Step.draw
   })
 

@@ -1,14 +1,14 @@
 // A slow, plain version of the package. It keeps a list of children for each parent, has no
 // schedule, and moves everything on in steps, down to a microsecond wherever a phase changes.
 
-import presence { DuplicateKey, Exit, Frame, Item, Node, Phase, Timing }
+import presence { DuplicateKey, Exit, Extent, Frame, Item, Node, Phase, Timing }
 
 const top = -1
 const full = 1_000_000
 
 // `delay` is the microseconds left until the item's turn. `carry` is the movement that hasn't yet
 // added up to a whole millionth, which is dropped when the item turns around.
-data State { value: Int, is_present: Bool, level: Int, delay: Int, carry: Int = 0 }
+data State { value: Int, size: Extent, is_present: Bool, level: Int, delay: Int, carry: Int = 0 }
 
 // Returns how many millionths the item moves in this time, if the whole way takes `span`.
 fn State.travel(edit self, micros: Int, span: Duration) -> Int {
@@ -33,21 +33,23 @@ fn Model.places(self, parent: Int = top, depth: Size = 0) -> List<Place> {
   @children[parent].flat_map(key => [Place { key, parent, depth }] + @places(key, depth + 1))
 }
 
+data Given { value: Int, size: Extent }
+
 fn gather(
   nodes: [Node<Int, Int>],
   parent: Int,
   edit children: Map<Int, List<Int>>,
-  edit values: Map<Int, Int>,
+  edit values: Map<Int, Given>,
 ) {
   children[parent] = nodes.map(node => node.key)
   for node in nodes {
-    values[node.key] = node.value
+    values[node.key] = Given { value: node.value, size: node.size }
     gather(node.children, node.key, edit children, edit values)
   }
 }
 
 // Puts each leaving sibling just after as many survivors as it had before it.
-fn woven(before: [Int], after: [Int], values: Map<Int, Int>) -> List<Int> {
+fn woven(before: [Int], after: [Int], values: Map<Int, Given>) -> List<Int> {
   leaving = before.filter(key => not values.has(key))
   slots =
     leaving.map(key => before[..before.find(key) else panic("it's there")].count(k => after.has(k)))
@@ -100,7 +102,7 @@ fn Model.close_up(edit self, is_present: Bool, stays: fn(Int) -> Bool) {
 }
 
 pub fn Model.update(edit self, roots: [Node<Int, Int>]) {
-  var children = Map<Int, List<Int>>(), values = Map<Int, Int>()
+  var children = Map<Int, List<Int>>(), values = Map<Int, Given>()
   gather(roots, top, edit children, edit values)
   @close_up(true, key => values.has(key))
   @close_up(false, key => not values.has(key))
@@ -114,7 +116,7 @@ pub fn Model.update(edit self, roots: [Node<Int, Int>]) {
   limit = @timing.max_delay?.micros() else Int.max_value()
   var arrival_delay = 0, departure_delay = 0
   for place in @places() {
-    if values.get(place.key) is some(value) {
+    if values.get(place.key) is some(Given { value, size }) {
       if not @states.has(place.key) {
         if place.parent != top {
           arrival_delay = max(arrival_delay, @states[place.parent].delay)
@@ -122,6 +124,7 @@ pub fn Model.update(edit self, roots: [Node<Int, Int>]) {
 
         @states[place.key] = State {
           value,
+          size,
           is_present: true,
           level: 0,
           delay: min(arrival_delay, limit),
@@ -134,6 +137,7 @@ pub fn Model.update(edit self, roots: [Node<Int, Int>]) {
       state = State {
         ..state,
         value,
+        size,
         is_present: true,
         delay: if state.is_present { state.delay } else { 0 },
         carry: if state.is_present { state.carry } else { 0 },
@@ -228,6 +232,7 @@ pub fn Model.frame(edit self) -> Frame<Int, Int> {
     depth: place.depth,
     phase: @phase(place.key),
     progress: F64(@states[place.key].level) / 1e6,
+    size: @states[place.key].size,
   })
 
   is_animating = @states.any((_, state) => not state.is_present or state.level < full)
