@@ -10,6 +10,7 @@ must only panic explicitly
 part src/frame_rate
 
 import ./src/axis { default_size }
+import ./src/layout
 import ./src/motion
 import ./src/outline { Outline, flattened, has_key_twice, is_forest }
 import ./src/stage { Stage, is_reported_first, times_reported }
@@ -50,6 +51,8 @@ pub data Item<K, V> {
   phase: Phase,
   progress: F64,
   size: Extent = default_size,
+  // Where to draw it. Each item before it takes up its size times its progress.
+  position: F64 = 0.0,
 }
 
 // An item whose exit finished at the time `at`.
@@ -62,6 +65,8 @@ pub data Frame<K, V> {
   exits: List<Exit<K, V>>,
   // If this is false, later frames have the same items until the data changes.
   is_animating: Bool,
+  // The position of an imaginary item after the last, for a scroll bar or a footer.
+  length: F64 = 0.0,
 }
 
 // The failure for data that has a key twice. `first` and `second` are the two positions, counting
@@ -225,9 +230,7 @@ fn Presence.frame(self, take exits: List<Exit<K, V>>) -> Frame<K, V> {
   claim is_drawable(result.items) and @is_drawn_as(result)
   claim identical(result.exits, old exits)
 
-  items = @stage.items_at(@now)
-  is_animating = items.any(item => item.phase != :shown)
-  Frame { items, exits, is_animating }
+  layout.frame(@stage, exits, @now)
 }
 
 // The claims above are written in these terms.

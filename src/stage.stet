@@ -437,20 +437,6 @@ pub fn Stage.remove_finished(edit self, now: Duration) -> List<Exit<K, V>> {
   exits
 }
 
-pub fn Stage.items_at(self, now: Duration) -> List<Item<K, V>> {
-  claim @is_drawn_as(result, now)
-
-  @entries.map((key, entry) => Item {
-    key,
-    value: entry.value,
-    parent: entry.parent,
-    depth: entry.depth,
-    phase: entry.motion.phase_at(now),
-    progress: F64(entry.motion.level_at(now)) / F64(motion.full),
-    size: entry.size,
-  })
-}
-
 // The claims here and in presence.stet are written in these terms.
 
 // Whether the items are the entries, in order, as they are at `now`.

@@ -59,6 +59,12 @@ pub fn drawn(frame: Frame<Text, Text>) -> Text {
   words.join(" ")
 }
 
+// Writes a frame's positions and length as "a@0 b@2.5 / 12.5".
+pub fn placed(frame: Frame<Text, Text>) -> Text {
+  words = frame.items.map(item => "{item.key}@{item.position}")
+  "{words.join(" ")} / {frame.length}"
+}
+
 pub fn exited(frame: Frame<Text, Text>) -> Text {
   frame.exits.map(exit => "{exit.value}@{exit.at.ms()}").join(" ")
 }

@@ -4,6 +4,9 @@
 import presence { DuplicateKey, Exit, Extent, Frame, Item, Node, Phase, Timing }
 
 const top = -1
+
+// The key of the imaginary item after the last.
+const footer = -2
 const full = 1_000_000
 
 // `delay` is the microseconds left until the item's turn. `carry` is the movement that hasn't yet
@@ -224,7 +227,17 @@ fn Model.phase(self, key: Int) -> Phase {
 
 fn Model.phases(self) -> List<Phase> { @states.map((key, _) => @phase(key)) }
 
+// The total room of the items before each one, in millionths.
+fn Model.totals(self) -> Map<Int, Int> {
+  keys = @places().map(place => place.key) + [footer]
+  Map.of(keys, key => {
+    earlier = keys[..keys.find(key) else panic("it's there")]
+    (key, earlier.sum(other => @states[other].size * @states[other].level))
+  })
+}
+
 pub fn Model.frame(edit self) -> Frame<Int, Int> {
+  totals = @totals()
   items = @places().map(place => Item<Int, Int> {
     key: place.key,
     value: @states[place.key].value,
@@ -233,8 +246,9 @@ pub fn Model.frame(edit self) -> Frame<Int, Int> {
     phase: @phase(place.key),
     progress: F64(@states[place.key].level) / 1e6,
     size: @states[place.key].size,
+    position: F64(totals[place.key]) / 1e6,
   })
 
   is_animating = @states.any((_, state) => not state.is_present or state.level < full)
-  Frame { items, exits: replace(edit @exits, []), is_animating }
+  Frame { items, exits: replace(edit @exits, []), is_animating, length: F64(totals[footer]) / 1e6 }
 }
