@@ -10,7 +10,7 @@ must only panic explicitly
 part src/frame_rate
 
 import ./src/axis { default_size }
-import ./src/layout
+import ./src/layout { Slides }
 import ./src/motion
 import ./src/outline { Outline, flattened, has_key_twice, is_forest }
 import ./src/stage { Stage, is_reported_first, times_reported }
@@ -35,6 +35,8 @@ pub data Timing {
   exit_stagger: Span = 0s,
   // The longest that a stagger holds an item back. Without it, a long list takes long to appear.
   max_delay: Span? = none,
+  // How long an item takes to get to a new place that an update gives it. With 0s, nothing slides.
+  slide: Span = 0s,
 }
 
 // One item of a tree: `Node { key, value, children, size }`, where the last two may be left out.
@@ -51,7 +53,7 @@ pub data Item<K, V> {
   phase: Phase,
   progress: F64,
   size: Extent = default_size,
-  // Where to draw it. Each item before it takes up its size times its progress.
+  // Where to draw it. Unless it's sliding, that's the total of size times progress before it.
   position: F64 = 0.0,
 }
 
@@ -79,6 +81,7 @@ pub type Presence<K: Key + Copy + Owned, V: Copy + Owned> {
   // The latest time that any call has given.
   now: Duration,
   stage: Stage<K, V>,
+  slides: Slides<K>,
 }
   claim @stage.is_nested() and @stage.parents_wait() and @stage.exits_take(@timing.exit)
   claim @stage.is_current(@now)
@@ -90,7 +93,7 @@ pub fn Presence.new(timing: Timing = Timing {}) -> Presence<K, V> {
   claim result.timing == timing and result.stage.entries.is_empty()
   claim every time: Duration { result.now <= time }
 
-  Presence { timing, now: earliest_time, stage: Stage.new() }
+  Presence { timing, now: earliest_time, stage: Stage.new(), slides: Slides {} }
 }
 
 // Makes `values` the data from `now` on. If two of them have the same key, it fails and changes
@@ -220,7 +223,9 @@ fn Presence.show(edit self, latest: Outline<K, V>, now: Duration) -> Frame<K, V>
   claim (old @stage).updates_to(@stage, result.exits, latest, @timing, @now)
 
   @now = max(@now, now)
+  spots = if @timing.slide > 0s { some(layout.spots(@stage, @slides, @now)) } else { none }
   exits = @stage.update(latest, @timing, @now)
+  if spots is some(before) { @slides = layout.slides(before, @stage, @now, @timing.slide) }
   frame = @frame(exits)
   proof stage.nothing_jumps(old @stage, @stage, frame, @timing, @now)
   frame
@@ -230,7 +235,7 @@ fn Presence.frame(self, take exits: List<Exit<K, V>>) -> Frame<K, V> {
   claim is_drawable(result.items) and @is_drawn_as(result)
   claim identical(result.exits, old exits)
 
-  layout.frame(@stage, exits, @now)
+  layout.frame(@stage, @slides, exits, @now)
 }
 
 // The claims above are written in these terms.
