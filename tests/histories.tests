@@ -16,6 +16,7 @@ data Pace {
   enter_stagger: Micros,
   exit_stagger: Micros,
   max_delay: Micros?,
+  slide: Micros,
 }
 
 // `toggle` hides or restores a subtree. `move` makes a key the last child of another, or a root.
@@ -84,6 +85,7 @@ fn compare(pace: Pace, steps: [Step]) {
     enter_stagger: pace.enter_stagger * 1us,
     exit_stagger: pace.exit_stagger * 1us,
     max_delay: if pace.max_delay is some(micros) { micros * 1us } else { none },
+    slide: pace.slide * 1us,
   }
 
   var tree = Presence<Int, Int>.new(timing), model = Model(timing), now = 0
@@ -154,6 +156,7 @@ test "every frame of a long, busy history is the model's" (seed: u64) {
     enter_stagger: rng.below(longest),
     exit_stagger: rng.below(longest),
     max_delay: if rng.below(2) == 0 { rng.below(longest) } else { none },
+    slide: if rng.below(4) == 0 { 0 } else { rng.below(longest) },
   }
 
   steps = List.filled_by(400, _ => match rng.below(28) {

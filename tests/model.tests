@@ -20,12 +20,16 @@ fn State.travel(edit self, micros: Int, span: Duration) -> Int {
   due / span.micros()
 }
 
+// `distance` is how far the item was from its place when it set out, and `left` is in microseconds.
+data Slide { from: Int, distance: Int, left: Int }
+
 pub type Model {
   timing: Timing,
   now: Int = 0,
   states: Map<Int, State> = Map(),
   children: Map<Int, List<Int>> = Map.of_pairs([(top, [])]),
   exits: List<Exit<Int, Int>> = [],
+  slides: Map<Int, Slide> = Map(),
 }
 
 pub fn Model.new(timing: Timing) -> Model { Model { timing } }
@@ -105,6 +109,23 @@ fn Model.close_up(edit self, is_present: Bool, stays: fn(Int) -> Bool) {
 }
 
 pub fn Model.update(edit self, roots: [Node<Int, Int>]) {
+  before = copy self
+  @rearrange(roots)
+
+  old_totals = before.totals()
+  for key, total in @totals() {
+    if key != footer and (before.states.get(key)?.level else 0) == 0 {
+      @slides.swap_remove(key)
+    } else if total != old_totals[key] {
+      from = before.position(key, old_totals[key])
+      @slides[key] = Slide { from, distance: from - total, left: @timing.slide.micros() }
+    }
+  }
+
+  @slides.retain((_, slide) => slide.distance != 0 and slide.left > 0)
+}
+
+fn Model.rearrange(edit self, roots: [Node<Int, Int>]) {
   var children = Map<Int, List<Int>>(), values = Map<Int, Given>()
   gather(roots, top, edit children, edit values)
   @close_up(true, key => values.has(key))
@@ -178,6 +199,8 @@ fn Model.wait(edit self, micros: Int) {
 
 fn Model.step(edit self, micros: Int) {
   @now += micros
+  for _, edit slide in @slides { slide.left -= micros }
+  @slides.retain((_, slide) => slide.left > 0)
   for place in @places() {
     edit state = @states[place.key]
     if state.delay > 0 {
@@ -206,6 +229,7 @@ fn Model.settle(edit self) {
     } else if @children[place.key].is_empty() and (state.level == 0 or @timing.exit == 0s) {
       @exits.push(Exit { key: place.key, value: state.value, depth: place.depth, at: @now * 1us })
       @states.swap_remove(place.key)
+      @slides.swap_remove(place.key)
       @children.swap_remove(place.key)
       @children[place.parent].retain(key => key != place.key)
     }
@@ -236,6 +260,12 @@ fn Model.totals(self) -> Map<Int, Int> {
   })
 }
 
+fn Model.position(self, key: Int, total: Int) -> Int {
+  slide = @slides.get(key) else return total
+  free = total + Int(i128(slide.distance) * slide.left / @timing.slide.micros())
+  [slide.from, free, total].sorted()[1]
+}
+
 pub fn Model.frame(edit self) -> Frame<Int, Int> {
   totals = @totals()
   items = @places().map(place => Item<Int, Int> {
@@ -246,9 +276,14 @@ pub fn Model.frame(edit self) -> Frame<Int, Int> {
     phase: @phase(place.key),
     progress: F64(@states[place.key].level) / 1e6,
     size: @states[place.key].size,
-    position: F64(totals[place.key]) / 1e6,
+    position: F64(@position(place.key, totals[place.key])) / 1e6,
   })
 
-  is_animating = @states.any((_, state) => not state.is_present or state.level < full)
-  Frame { items, exits: replace(edit @exits, []), is_animating, length: F64(totals[footer]) / 1e6 }
+  is_fading = @states.any((_, state) => not state.is_present or state.level < full)
+  Frame {
+    items,
+    exits: replace(edit @exits, []),
+    is_animating: is_fading or not @slides.is_empty(),
+    length: F64(@position(footer, totals[footer])) / 1e6,
+  }
 }
