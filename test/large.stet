@@ -40,6 +40,28 @@ fn long_lines() {
   timed("the rest exits", half / 2, half / 2, () => list.advance(1h + half / 2 * 1ms + 1s))
 }
 
+fn sliding_list() {
+  var list = Presence<Int, Int>.new(Timing { ..timing, slide: 1s })
+  all = List.filled_by(size, n => n)
+  reversed = all.reversed()
+  largest = 1_000_000
+  timed("tall list arrives", size, 0, () => list.update(all, n => n, 0s, _ => largest))
+  timed("it all slides", size, 0, () => list.update(reversed, n => n, 1s, _ => largest))
+  timed("slides are drawn", size, 0, () => list.advance(1500ms))
+
+  // Halfway through a reversal, everything meets in the middle.
+  middle = F64((size - 1) * largest / 2)
+  if list.advance(1500ms).items.any(item => item.position != middle) {
+    fail Unexpected { what: "positions halfway" }
+  }
+
+  timed("it all slides back", size, 0, () => list.update(all, n => n, 1500ms, _ => largest))
+  timed("slides are over", size, 0, () => list.advance(2500ms))
+  if list.advance(2500ms).items.any(item => item.position != F64(item.key * largest)) {
+    fail Unexpected { what: "positions at rest" }
+  }
+}
+
 fn wide_tree() {
   var tree = Presence<Text, Int>.new(timing)
   groups = List.filled_by(size / 100, group => Node<Text, Int> {
@@ -67,6 +89,7 @@ fn deep_tree() {
 fn main() {
   long_list()
   long_lines()
+  sliding_list()
   wide_tree()
   deep_tree()
 }

@@ -1,0 +1,113 @@
+// Checks what must hold of every position, through generated updates and without the model.
+
+import presence { Extent, Frame, Item, Node, Presence, Timing }
+import random
+
+type Tree = Presence<Int, Int>
+
+const key_count = 8
+
+// The key that stands for the length.
+const footer = -1
+
+// Some of the keys, in any order, under any parents, and mostly with the sizes that they last had.
+fn any_tree(edit rng: random.Rng) -> List<Node<Int, Int>> {
+  var keys = List.filled_by(key_count, key => key).filter(_ => rng.below(4) > 0)
+  if rng.below(2) == 0 { rng.shuffle(edit keys) }
+
+  var roots = List<Node<Int, Int>>()
+  for key in keys {
+    size: Extent = if rng.below(8) == 0 { rng.below(1_000_001) } else { key }
+    children = if rng.below(4) == 0 { roots.split_off(roots.size / 2) } else { [] }
+    roots.push(Node { key, value: key, children, size })
+  }
+
+  roots
+}
+
+fn positions(frame: Frame<Int, Int>) -> Map<Int, F64> {
+  var found = Map.of(frame.items, item => (item.key, item.position))
+  found[footer] = frame.length
+  found
+}
+
+// Every frame from `now` until nothing is animating, a microsecond apart.
+fn future(take tree: Tree, now: Int) -> List<Frame<Int, Int>> {
+  var frames = List<Frame<Int, Int>>()
+  while frames.last()?.is_animating != false {
+    expect frames.size < 1000
+    frames.push(tree.advance((now + frames.size) * 1us))
+  }
+
+  frames
+}
+
+fn unplaced(frame: Frame<Int, Int>) -> List<Item<Int, Int>> {
+  frame.items.map(item => Item { ..item, position: 0.0 })
+}
+
+fn expect_end_to_end(frame: Frame<Int, Int>) {
+  var end = 0
+  for item in frame.items {
+    expect item.position == F64(end)
+    end += item.size
+  }
+
+  expect frame.length == F64(end)
+}
+
+// `still` has no slide time, so it draws each item at its place.
+test "no item jumps at an update, strays as it slides or is moved by a repeat" (seed: u64) {
+  var rng = random.new(seed)
+  timing = Timing {
+    enter: rng.below(8) * 1us,
+    exit: rng.below(8) * 1us,
+    enter_stagger: rng.below(3) * 1us,
+    exit_stagger: rng.below(3) * 1us,
+  }
+
+  var still = Tree.new(timing)
+  var tree = Tree.new(Timing { ..timing, slide: (1 + rng.below(12)) * 1us })
+  var set_out = Map<Int, F64>(), now = 0
+  for _ in 0..12 {
+    now += rng.below(6)
+    roots = any_tree(edit rng)
+
+    var often = copy tree
+    before = often.advance(now * 1us)
+    old_places = positions(still.advance(now * 1us))
+    places = positions(still.update_tree(roots, now * 1us))
+    after = positions(tree.update_tree(roots, now * 1us))
+    for key, position in positions(before) {
+      if after.has(key) and before.items.all(item => item.key != key or item.progress > 0.0) {
+        expect after[key] == position
+        if places[key] != old_places[key] { set_out[key] = position }
+      } else {
+        set_out.swap_remove(key)
+      }
+    }
+
+    set_out.retain((key, _) => old_places.has(key))
+    frames = future(tree, now)
+    var ahead = copy still
+    for passed, frame in frames {
+      at_places = ahead.advance((now + passed) * 1us)
+      expect unplaced(frame) == unplaced(at_places) and frame.exits == at_places.exits
+
+      drawn = positions(frame)
+      for key, place in positions(at_places) {
+        from = set_out.get(key) else place
+        expect min(from, place) <= drawn[key] <= max(from, place)
+      }
+
+      if not frame.is_animating { expect_end_to_end(frame) }
+    }
+
+    _ = often.update_tree(roots, now * 1us)
+    expect future(often, now) == frames
+
+    later = rng.below(frames.size)
+    _ = often.update_tree(roots, (now + later) * 1us)
+    expect future(often, now + later).map(positions) == frames[later..].map(positions)
+  }
+}
