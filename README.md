@@ -1,7 +1,7 @@
 # presence
 Entering and leaving animations for a keyed list or tree. Once an item is deleted from your data,
 you still have to draw it fading away. Hand this package each new list with the current time, and it
-returns everything to draw, including the items that are on their way out.
+returns everything to draw, including the items that are on their way out, and where to draw it.
 
 ```stet
 import ui/presence { Frame, Presence, Timing }
@@ -27,27 +27,28 @@ fn main() {
 ```
 
 Add it to your project with `stet add PATH/TO/THIS/FOLDER ui/presence`. demo/main.stet animates a
-tree, with an undo halfway through an exit: `stet run demo/main.stet`.
+tree, with an undo halfway through an exit, and a slide: `stet run demo/main.stet`.
 
 ## Calls
 | Call | What it does |
 |-|-|
 | `Presence<K, V>.new(timing)` | Starts with nothing drawn. |
-| `update(values, key_of, now)` | Makes a list the data. |
-| `update_tree(roots, now)` | Makes a tree of `Node { key, value, children }` the data. |
+| `update(values, key_of, now, size_of)` | Makes a list the data. `size_of` may be left out. |
+| `update_tree(roots, now)` | Makes a tree of `Node { key, value, children, size }` the data. The last two may be left out. |
 | `advance(now)` | Moves on in time, with the same data. |
 
 `now` is a Duration since any fixed moment, such as `Clock.monotonic() - start`. An update fails with
 `DuplicateKey`, and changes nothing, if the data has a key twice. The last three calls return a Frame:
 
 - **`items`** is everything to draw, in order, with each parent just before its descendants. An item
-  has its `key`, its last known `value`, its `parent`'s key, its `depth`, its `phase` and its
-  `progress`.
+  has its `key`, its last known `value`, its `parent`'s key, its `depth`, its `phase`, its
+  `progress`, its `size` and its `position`.
 - **`exits`** has the exits that finished since the last frame, each with its `key`, `value`, `depth`
   and the time `at` which it finished. An update's frame can have exits too, so if you free things
   when they exit, read every frame's. Do that before you draw, since a key that came back just too
   late is in both lists.
 - **`is_animating`** is false once you can stop drawing until the data changes.
+- **`length`** is where the list ends, for a scroll bar or a footer.
 
 | Phase | Progress | `phase.is_present` |
 |-|-|-|
@@ -65,6 +66,7 @@ for both directions, and a reversal stays smooth.
 | `enter`, `exit` | 200ms | The time for the whole way. An item that turns around halfway takes half. |
 | `enter_stagger`, `exit_stagger` | 0s | How far apart one update's arrivals, or departures, start. |
 | `max_delay` | none | The longest that a stagger holds an item back. Set it for long lists. |
+| `slide` | 0s | The time that an item takes to get to a new place. With 0s, nothing slides. |
 
 A stagger closes up when items drop out of it. The items that are still waiting to enter form one
 line, whichever update brought them, and those that are waiting for a turn to leave form another. A
@@ -82,6 +84,57 @@ in the past, such as `-1h`, and then advance to the present. That doesn't work o
 
 Each call copies the keys and values into its frame, so wrap large values in `Frozen`. With 200,000
 items, an update took 30 to 120 ms, and `advance` 7 to 22 ms.
+
+## Positions and slides
+Give each item a size, such as its height, and the frame says where to draw it along that axis. Set a
+`slide` time, and an item slides to its new place when you sort the list.
+
+```stet
+import ui/presence { Extent, Frame, Presence, Timing }
+
+data Row { name: Text, height: Extent }
+
+fn show(edit rows: Presence<Text, Row>, data: [Row], now: Duration) -> Frame<Text, Row> {
+  rows.update(data, row => row.name, now, row => row.height)
+}
+
+fn draw(frame: Frame<Text, Row>) {
+  drawn = frame.items.map(item => "{item.key} at {item.position}")
+  Console.print("{drawn.join(", ")}, of {frame.length}")
+}
+
+fn main() {
+  ann = Row { name: "ann", height: 20 }
+  bob = Row { name: "bob", height: 40 }
+  var rows = Presence<Text, Row>.new(Timing { slide: 200ms })
+  _ = show(edit rows, [ann, bob], -1h)
+
+  draw(show(edit rows, [bob, ann], 0s))  // bob at 20, ann at 0, of 60
+  draw(rows.advance(100ms))              // bob at 10, ann at 20, of 60
+  draw(rows.advance(200ms))              // bob at 0, ann at 40, of 60
+}
+```
+
+- **A size** is an `Extent`, a whole number from 0 to 1,000,000, and is 1 if you give none. Making an
+  Extent of any other Int panics in your own code, before the update changes anything, so check a
+  number from outside with `Extent.of(n)`. A parent's size doesn't include its children's. A new size
+  applies at once, and a leaving item keeps its last.
+- **An item's place** is the total room of the items before it in the frame, leaving ones too. Room
+  is size times progress, so gaps open and close as items enter and leave. An item's `position` is
+  its place, unless it's sliding.
+- **A slide starts** when an update changes an item's place, for whatever reason. The item sets out
+  at once from where it's drawn, and drops any earlier slide. If its place is the same, its slide
+  carries on. An item that's new, or whose progress was 0, takes its place at once.
+- **During a slide,** the item's distance from its place shrinks steadily to nothing, even while the
+  place is moving, and is rounded to a millionth of a unit. The item is held within the stretch from
+  where it set out to its place. The frame is animating until the time is up or the item has gone.
+  Slides change no order, phase, progress, turn or exit.
+- **The length** is the position of an imaginary item after the last, which is always visible and
+  slides like any other.
+
+With a slide time, there's just one way for a visible item to jump. If you have a stagger and an
+`enter` or `exit` of 0s, room can appear or vanish between updates in no time, and the items after it
+may then jump.
 
 ## What's proved
 These hold for lists and trees alike, with the key types, value types and key functions that demo/
