@@ -10,7 +10,7 @@ must only panic explicitly
 part src/frame_rate
 
 import ./src/axis { default_size }
-import ./src/layout { Slides }
+import ./src/layout { Slides, lies_end_to_end }
 import ./src/motion
 import ./src/outline { Outline, flattened, has_key_twice, is_forest }
 import ./src/stage { Stage, is_reported_first, times_reported }
@@ -85,12 +85,13 @@ pub type Presence<K: Key + Copy + Owned, V: Copy + Owned> {
 }
   claim @stage.is_nested() and @stage.parents_wait() and @stage.exits_take(@timing.exit)
   claim @stage.is_current(@now)
+  claim if @timing.slide == 0s { @slides.is_empty() }
 
 // No Duration is earlier, since the conversion stops at the end of the type's range.
 const earliest_time = Duration.from_ms(Int.min_value())
 
 pub fn Presence.new(timing: Timing = Timing {}) -> Presence<K, V> {
-  claim result.timing == timing and result.stage.entries.is_empty()
+  claim result.timing == timing and result.stage.entries.is_empty() and result.slides.is_empty()
   claim every time: Duration { result.now <= time }
 
   Presence { timing, now: earliest_time, stage: Stage.new(), slides: Slides {} }
@@ -192,7 +193,7 @@ pub fn Presence.update_tree(edit self, roots: [Node<K, V>], now: Duration) -> Fr
 pub fn Presence.advance(edit self, now: Duration) -> Frame<K, V> {
   claim never panics
   claim terminates
-  claim @now == max(old @now, now) and @timing == old @timing
+  claim @now == max(old @now, now) and @timing == old @timing and identical(@slides, old @slides)
   claim is_drawable(result.items) and @is_drawn_as(result) and @stage.keeps(old @stage, @now)
   claim every key: K {
     times_reported(result.exits, key) == if (old @stage).has_left(key, @now) { 1 } else { 0 }
@@ -221,6 +222,7 @@ fn Presence.show(edit self, latest: Outline<K, V>, now: Duration) -> Frame<K, V>
 
   claim @follows(old self, result, now)
   claim (old @stage).updates_to(@stage, result.exits, latest, @timing, @now)
+  claim @slides_from(old self)
 
   @now = max(@now, now)
   spots = if @timing.slide > 0s { some(layout.spots(@stage, @slides, @now)) } else { none }
@@ -235,14 +237,16 @@ fn Presence.frame(self, take exits: List<Exit<K, V>>) -> Frame<K, V> {
   claim is_drawable(result.items) and @is_drawn_as(result)
   claim identical(result.exits, old exits)
 
-  layout.frame(@stage, @slides, exits, @now)
+  frame = layout.frame(@stage, @slides, exits, @now)
+  proof nested_is_drawable(@stage, frame.items, @now)
+  frame
 }
 
 // The claims above are written in these terms.
 
 // Whether an update at `now` may turn `before` into this, and return `frame`. Nothing jumps, and
-// each removed item leaves in its own time and is then reported. src/timing_rules.stet spells that
-// out.
+// each removed item leaves in its own time and is then reported. src/timing_rules.stet and
+// src/layout_rules.stet spell that out.
 spec fn Presence.follows(self, before: Presence<K, V>, frame: Frame<K, V>, now: Duration) -> Bool {
   @now == max(before.now, now)
     and @timing == before.timing
@@ -250,14 +254,19 @@ spec fn Presence.follows(self, before: Presence<K, V>, frame: Frame<K, V>, now: 
     and before.stage.is_continued_by(frame.items, @timing, @now)
     and before.stage.animates_to(@stage, frame.exits, @timing, @now)
     and before.stage.reports_children_first(@stage, frame.exits, @now)
+    and if @timing.slide > 0s {
+      before.slides.lead_to(@slides, before.stage, @stage, @now, @timing.slide)
+        and before.slides.are_continued_by(frame, before.stage, @now)
+    }
 }
 
 // The frame has the items as they are now, and only lets the caller stop drawing once they're at
 // rest.
 spec fn Presence.is_drawn_as(self, frame: Frame<K, V>) -> Bool {
   @stage.is_drawn_as(frame.items, @now)
-    and frame.is_animating
-      == any _, entry in @stage.entries { entry.motion.is_exit or @now < entry.motion.end() }
+    and @slides.are_drawn_as(@stage, frame, @now)
+    and frame.is_animating == (@stage.is_moving(@now) or @slides.are_under_way(@stage, @now))
+    and (frame.is_animating or lies_end_to_end(frame))
 }
 
 spec fn is_drawable<K: Key, V>(items: [Item<K, V>]) -> Bool {
@@ -289,4 +298,14 @@ spec fn is_drawn_before<K: Key, V>(items: [Item<K, V>], first: K, second: K) -> 
   any i in 0..items.size {
     items[i].key == second and any j in 0..i { items[j].key == first }
   }
+}
+
+proof fn nested_is_drawable<K: Key + Copy + Owned, V: Copy + Owned>(
+  stage: Stage<K, V>,
+  items: [Item<K, V>],
+  now: Duration,
+) {
+  require stage.is_nested() and stage.is_drawn_as(items, now)
+
+  claim is_drawable(items)
 }

@@ -16,7 +16,9 @@ pub type Room = Int where 0 <= it <= max_room
 
 // A distance from the start of the axis, in millionths of a unit. The range holds the room of the
 // longest list, whereas an Int would overflow at ten million items.
-pub type Point = i128 where 0 <= it <= 1 << 96
+pub type Point = i128 where 0 <= it <= max_point
+
+pub const max_point: i128 = 1 << 96
 
 pub fn room(size: Extent, level: Level) -> Room { size * level }
 
@@ -28,4 +30,9 @@ pub fn in_units(point: Point) -> F64 {
 
   // The millionths would be rounded before they were divided, which can spoil a whole number.
   F64(point / full) + F64(point % full) / F64(full)
+}
+
+// Whether the float that a frame has is this many millionths of a unit.
+pub spec fn stands_for(units: F64, millionths: Int) -> Bool {
+  0 <= millionths <= max_point and identical(units, in_units(millionths))
 }

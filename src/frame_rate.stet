@@ -38,8 +38,21 @@ fn draw_then_update<K: Key + Copy + Owned, V: Copy + Owned>(
   claim if succeeds { identical(often, seldom) and identical(result.0, result.1) }
 
   exits = often.draw_until(times, now)
+  spec drawn = often
   frame = often.update(values, key_of, now, size_of)
-  (with_earlier(exits, frame), seldom.update(values, key_of, now, size_of))
+  frames = (with_earlier(exits, frame), seldom.update(values, key_of, now, size_of))
+  prove identical(often.stage, seldom.stage)
+  prove often.now == seldom.now and often.timing == seldom.timing
+  prove identical(drawn.slides, (old seldom).slides)
+  prove identical(
+    layout.spots(drawn.stage, drawn.slides, often.now),
+    layout.spots((old seldom).stage, drawn.slides, often.now),
+  )
+  prove often.slides_from(drawn)
+  prove seldom.slides_from(old seldom)
+  prove identical(often.slides, seldom.slides)
+  proof frame_is_unique(often, frames.0, frames.1)
+  frames
 }
 
 fn draw_then_update_tree<K: Key + Copy + Owned, V: Copy + Owned>(
@@ -54,7 +67,39 @@ fn draw_then_update_tree<K: Key + Copy + Owned, V: Copy + Owned>(
   claim if succeeds { identical(often, seldom) and identical(result.0, result.1) }
 
   exits = often.draw_until(times, now)
-  (with_earlier(exits, often.update_tree(roots, now)), seldom.update_tree(roots, now))
+  spec drawn = often
+  frames = (with_earlier(exits, often.update_tree(roots, now)), seldom.update_tree(roots, now))
+  prove identical(often.stage, seldom.stage)
+  prove often.now == seldom.now and often.timing == seldom.timing
+  prove identical(drawn.slides, (old seldom).slides)
+  prove identical(
+    layout.spots(drawn.stage, drawn.slides, often.now),
+    layout.spots((old seldom).stage, drawn.slides, often.now),
+  )
+  prove often.slides_from(drawn)
+  prove seldom.slides_from(old seldom)
+  prove identical(often.slides, seldom.slides)
+  proof frame_is_unique(often, frames.0, frames.1)
+  frames
+}
+
+// An update's slides depend on the stage before it only through `spots`.
+spec fn Presence.slides_from(self, before: Presence<K, V>) -> Bool {
+  if @timing.slide == 0s { return identical(@slides, before.slides) }
+  spots = layout.spots(before.stage, before.slides, @now)
+  identical(@slides, layout.slides(spots, @stage, @now, @timing.slide))
+}
+
+// Apart from its exits, a frame depends only on the Presence that it leaves behind.
+proof fn frame_is_unique<K: Key + Copy + Owned, V: Copy + Owned>(
+  presence: Presence<K, V>,
+  one: Frame<K, V>,
+  other: Frame<K, V>,
+) {
+  require presence.is_drawn_as(one) and presence.is_drawn_as(other)
+
+  claim identical(one.items, other.items) and identical(one.length, other.length)
+  claim one.is_animating == other.is_animating
 }
 
 fn with_earlier<K: Key + Copy + Owned, V: Copy + Owned>(
@@ -72,13 +117,14 @@ fn Presence.draw_until(edit self, times: [Duration], now: Duration) -> List<Exit
 
   proved require every time in times { time <= now }
 
-  claim old @now <= @now <= end and @timing == old @timing
+  claim old @now <= @now <= end and @timing == old @timing and identical(@slides, old @slides)
   claim identical(@stage.caught_up(end).0, before.caught_up(end).0)
   claim identical(result + @stage.caught_up(end).1, before.caught_up(end).1)
+  claim identical(layout.spots(@stage, @slides, end), layout.spots(before, @slides, end))
 
   var exits = List<Exit<K, V>>()
   for time in times {
-    invariant old @now <= @now <= end and @timing == old @timing
+    invariant old @now <= @now <= end and @timing == old @timing and identical(@slides, old @slides)
 
     // The draws so far have done just what one draw at the latest of their times would have.
     invariant @stage.keeps(before, @now) and before.lists_exits(exits, @now)
@@ -95,6 +141,7 @@ fn Presence.draw_until(edit self, times: [Duration], now: Duration) -> List<Exit
     stage.removals_join(before, @stage, rest, exits, late, @now, end)
     stage.exits_are_unique(before, exits + late, all_exits, end)
     stage.rest_is_unique(before, rest, only_rest, end)
+    layout.spots_are_kept(before, @stage, @slides, @now, end)
   }
 
   exits

@@ -1,10 +1,12 @@
 // Where each item on a stage is drawn, and which items an update sets sliding.
 
+part layout_rules, layout_proofs
+
 import ../presence { Exit, Frame, Item }
-import ./axis { Point, in_units, max_room, room }
+import ./axis { Point, in_units, max_room, room, stands_for }
 import ./motion { Span, full }
-import ./slide { Slide, Spot }
-import ./stage { Stage }
+import ./slide { Slide, Spot, is_next, is_under_way, position_on }
+import ./stage { Entry, Stage }
 
 // The slides that were under way after the last update. They're kept apart from the stage, so an
 // item that isn't sliding costs nothing, and no slide can change an order or a motion.
@@ -18,10 +20,20 @@ pub fn spots<K: Key + Copy + Owned, V: Copy + Owned>(
   slides: Slides<K>,
   now: Duration,
 ) -> Spots<K> {
+  claim never panics
+  claim has_spots(result.items, stage, slides, stage.entries.size, now)
+  claim identical(result.items.entry_list(), visible_spots(stage.entries.entry_list(), slides, now))
+  claim result.length.place == end_of(stage, now) and result.length.slide == slides.length
+
   var items = Map<K, Spot>(), place: Point = 0
   items.reserve(stage.entries.size)
   for at in 0..stage.entries.size {
     invariant place <= at * max_room
+    invariant place == place_at(stage, at, now) and has_spots(items, stage, slides, at, now)
+    invariant identical(
+      items.entry_list(),
+      visible_spots(stage.entries.entry_list()[..at], slides, now),
+    )
 
     key = stage.entries.key_at(at)
     entry = stage.entries.value_at(at)
@@ -41,9 +53,22 @@ pub fn slides<K: Key + Copy + Owned, V: Copy + Owned>(
   now: Duration,
   span: Span,
 ) -> Slides<K> {
+  claim never panics
+  claim has_slides(result.items, before.items, stage, stage.entries.size, now, span)
+  claim is_next(
+    result.length,
+    end_of(stage, now),
+    before.length.slide,
+    before.length.place,
+    now,
+    span,
+  )
+
   var items = Map<K, Slide>(), place: Point = 0
   for at in 0..stage.entries.size {
     invariant place <= at * max_room
+    invariant place == place_at(stage, at, now)
+      and has_slides(items, before.items, stage, at, now, span)
 
     key = stage.entries.key_at(at)
     entry = stage.entries.value_at(at)
@@ -63,12 +88,33 @@ pub fn frame<K: Key + Copy + Owned, V: Copy + Owned>(
   take exits: List<Exit<K, V>>,
   now: Duration,
 ) -> Frame<K, V> {
-  claim stage.is_drawn_as(result.items, now)
+  claim never panics
+  claim stage.is_drawn_as(result.items, now) and slides.are_drawn_as(stage, result, now)
+  claim result.is_animating == (stage.is_moving(now) or slides.are_under_way(stage, now))
+  claim if not result.is_animating { lies_end_to_end(result) }
+  claim identical(result.exits, old exits)
 
   var items = List<Item<K, V>>(), place: Point = 0, is_animating = false
   items.reserve(stage.entries.size)
   for at in 0..stage.entries.size {
     invariant place <= at * max_room
+    invariant place == place_at(stage, at, now) and items.size == at
+    invariant every done, item in items { stage.is_drawn_at(item, done, now) }
+    invariant every done, item in items {
+      stands_for(item.position, slides.position_at(stage, done, now))
+    }
+
+    invariant is_animating == any done in 0..at {
+      stage.entries.value_at(done).motion.phase_at(now) != :shown
+        or is_under_way(slides.items.get(stage.entries.key_at(done)), now)
+    }
+
+    invariant if not is_animating { place == items.sum(item => item.size) * full }
+    invariant if not is_animating {
+      every done, item in items {
+        stands_for(item.position, items[..done].sum(earlier => earlier.size) * full)
+      }
+    }
 
     key = stage.entries.key_at(at)
     entry = stage.entries.value_at(at)

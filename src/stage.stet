@@ -441,16 +441,25 @@ pub fn Stage.remove_finished(edit self, now: Duration) -> List<Exit<K, V>> {
 
 // Whether the items are the entries, in order, as they are at `now`.
 pub spec fn Stage.is_drawn_as(self, items: [Item<K, V>], now: Duration) -> Bool {
-  items.size == @entries.size and every at, item in items {
-    item.key == @entries.key_at(at)
-      and identical(item.value, @entries.value_at(at).value)
-      and item.size == @entries.value_at(at).size
-      and item.parent == @entries.value_at(at).parent
-      and item.depth == @entries.value_at(at).depth
-      and item.phase == @entries.value_at(at).motion.phase_at(now)
-      and item.phase.is_present == not @entries.value_at(at).motion.is_exit
-      and identical(item.progress, F64(@entries.value_at(at).motion.level_at(now)) / 1e6)
-  }
+  items.size == @entries.size and every at, item in items { @is_drawn_at(item, at, now) }
+}
+
+pub spec fn Stage.is_drawn_at(self, item: Item<K, V>, at: Int, now: Duration) -> Bool {
+  require 0 <= at < @entries.size
+
+  item.key == @entries.key_at(at)
+    and identical(item.value, @entries.value_at(at).value)
+    and item.size == @entries.value_at(at).size
+    and item.parent == @entries.value_at(at).parent
+    and item.depth == @entries.value_at(at).depth
+    and item.phase == @entries.value_at(at).motion.phase_at(now)
+    and item.phase.is_present == not @entries.value_at(at).motion.is_exit
+    and identical(item.progress, F64(@entries.value_at(at).motion.level_at(now)) / 1e6)
+}
+
+// Whether some item has yet to finish entering or leaving.
+pub spec fn Stage.is_moving(self, now: Duration) -> Bool {
+  any _, entry in @entries { entry.motion.is_exit or now < entry.motion.end() }
 }
 
 // The items that aren't leaving are just those of `latest`, in its order, with its values and

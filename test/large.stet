@@ -4,6 +4,7 @@
 import presence { Frame, Node, Presence, Timing }
 
 const size = 200_000
+const largest = 1_000_000
 const timing = Timing { enter: 1s, exit: 1s }
 
 data Unexpected { what: Text }
@@ -44,7 +45,6 @@ fn sliding_list() {
   var list = Presence<Int, Int>.new(Timing { ..timing, slide: 1s })
   all = List.filled_by(size, n => n)
   reversed = all.reversed()
-  largest = 1_000_000
   timed("tall list arrives", size, 0, () => list.update(all, n => n, 0s, _ => largest))
   timed("it all slides", size, 0, () => list.update(reversed, n => n, 1s, _ => largest))
   timed("slides are drawn", size, 0, () => list.advance(1500ms))
