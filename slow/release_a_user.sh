@@ -19,7 +19,7 @@ if grep -E 'panic|guard|terminate' added.txt; then exit 1; fi
 # Takes a key type, a key, a value type and a value, and releases a program that makes every call.
 release_with() {
   cat >src/main.stet <<END
-import ui/presence { Node, Presence }
+import ui/presence { Node, Presence, Timing }
 
 pub data Task { id: Int, title: Text, weight: F64 = 0.5, tags: Map<Text, Int> = Map() }
 pub data Folder { inside: List<Folder> = [] }
@@ -27,8 +27,12 @@ pub data Folder { inside: List<Folder> = [] }
 pub type Id = heading(Text) | cell(Int, List<u8>)
 
 fn main() {
-  var shown = Presence<$1, $3>.new()
+  var shown = Presence<$1, $3>.new(Timing { slide: 1s })
   _ = shown.update([$4], _ => $2, 0s)
+
+  // This size is an Int that the compiler can't prove to be an Extent.
+  height = 20 + Env.args().size
+  _ = shown.update([$4], _ => $2, 0s, _ => height)
   _ = shown.update_tree([Node { key: $2, value: $4 }], 0s)
   Console.print("{shown.advance(1s).items.size}")
 }
