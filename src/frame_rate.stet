@@ -20,7 +20,7 @@ fn draw_then_advance<K: Key + Copy + Owned, V: Copy + Owned>(
 
   // Equal Presences make equal frames. Without this, the proof takes a long search.
   prove identical(often, seldom)
-  prove identical(frames.0.items, frames.1.items)
+  proof frame_is_unique(often, frames.0, frames.1)
   frames
 }
 
@@ -41,16 +41,7 @@ fn draw_then_update<K: Key + Copy + Owned, V: Copy + Owned>(
   spec drawn = often
   frame = often.update(values, key_of, now, size_of)
   frames = (with_earlier(exits, frame), seldom.update(values, key_of, now, size_of))
-  prove identical(often.stage, seldom.stage)
-  prove often.now == seldom.now and often.timing == seldom.timing
-  prove identical(drawn.slides, (old seldom).slides)
-  prove identical(
-    layout.spots(drawn.stage, drawn.slides, often.now),
-    layout.spots((old seldom).stage, drawn.slides, often.now),
-  )
-  prove often.slides_from(drawn)
-  prove seldom.slides_from(old seldom)
-  prove identical(often.slides, seldom.slides)
+  proof slides_agree(drawn, old seldom, often, seldom)
   proof frame_is_unique(often, frames.0, frames.1)
   frames
 }
@@ -69,16 +60,7 @@ fn draw_then_update_tree<K: Key + Copy + Owned, V: Copy + Owned>(
   exits = often.draw_until(times, now)
   spec drawn = often
   frames = (with_earlier(exits, often.update_tree(roots, now)), seldom.update_tree(roots, now))
-  prove identical(often.stage, seldom.stage)
-  prove often.now == seldom.now and often.timing == seldom.timing
-  prove identical(drawn.slides, (old seldom).slides)
-  prove identical(
-    layout.spots(drawn.stage, drawn.slides, often.now),
-    layout.spots((old seldom).stage, drawn.slides, often.now),
-  )
-  prove often.slides_from(drawn)
-  prove seldom.slides_from(old seldom)
-  prove identical(often.slides, seldom.slides)
+  proof slides_agree(drawn, old seldom, often, seldom)
   proof frame_is_unique(often, frames.0, frames.1)
   frames
 }
@@ -88,6 +70,26 @@ spec fn Presence.slides_from(self, before: Presence<K, V>) -> Bool {
   if @timing.slide == 0s { return identical(@slides, before.slides) }
   spots = layout.spots(before.stage, before.slides, @now)
   identical(@slides, layout.slides(spots, @stage, @now, @timing.slide))
+}
+
+// `often` and `seldom` are what the same update made of `drawn` and `undrawn`.
+proof fn slides_agree<K: Key + Copy + Owned, V: Copy + Owned>(
+  drawn: Presence<K, V>,
+  undrawn: Presence<K, V>,
+  often: Presence<K, V>,
+  seldom: Presence<K, V>,
+) {
+  require identical(often.stage, seldom.stage)
+  require often.now == seldom.now and often.timing == seldom.timing
+  require identical(drawn.slides, undrawn.slides)
+  require identical(
+    layout.spots(drawn.stage, drawn.slides, often.now),
+    layout.spots(undrawn.stage, drawn.slides, often.now),
+  )
+  require often.slides_from(drawn)
+  require seldom.slides_from(undrawn)
+
+  claim identical(often.slides, seldom.slides)
 }
 
 // Apart from its exits, a frame depends only on the Presence that it leaves behind.

@@ -28,7 +28,7 @@ pub fn spots<K: Key + Copy + Owned, V: Copy + Owned>(
   var items = Map<K, Spot>(), place: Point = 0
   items.reserve(stage.entries.size)
   for at in 0..stage.entries.size {
-    invariant place <= at * max_room
+    invariant place <= at * max_room  // So the sum fits in a Point.
     invariant place == place_at(stage, at, now) and has_spots(items, stage, slides, at, now)
     invariant identical(
       items.entry_list(),
@@ -66,7 +66,7 @@ pub fn slides<K: Key + Copy + Owned, V: Copy + Owned>(
 
   var items = Map<K, Slide>(), place: Point = 0
   for at in 0..stage.entries.size {
-    invariant place <= at * max_room
+    invariant place <= at * max_room  // So the sum fits in a Point.
     invariant place == place_at(stage, at, now)
       and has_slides(items, before.items, stage, at, now, span)
 
@@ -97,7 +97,7 @@ pub fn frame<K: Key + Copy + Owned, V: Copy + Owned>(
   var items = List<Item<K, V>>(), place: Point = 0, is_animating = false
   items.reserve(stage.entries.size)
   for at in 0..stage.entries.size {
-    invariant place <= at * max_room
+    invariant place <= at * max_room  // So the sum fits in a Point.
     invariant place == place_at(stage, at, now) and items.size == at
     invariant every done, item in items { stage.is_drawn_at(item, done, now) }
     invariant every done, item in items {
