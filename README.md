@@ -83,7 +83,7 @@ To show a list with no animation, make a new Presence, give its very first call,
 in the past, such as `-1h`, and then advance to the present. That doesn't work once you've drawn.
 
 Each call copies the keys and values into its frame, so wrap large values in `Frozen`. With 200,000
-items, an update took 30 to 120 ms, and `advance` 7 to 22 ms.
+items, an update took 20 to 120 ms, and `advance` 5 to 22 ms, even with all of them sliding.
 
 ## Positions and slides
 Give each item a size, such as its height, and the frame says where to draw it along that axis. Set a
@@ -137,44 +137,56 @@ With a slide time, there's just one way for a visible item to jump. If you have 
 may then jump.
 
 ## What's proved
-These hold for lists and trees alike, with the key types, value types and key functions that demo/
-and test/ use. The claims are in presence.stet, src/timing_rules.stet and src/frame_rate.stet.
-- **Your data is drawn.** The present items are just yours, in your order, with your values and under
-  your parents. Data is refused exactly when it has a key twice, and a refusal changes nothing.
+These hold for lists and trees alike, with the types, key functions and size functions that demo/
+and test/ use. The claims are in presence.stet, src/timing_rules.stet, src/layout_rules.stet,
+src/slide.stet and src/frame_rate.stet. Positions are proved in whole millionths of a unit, and
+turning those into an F64 is only tested.
+- **Your data is drawn.** The present items are just yours, in your order, with your values and
+  sizes, and under your parents. Data is refused exactly when it has a key twice, and a refusal
+  changes nothing.
 - **No frame has a key twice,** and each parent comes just before its descendants, leaving or not.
-- **Nothing jumps.** An update leaves each item's progress as it was, and a new item's is 0. An item
+- **No progress jumps.** An update leaves each item's progress as it was, and a new item's is 0. One
   that comes back turns around at once. Progress then moves at the steady rate that `enter` or `exit`
   gives. The exception is a motion that takes no time, because its timing is 0s or `now` is the
   largest Duration.
-- **A removed item is drawn, with its last value, until its exit has run.** The first frame from then
-  on reports it, once, unless it came back in time. An update only ends an exit at once if the item's
-  progress is 0, or exits take no time.
+- **No update makes a position jump,** if the slide time is above 0s. It leaves the length, and each
+  item that was visible and is still drawn, just where it was.
+- **Each item is at its place, or between there and where it set out from.** Slides start, carry on
+  and move as "Positions and slides" says, and with a slide time of 0s there are none. Once nothing
+  is animating, the items lie exactly end to end from 0, and the length is their total size.
+- **A removed item is drawn, with its last value and size, until its exit has run.** The first frame
+  from then on reports it, once, unless it came back in time. An update only ends an exit at once if
+  the item's progress is 0, or exits take no time.
 - **No removed item is held forever.** One with no children starts to leave within one `exit_stagger`
   for each other item that's removed with it, and within `max_delay`. No update puts off the end of
-  an exit that it doesn't call off. `is_animating` is true just while some item has yet to finish.
+  an exit that it doesn't call off. `is_animating` is true just while some item has yet to finish
+  entering, leaving or sliding, or the length is sliding.
 - **A stagger closes up.** The items that stay in a line take just its earliest turns, in order, so
   none overtakes another. No update puts off the start of an item that you keep in your data, or
   changes the motion of one that has started and that it neither removes nor brings back.
 - **A removed parent starts to leave just when its last child has gone** or moved away, and its exit
   is never reported before theirs.
 - **How often you draw makes no difference.** Put any number of calls of `advance` before a call that
-  isn't refused, at times no later than its own. You get the same items, the same exits in the same
-  order, and the same state. That's proved for Int keys and values, on Stet's model of a Map, which
-  leaves out its hash table.
-- **Every call ends, and none panics,** as long as memory lasts. That doesn't cover your key function,
-  or a key of a recursive type that's too deep to hash.
+  isn't refused, at times no later than its own. You get the same items, positions and length, the
+  same exits in the same order, and the same state. That's proved for Int keys and values, on Stet's
+  model of a Map, which leaves out its hash table.
+- **Every call ends, and none panics,** as long as memory lasts. That doesn't cover your key or size
+  function, or a key of a recursive type that's too deep to hash.
 
 ## What's only tested
 Which slot a leaving item has among its siblings, the exact turn that an item is first given in a
 stagger, that a new child's first turn is no earlier than its parent's, that an arrival starts at all
-if there's no `max_delay`, that handing over the same data again changes no timing, whether a phase
-says waiting or moving, the order of unrelated exits in an update's frame, the `depth` of an exit
-that an update causes at once, and the positions in a `DuplicateKey`.
+if there's no `max_delay`, that handing over the same data again changes no timing or position, that
+positions move smoothly between updates, that a slide time changes no order, phase, progress or exit,
+that a size is 1 if you give none, whether a phase says waiting or moving, the order of unrelated
+exits in an update's frame, the `depth` of an exit that an update causes at once, and the positions
+in a `DuplicateKey`.
 
 Besides examples, the tests compare every frame of generated histories with a plain model that has no
-schedule. Those histories have motions of any length up to five seconds, reversals at a rounded
-progress, times that go backward, and lists and trees that have a key twice. test/large.stet runs a
-list of 200,000 items, a line of that length, and a tree of that depth.
+schedule. Those histories have motions and slides of any length up to five seconds, sizes that
+change, reversals at a rounded progress, times that go backward, and lists and trees that have a key
+twice. test/large.stet runs a list of 200,000 items, as many slides, a line of that length, and a
+tree of that depth.
 
 ## In your project
 `stet add` checks the proof that nothing panics, which takes a minute or so, and your first
