@@ -1,18 +1,18 @@
 # Notes
 
 ## Open questions
-- Programs that give no sizes and no slide time have to build unchanged and get the same answers,
-  but `Timing`, `Node`, `Item` and `Frame` have to gain fields. Each new field has a default, so a
-  program that builds or reads those records is unchanged. One that takes a record apart by naming
-  every field needs a `..`, and one that prints or compares a whole Item or Frame sees the new
-  fields. Is that acceptable? I saw no way to add a slide time or a length without it.
+- If I shorten `max_delay` while an item is waiting to enter, the item keeps its turn, which may now
+  be further off than `max_delay`. A new child of it can't both start within `max_delay` and wait for
+  its parent. Rule 9 wins, so the child starts with its parent, and the other arrivals of that update
+  keep to `max_delay`. Is that what you want?
 
 ## Rules that must always hold
 1. The items that I handed over are all drawn, in my order, under the parents that I gave them.
 2. No key is drawn twice.
 3. An item that I remove is drawn, with its last value, until its exit has finished.
 4. An item's progress never jumps. If it comes back while it's leaving, it turns around from where
-   it is.
+   it is, and if I change the timing, it carries on from where it is. The exception is a motion that
+   takes no time, which is over as soon as it starts.
 5. I hear of each completed exit exactly once, and never of one that was called off.
 6. A parent doesn't start to leave until its children have gone, and I hear of their exits first.
 7. How often I draw makes no difference to what happens, with one exception. An earlier time counts
@@ -20,8 +20,8 @@
    time.
 8. Every item that I keep in my data starts to enter in the end, and no later update puts off its
    start.
-9. Closing up never lets an item overtake another in its line, or a new child start before its
-   parent.
+9. Closing up never lets an item overtake another in its line. Neither that nor a change of timing
+   lets a new child start before its parent.
 10. Handing over the same data again changes no item's timing.
 11. With a slide time above 0s, an update leaves the length, and every visible item that's still
     drawn, just where it was.
@@ -29,8 +29,18 @@
     the items lie exactly end to end from 0.
 13. Neither how often I draw, nor handing over the same data again, makes a difference to any
     position. Rule 7's exception applies here too.
+14. Giving the timing that's already in use changes nothing, even if I do so at every frame.
+15. A program that never changes its timing gets the answers that it got before it could.
 
 ## Other rules
+- A change of timing can't be refused, and may come before the first list. From that moment every
+  item enters and leaves at the new speed. An item that's waiting for its turn keeps it, and a slide
+  that's under way keeps its own time. In all else, and in the rules above, the change counts as an
+  update that brings the same data.
+- A parent that's waiting for its children has no turn to keep, so a new exit time moves its start.
+- An enter or exit time of 0s ends the motions that are under way at once. If that changes an item's
+  place, it slides there in the new slide time.
+- With a slide time of 0s, an item whose place an update changes drops its slide and is there at once.
 - A key is unique in the whole tree. So one that turns up under another parent has moved, and neither
   leaves nor enters.
 - An item that comes back after its exit has finished is reported, if no call has reported it yet,
@@ -41,7 +51,8 @@
 - An item that comes back takes no turn in a stagger. One that moves takes no new turn, so if it's
   still waiting, it may start before its new parent.
 - A new child doesn't start to enter before its parent does, at the turn that the parent has after
-  closing up. If the child has to wait, so do the arrivals after it in the same update.
+  closing up. If the child has to wait, so do the arrivals after it in the same update, though they
+  wait no longer than `max_delay`.
 - An item that's removed as it enters leaves from its current progress.
 - An item that's removed while its progress is 0 takes no turn, and exits as soon as it has no
   children. That exit is reported like any other.
@@ -49,7 +60,8 @@
   moved away.
 - Exits are reported earliest first. Of those that finish together, deeper ones come first, and
   then drawing order decides. Exits that an update causes at once come after those that were due.
-- Progress moves in millionths, and a motion ends on a whole microsecond.
+- Progress moves in millionths, and a motion ends on a whole microsecond. A motion whose speed
+  changes carries on from its rounded progress.
 - A size is part of the data, so an update that gives none makes it 1, whatever it was before.
 - An item of size 0 is visible if its progress is above 0, and so it slides like any other.
 - A slide's distance from its place is rounded toward the place, to a millionth of a unit. That
