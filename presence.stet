@@ -209,6 +209,20 @@ pub fn Presence.advance(edit self, now: Duration) -> Frame<K, V> {
   @frame(exits)
 }
 
+// Makes `timing` the timing from `now` on, with the same data. Every item carries on from where it
+// is, at the new speed. One that's waiting for its turn keeps that turn.
+pub fn Presence.set_timing(edit self, timing: Timing, now: Duration) -> Frame<K, V> {
+  keeps_speed = timing.enter == @timing.enter and timing.exit == @timing.exit
+  @timing = timing
+
+  // The rest of a timing is only for later updates, so giving it at every frame costs nothing.
+  if keeps_speed { return @advance(now) }
+
+  @now = max(@now, now)
+  exits = @stage.change_speed(timing, @now)
+  @frame(exits)
+}
+
 // Makes `latest` the data, for a list and a tree alike.
 fn Presence.show(edit self, latest: Outline<K, V>, now: Duration) -> Frame<K, V> {
   proved require is_forest(latest.rows)

@@ -99,6 +99,13 @@ pub fn Motion.toward_shown(self, now: Duration, span: Span) -> Motion {
   if @is_exit { entrance(@level_at(now), now, span) } else { self }
 }
 
+// The same motion, if the whole way takes `span` from `now` on. One that's waiting keeps its start.
+pub fn Motion.at_speed(self, now: Duration, span: Span) -> Motion {
+  // Starting again from a rounded level would lose a little ground each time.
+  if span == @span { return self }
+  Motion { ..self, from: @level_at(now), start: max(@start, now), span }
+}
+
 // A level only ever moves toward its goal.
 pub proof fn never_turns_back(motion: Motion, earlier: Duration, later: Duration) {
   require earlier <= later

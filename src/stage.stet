@@ -310,6 +310,34 @@ fn plan_exit(
   motion.exit(level, if level == 0 { now } else { departures.next_start() }, timing.exit)
 }
 
+// Has every item move at the speed that `timing` gives, and returns the exits that have finished.
+pub fn Stage.change_speed(edit self, timing: Timing, now: Duration) -> List<Exit<K, V>> {
+  earlier = @remove_finished(now)
+  self = @at_speed(timing, now)
+
+  // An exit that now takes no time is already over.
+  instant = @remove_finished(now)
+  earlier + instant
+}
+
+fn Stage.at_speed(take self, timing: Timing, now: Duration) -> Stage<K, V> {
+  for at in 0..@entries.size {
+    has_children = @is_parent_at(at)
+    edit planned = @entries.value_at(in_range(at, @entries.size)).motion
+    planned = planned.at_speed(now, if planned.is_exit { timing.exit } else { timing.enter })
+
+    // A parent's wait is worked out afresh, since its children may now go sooner.
+    if planned.is_exit and has_children { planned.start = now }
+  }
+
+  @hold_parents()
+  self
+}
+
+fn Stage.is_parent_at(self, at: Size) -> Bool {
+  at + 1 < @entries.size and @entries.value_at(at + 1).depth > @entries.value_at(at).depth
+}
+
 fn Stage.push(
   edit self,
   take key: K,
