@@ -10,7 +10,7 @@ must only panic explicitly
 part src/frame_rate
 
 import ./src/axis { default_size }
-import ./src/layout { Slides, lies_end_to_end }
+import ./src/layout { Slides, Spots, lies_end_to_end }
 import ./src/motion
 import ./src/outline { Outline, flattened, has_key_twice, is_forest }
 import ./src/stage { Stage, is_reported_first, times_reported }
@@ -85,7 +85,6 @@ pub type Presence<K: Key + Copy + Owned, V: Copy + Owned> {
 }
   claim @stage.is_nested() and @stage.parents_wait() and @stage.exits_take(@timing.exit)
   claim @stage.is_current(@now)
-  claim if @timing.slide == 0s { @slides.is_empty() }
 
 // No Duration is earlier, since the conversion stops at the end of the type's range.
 const earliest_time = Duration.from_ms(Int.min_value())
@@ -219,7 +218,9 @@ pub fn Presence.set_timing(edit self, timing: Timing, now: Duration) -> Frame<K,
   if keeps_speed { return @advance(now) }
 
   @now = max(@now, now)
+  spots = @spots()
   exits = @stage.change_speed(timing, @now)
+  @slide_from(spots)
   @frame(exits)
 }
 
@@ -239,12 +240,22 @@ fn Presence.show(edit self, latest: Outline<K, V>, now: Duration) -> Frame<K, V>
   claim @slides_from(old self)
 
   @now = max(@now, now)
-  spots = if @timing.slide > 0s { some(layout.spots(@stage, @slides, @now)) } else { none }
+  spots = @spots()
   exits = @stage.update(latest, @timing, @now)
-  if spots is some(before) { @slides = layout.slides(before, @stage, @now, @timing.slide) }
+  @slide_from(spots)
   frame = @frame(exits)
   proof stage.nothing_jumps(old @stage, @stage, frame, @timing, @now)
   frame
+}
+
+// Where the items are before an update, or none if it can neither start a slide nor end one.
+fn Presence.spots(self) -> Spots<K>? {
+  if @timing.slide == 0s and @slides.is_empty() { return none }
+  layout.spots(@stage, @slides, @now)
+}
+
+fn Presence.slide_from(edit self, spots: Spots<K>?) {
+  if spots is some(before) { @slides = layout.slides(before, @stage, @now, @timing.slide) }
 }
 
 fn Presence.frame(self, take exits: List<Exit<K, V>>) -> Frame<K, V> {
@@ -268,9 +279,17 @@ spec fn Presence.follows(self, before: Presence<K, V>, frame: Frame<K, V>, now: 
     and before.stage.is_continued_by(frame.items, @timing, @now)
     and before.stage.animates_to(@stage, frame.exits, @timing, @now)
     and before.stage.reports_children_first(@stage, frame.exits, @now)
+    and @slides_on_from(before, frame)
+}
+
+// Slides start and carry on by the rules. With a slide time no position jumps, and with none no
+// slide starts.
+spec fn Presence.slides_on_from(self, before: Presence<K, V>, frame: Frame<K, V>) -> Bool {
+  before.slides.lead_to(@slides, before.stage, @stage, @now, @timing.slide)
     and if @timing.slide > 0s {
-      before.slides.lead_to(@slides, before.stage, @stage, @now, @timing.slide)
-        and before.slides.are_continued_by(frame, before.stage, @now)
+      before.slides.are_continued_by(frame, before.stage, @now)
+    } else {
+      @slides.is_empty() or not before.slides.is_empty()
     }
 }
 

@@ -67,7 +67,7 @@ fn draw_then_update_tree<K: Key + Copy + Owned, V: Copy + Owned>(
 
 // An update's slides depend on the stage before it only through `spots`.
 spec fn Presence.slides_from(self, before: Presence<K, V>) -> Bool {
-  if @timing.slide == 0s { return identical(@slides, before.slides) }
+  if @timing.slide == 0s and before.slides.is_empty() { return identical(@slides, before.slides) }
   spots = layout.spots(before.stage, before.slides, @now)
   identical(@slides, layout.slides(spots, @stage, @now, @timing.slide))
 }

@@ -12,6 +12,8 @@ import ./stage { Entry, Stage }
 // item that isn't sliding costs nothing, and no slide can change an order or a motion.
 pub data Slides<K: Key + Copy + Owned> { items: Map<K, Slide> = Map(), length: Slide? = none }
 
+pub fn Slides.is_empty(self) -> Bool { @items.is_empty() and @length is none }
+
 // Where the visible items are just before an update, and the length too.
 pub data Spots<K: Key + Copy + Owned> { items: Map<K, Spot>, length: Spot }
 

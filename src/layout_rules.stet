@@ -25,8 +25,6 @@ spec fn end_of<K: Key + Copy + Owned, V: Copy + Owned>(stage: Stage<K, V>, now: 
   total_room(stage.entries.entry_list(), now)
 }
 
-pub spec fn Slides.is_empty(self) -> Bool { @items.is_empty() and @length is none }
-
 // Whether the length is sliding, or an item that's still drawn.
 pub spec fn Slides.are_under_way<K: Key + Copy + Owned, V: Copy + Owned>(
   self,

@@ -47,7 +47,7 @@ pub fn Spot.slide_to(self, place: Point, now: Duration, span: Span) -> Slide? {
   }
 
   from = @position(now)
-  if from == place { none } else { Slide { from, to: place, start: now, span } }
+  if from == place or span == 0s { none } else { Slide { from, to: place, start: now, span } }
 }
 
 // The claims here and in layout.stet are written in these terms.
@@ -108,7 +108,7 @@ pub spec fn is_next(
   }
 
   from = position_on(last, last_place, now)
-  if from == place { return next is none }
+  if from == place or span == 0s { return next is none }
   next is some(plan)
     and plan.from == from
     and plan.to == place

@@ -141,3 +141,52 @@ test "the largest sizes can slide for the longest time" {
   frame = list.update(all, n => n, longest, _ => 1_000_000)
   expect frame.items[0].position == 1_000_000_000.0 and frame.is_animating
 }
+
+test "a slide keeps its own time when the slide time becomes 0, and no more start" {
+  var letters = settled("a b", sliding)
+  _ = show(edit letters, "b a", 1000ms)
+  expect placed(letters.set_timing(Timing { ..sliding, slide: 0s }, 1100ms)) == "b@5 a@5 / 20"
+  if each(false, true) { _ = show(edit letters, "b a", 1125ms) }
+  expect placed(letters.advance(1150ms)) == "b@2.5 a@7.5 / 20"
+  expect stops_at(letters, 1200ms)
+
+  frame = show(edit letters, "a b", 2000ms)
+  expect placed(frame) == "a@0 b@10 / 20" and not frame.is_animating
+}
+
+test "once the slide time is 0, a new place ends a slide and the same place leaves it alone" {
+  var letters = settled("a b c", sliding)
+  _ = show(edit letters, "c a b", 1000ms)
+  _ = letters.set_timing(Timing { ..sliding, slide: 0s }, 1050ms)
+  expect placed(show(edit letters, "a c b", 1100ms)) == "a@0 c@10 b@15 / 30"
+  expect stops_at(letters, 1200ms)
+}
+
+test "a longer slide time is for the slides that start later" {
+  var letters = settled("a b c", sliding)
+  _ = show(edit letters, "c a b", 1000ms)
+  _ = letters.set_timing(Timing { ..sliding, slide: 1s }, 1050ms)
+  _ = show(edit letters, "a c b", 1100ms)
+  expect placed(letters.advance(1200ms)) == "a@4.5 c@10 b@20 / 30"
+  expect stops_at(letters, 2100ms)
+}
+
+test "when a change ends a motion at once, what's after it slides in the new slide time" {
+  var letters = settled("a:40 b", Timing { ..sliding, slide: each(0s, 1s) })
+  _ = show(edit letters, "b", 1000ms)
+  var still = copy letters
+  expect placed(letters.set_timing(Timing { ..sliding, exit: 0s }, 1050ms)) == "b@20 / 30"
+  expect placed(letters.advance(1150ms)) == "b@10 / 20"
+  expect stops_at(letters, 1250ms)
+
+  frame = still.set_timing(Timing { exit: 0s }, 1050ms)
+  expect placed(frame) == "b@0 / 10" and not frame.is_animating
+}
+
+test "a change of speed that moves no place starts no slide" {
+  var letters = settled("a:40 b", sliding)
+  _ = show(edit letters, "b", 1000ms)
+  expect placed(letters.set_timing(Timing { ..sliding, exit: 20ms }, 1050ms)) == "a@0 b@20 / 30"
+  expect placed(letters.advance(1055ms)) == "a@0 b@10 / 20"
+  expect stops_at(letters, 1060ms)
+}
