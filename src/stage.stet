@@ -273,13 +273,19 @@ fn Stage.plan_entrance(
   claim never panics
   claim arrivals.is_from(now, timing.enter_stagger, timing.max_delay)
   claim not result.is_exit and allows_entrance(current, result, timing, now)
+  claim if current is none { @is_first_turn(result.start, parent, timing, now) }
 
   if current is some(known) { return known.toward_shown(now, timing.enter) }
-  if parent is some(key) {
-    arrivals.wait_until(@entries.value_at(@position_of(key)).motion.start)
+  earliest = if parent is some(key) {
+    @entries.value_at(@position_of(key)).motion.start
+  } else {
+    now
   }
 
-  motion.entrance(0, arrivals.next_start(), timing.enter)
+  arrivals.wait_until(earliest)
+
+  // A parent that got its turn under an earlier timing may start after the longest delay.
+  motion.entrance(0, max(arrivals.next_start(), earliest), timing.enter)
 }
 
 // Returns the motion of an item that isn't in the data, before any wait for its children.

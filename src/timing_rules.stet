@@ -42,8 +42,8 @@ spec fn Stage.leaves_as_it_was(self, after: Stage<K, V>, now: Duration) -> Bool 
   }
 }
 
-// Every item has a motion that's allowed, or else moves up in its line, and no parent waits for
-// longer than its children take.
+// Every item has a motion that's allowed, or else moves up in its line. No new item waits for
+// longer than it may, and no parent for longer than its children take.
 spec fn Stage.times(
   self,
   after: Stage<K, V>,
@@ -53,6 +53,8 @@ spec fn Stage.times(
 ) -> Bool {
   every key, entry in after.entries {
     (@allows(key, entry.motion, timing, now, removals) or @moves_up(key, entry.motion, now))
+      and (@motion_of(key, now) is not none
+        or after.is_first_turn(entry.motion.start, entry.parent, timing, now))
       and if entry.motion.is_exit and @has_children(key, now) {
         entry.motion.start == now or after.has_child_until(key, entry.motion.start)
       }
@@ -79,7 +81,7 @@ spec fn Stage.allows(
 // that stays carries on.
 spec fn allows_entrance(last: Motion?, next: Motion, timing: Timing, now: Duration) -> Bool {
   match last {
-    none => next.from == 0 and next.span == timing.enter and is_in_time(next.start, timing, now)
+    none => next.from == 0 and next.span == timing.enter and next.start >= now
     some(current) if current.is_exit =>
       next.from == current.level_at(now) and next.span == timing.enter and next.start == now
     some(current) => next == current
@@ -105,6 +107,19 @@ spec fn allows_exit(
   if next.from == 0 { return next.start == now }
   is_in_time(next.start, timing, now)
     and next.start.micros() <= now.micros() + others * timing.exit_stagger.micros()
+}
+
+// A new item never starts before its parent, and only a wait for that outlasts the longest delay.
+spec fn Stage.is_first_turn(
+  self,
+  start: Duration,
+  parent: K?,
+  timing: Timing,
+  now: Duration,
+) -> Bool {
+  key = parent else return is_in_time(start, timing, now)
+  @is_present(key)
+    and (start == @turn_of(key) or (start > @turn_of(key) and is_in_time(start, timing, now)))
 }
 
 spec fn is_in_time(start: Duration, timing: Timing, now: Duration) -> Bool {

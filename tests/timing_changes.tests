@@ -110,3 +110,23 @@ test "a motion whose own time stays the same loses nothing to rounding" {
 
   expect letters.advance(300us).items[0].progress == 0.0001
 }
+
+test "a new longest delay is for later updates" {
+  timing = Timing { ..plain, enter_stagger: 200ms, exit_stagger: 200ms }
+  var letters = settled("w x y z", timing)
+  _ = show(edit letters, "y z a b", 0s)
+  _ = letters.set_timing(Timing { ..timing, max_delay: 50ms }, 0s)
+  _ = show(edit letters, "a b c d", 0s)
+  expect drawn(letters.advance(75ms)) == "w-25 x--100 y-25 z-75 a+75 b++0 c+75 d+25"
+  expect drawn(letters.advance(225ms)) == "x-75 a b+25 c d"
+}
+
+test "a new child waits for a parent whose turn is beyond the new longest delay" {
+  timing = Timing { ..plain, enter_stagger: 200ms }
+  var letters = settled("", timing)
+  _ = show_tree(edit letters, "a b", 0s)
+  _ = letters.set_timing(Timing { ..timing, max_delay: 50ms }, 0s)
+  _ = show_tree(edit letters, "a b .x ..y .z n", 0s)
+  expect drawn(letters.advance(75ms)) == "a+75 b++0 .x++0 ..y++0 .z++0 n+25"
+  expect drawn(letters.advance(225ms)) == "a b+25 .x+25 ..y+25 .z+25 n"
+}
