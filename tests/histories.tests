@@ -19,6 +19,29 @@ data Pace {
   slide: Micros,
 }
 
+fn Pace.timing(self) -> Timing {
+  Timing {
+    enter: @enter * 1us,
+    exit: @exit * 1us,
+    enter_stagger: @enter_stagger * 1us,
+    exit_stagger: @exit_stagger * 1us,
+    max_delay: if @max_delay is some(micros) { micros * 1us } else { none },
+    slide: @slide * 1us,
+  }
+}
+
+// Which parts of a timing a change takes from its new pace. It keeps the others.
+data Parts { enter: Bool, exit: Bool, staggers: Bool, slide: Bool }
+
+fn changed(timing: Timing, to: Timing, parts: Parts) -> Timing {
+  Timing {
+    ..if parts.staggers { to } else { timing },
+    enter: if parts.enter { to.enter } else { timing.enter },
+    exit: if parts.exit { to.exit } else { timing.exit },
+    slide: if parts.slide { to.slide } else { timing.slide },
+  }
+}
+
 // `toggle` hides or restores a subtree. `move` makes a key the last child of another, or a root.
 // `update_with` hands over the tree with one more leaf, whose key it may well have already.
 type Step =
@@ -28,6 +51,7 @@ type Step =
   | update
   | update_with(Key, Key?)
   | update_list(List<Key>)
+  | set_timing(Pace, Parts)
   | wait(Micros)
   | rewind(Micros)
   | draw
@@ -79,15 +103,7 @@ fn expect_update(
 }
 
 fn compare(pace: Pace, steps: [Step]) {
-  timing = Timing {
-    enter: pace.enter * 1us,
-    exit: pace.exit * 1us,
-    enter_stagger: pace.enter_stagger * 1us,
-    exit_stagger: pace.exit_stagger * 1us,
-    max_delay: if pace.max_delay is some(micros) { micros * 1us } else { none },
-    slide: pace.slide * 1us,
-  }
-
+  var timing = pace.timing()
   var tree = Presence<Int, Int>.new(timing), model = Model(timing), now = 0
   var members =
     List.filled_by(8, key => Member { key, parent: if key < 2 { none } else { key / 2 - 1 } })
@@ -133,6 +149,12 @@ fn compare(pace: Pace, steps: [Step]) {
           ),
         )
       }
+      :set_timing(next, parts) => {
+        timing = changed(timing, next.timing(), parts)
+        model.advance(now)
+        model.set_timing(timing)
+        expect tree.set_timing(timing, now * 1us) == model.frame()
+      }
       :wait(micros) => now += micros
       :rewind(micros) => now -= micros
       :draw => {
@@ -145,12 +167,8 @@ fn compare(pace: Pace, steps: [Step]) {
 
 test "every frame is the model's" (pace: Pace, steps: List<Step>) { compare(pace, steps) }
 
-// Generated lists are short, and seldom interrupt one animation several times. With the shortest
-// times, things often happen at the same moment, and with the others, most progress is rounded.
-test "every frame of a long, busy history is the model's" (seed: u64) {
-  longest = each(4, 13, 300_000, 5_000_000)
-  var rng = random.new(seed)
-  pace = Pace {
+fn any_pace(edit rng: random.Rng, longest: Int) -> Pace {
+  Pace {
     enter: rng.below(longest),
     exit: rng.below(longest),
     enter_stagger: rng.below(longest),
@@ -158,8 +176,29 @@ test "every frame of a long, busy history is the model's" (seed: u64) {
     max_delay: if rng.below(2) == 0 { rng.below(longest) } else { none },
     slide: if rng.below(4) == 0 { 0 } else { rng.below(longest) },
   }
+}
 
-  steps = List.filled_by(400, _ => match rng.below(28) {
+// A change often takes away the time for motions, as "reduce motion" does.
+fn any_change(edit rng: random.Rng, longest: Int) -> Step {
+  var pace = any_pace(edit rng, longest)
+  if rng.below(5) == 0 { pace.enter = 0 }
+  if rng.below(5) == 0 { pace.exit = 0 }
+  :set_timing(pace, Parts {
+    enter: rng.below(2) == 0,
+    exit: rng.below(2) == 0,
+    staggers: rng.below(2) == 0,
+    slide: rng.below(2) == 0,
+  })
+}
+
+// Generated lists are short, and seldom interrupt one animation several times. With the shortest
+// times, things often happen at the same moment, and with the others, most progress is rounded.
+test "every frame of a long, busy history is the model's" (seed: u64) {
+  longest = each(4, 13, 300_000, 5_000_000)
+  changes_timing = each(false, true)
+  var rng = random.new(seed)
+  pace = any_pace(edit rng, longest)
+  steps = List.filled_by(400, _ => match rng.below(if changes_timing { 32 } else { 28 }) {
     0..=3 => Step.toggle(rng.below(8))
     4..=5 => Step.move(rng.below(8), rng.below(8))
     6..=7 => Step.move(rng.below(8), none)
@@ -169,7 +208,8 @@ test "every frame of a long, busy history is the model's" (seed: u64) {
     17..=18 => Step.rewind([1, rng.below(longest / 2)][rng.below(2)])
     19..=23 => Step.wait([1, 2, rng.below(longest / 2), rng.below(longest)][rng.below(4)])
     24..=25 => Step.resize(rng.below(8), [0, 1, 7, 1_000_000][rng.below(4)])
-    else => Step.draw
+    26..=27 => Step.draw
+    else => any_change(edit rng, longest)
   })
 
   compare(pace, steps)

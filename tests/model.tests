@@ -10,7 +10,7 @@ const footer = -2
 const full = 1_000_000
 
 // `delay` is the microseconds left until the item's turn. `carry` is the movement that hasn't yet
-// added up to a whole millionth, which is dropped when the item turns around.
+// added up to a whole millionth, which is dropped when the item turns around or changes speed.
 data State { value: Int, size: Extent, is_present: Bool, level: Int, delay: Int, carry: Int = 0 }
 
 // Returns how many millionths the item moves in this time, if the whole way takes `span`.
@@ -20,12 +20,14 @@ fn State.travel(edit self, micros: Int, span: Duration) -> Int {
   due / span.micros()
 }
 
-// `distance` is how far the item was from its place when it set out, and `left` is in microseconds.
-data Slide { from: Int, distance: Int, left: Int }
+// `distance` is how far the item was from its place when it set out, and the times are in
+// microseconds.
+data Slide { from: Int, distance: Int, whole: Int, left: Int }
 
 pub type Model {
   timing: Timing,
   now: Int = 0,
+  roots: List<Node<Int, Int>> = [],
   states: Map<Int, State> = Map(),
   children: Map<Int, List<Int>> = Map.of_pairs([(top, [])]),
   exits: List<Exit<Int, Int>> = [],
@@ -108,8 +110,25 @@ fn Model.close_up(edit self, is_present: Bool, stays: fn(Int) -> Bool) {
   }
 }
 
+// A change of timing counts as an update that brings the same data.
+pub fn Model.set_timing(edit self, timing: Timing) {
+  for _, edit state in @states {
+    is_new_speed = if state.is_present {
+      timing.enter != @timing.enter
+    } else {
+      timing.exit != @timing.exit
+    }
+
+    if is_new_speed { state.carry = 0 }
+  }
+
+  @timing = timing
+  @update(@roots)
+}
+
 pub fn Model.update(edit self, roots: [Node<Int, Int>]) {
   before = copy self
+  @roots = copy roots
   @rearrange(roots)
 
   old_totals = before.totals()
@@ -118,7 +137,8 @@ pub fn Model.update(edit self, roots: [Node<Int, Int>]) {
       @slides.swap_remove(key)
     } else if total != old_totals[key] {
       from = before.position(key, old_totals[key])
-      @slides[key] = Slide { from, distance: from - total, left: @timing.slide.micros() }
+      whole = @timing.slide.micros()
+      @slides[key] = Slide { from, distance: from - total, whole, left: whole }
     }
   }
 
@@ -142,16 +162,14 @@ fn Model.rearrange(edit self, roots: [Node<Int, Int>]) {
   for place in @places() {
     if values.get(place.key) is some(Given { value, size }) {
       if not @states.has(place.key) {
-        if place.parent != top {
-          arrival_delay = max(arrival_delay, @states[place.parent].delay)
-        }
-
+        parent_delay = if place.parent == top { 0 } else { @states[place.parent].delay }
+        arrival_delay = max(arrival_delay, parent_delay)
         @states[place.key] = State {
           value,
           size,
           is_present: true,
           level: 0,
-          delay: min(arrival_delay, limit),
+          delay: max(parent_delay, min(arrival_delay, limit)),
         }
 
         arrival_delay += @timing.enter_stagger.micros()
@@ -262,7 +280,7 @@ fn Model.totals(self) -> Map<Int, Int> {
 
 fn Model.position(self, key: Int, total: Int) -> Int {
   slide = @slides.get(key) else return total
-  free = total + Int(i128(slide.distance) * slide.left / @timing.slide.micros())
+  free = total + Int(i128(slide.distance) * slide.left / slide.whole)
   [slide.from, free, total].sorted()[1]
 }
 
