@@ -62,6 +62,21 @@ fn sliding_list() {
   }
 }
 
+fn changing_timing() {
+  var list = Presence<Int, Int>.new(timing)
+  all = List.filled_by(size, n => n)
+  evens = all.filter(n => n % 2 == 0)
+  slow = Timing { enter: 2s, exit: 2s, slide: 1s }
+  instant = Timing { enter: 0s, exit: 0s, slide: 1s }
+  half = size / 2
+  _ = list.update(all, n => n, 0s)
+  _ = list.update(evens, n => n, 500ms)
+  timed("timing is given again", size, 0, () => list.set_timing(timing, 600ms))
+  timed("everything slows down", size, 0, () => list.set_timing(slow, 700ms))
+  timed("every motion ends, and the rest slides", half, half, () => list.set_timing(instant, 800ms))
+  timed("the slides carry on", half, 0, () => list.set_timing(timing, 900ms))
+}
+
 fn wide_tree() {
   var tree = Presence<Text, Int>.new(timing)
   groups = List.filled_by(size / 100, group => Node<Text, Int> {
@@ -83,6 +98,9 @@ fn deep_tree() {
 
   timed("deep tree arrives", size, 0, () => tree.update_tree(chain, 0s))
   timed("deep tree leaves", size, 0, () => tree.update_tree([], 1s))
+  var hurried = copy tree
+  timed("deep tree speeds up", size, 0, () => hurried.set_timing(Timing { exit: 1ms }, 1s))
+  timed("deep tree exits at once", 0, size, () => hurried.set_timing(Timing { exit: 0s }, 1s))
   timed("all but its root exits", 1, size - 1, () => tree.advance(size * 1s))
 }
 
@@ -90,6 +108,7 @@ fn main() {
   long_list()
   long_lines()
   sliding_list()
+  changing_timing()
   wide_tree()
   deep_tree()
 }

@@ -111,3 +111,49 @@ test "no item jumps at an update, strays as it slides or is moved by a repeat" (
     expect future(often, now + later).map(positions) == frames[later..].map(positions)
   }
 }
+
+// Some motions take seconds, so that nearly every progress is rounded.
+fn any_timing(edit rng: random.Rng) -> Timing {
+  spans = [0s, 3us, 7us, 3s, 7s]
+  Timing {
+    enter: spans[rng.below(5)],
+    exit: spans[rng.below(5)],
+    enter_stagger: rng.below(3) * 1us,
+    exit_stagger: rng.below(3) * 1us,
+    slide: rng.below(3) * 5us,
+  }
+}
+
+test "nothing jumps at a change of timing, and giving it at every frame changes nothing" (
+  seed: u64,
+) {
+  var rng = random.new(seed)
+  var tree = Tree.new(), told = Tree.new(), now = 0s
+  for _ in 0..12 {
+    timing = any_timing(edit rng)
+    var unchanged = copy tree
+    before = unchanged.advance(now)
+    after = tree.set_timing(timing, now)
+    expect told.set_timing(timing, now) == after
+    for last in before.items {
+      takes_time = (if last.phase.is_present { timing.enter } else { timing.exit }) > 0s
+      if after.items.first_where(item => item.key == last.key) is some(item) {
+        if takes_time {
+          expect item.progress == last.progress and item.phase == last.phase
+        }
+
+        if timing.slide > 0s and last.progress > 0.0 { expect item.position == last.position }
+      } else {
+        expect not takes_time and after.exits.any(exit => exit.key == last.key)
+      }
+    }
+
+    if timing.slide > 0s { expect after.length == before.length }
+    roots = any_tree(edit rng)
+    expect told.update_tree(roots, now) == tree.update_tree(roots, now)
+    for _ in 0..rng.below(6) {
+      now += [1us, 1us, 2us, 1s][rng.below(4)]
+      expect told.set_timing(timing, now) == tree.advance(now)
+    }
+  }
+}

@@ -43,23 +43,31 @@ fn waits(frames: [Frame<Int, Int>]) -> Map<Int, Int> {
   found
 }
 
-test "no start is put off, overtaken or ahead of its parent's, or changed by a repeat" (seed: u64) {
-  var rng = random.new(seed)
-  var tree = Tree.new(Timing {
+fn any_timing(edit rng: random.Rng) -> Timing {
+  Timing {
     enter: rng.below(4) * 1us,
     exit: rng.below(4) * 1us,
     enter_stagger: rng.below(4) * 1us,
     exit_stagger: rng.below(4) * 1us,
     max_delay: if rng.below(2) == 0 { rng.below(12) * 1us } else { none },
-  })
+  }
+}
 
-  var now = 0
+test "no start is put off, overtaken or ahead of its parent's, or changed by a repeat" (seed: u64) {
+  changes_timing = each(false, true)
+  var rng = random.new(seed)
+  var tree = Tree.new(any_timing(edit rng)), now = 0
   for _ in 0..12 {
     now += rng.below(5)
     var keys = List.filled_by(key_count, key => key).filter(_ => rng.below(4) > 0)
     rng.shuffle(edit keys)
 
     before = waits(future(tree, now))
+    if changes_timing {
+      _ = tree.set_timing(any_timing(edit rng), now * 1us)
+      expect waits(future(tree, now)) == before
+    }
+
     _ = tree.update_tree(nodes(keys), now * 1us)
     frames = future(tree, now)
     after = waits(frames)
