@@ -10,7 +10,7 @@ must only panic explicitly
 part src/frame_rate
 
 import ./src/axis { default_size }
-import ./src/layout { Slides, Spots, lies_end_to_end }
+import ./src/layout { Slides, lies_end_to_end }
 import ./src/motion
 import ./src/outline { Outline, flattened, has_key_twice, is_forest }
 import ./src/stage { Stage, is_reported_first, times_reported }
@@ -83,7 +83,7 @@ pub type Presence<K: Key + Copy + Owned, V: Copy + Owned> {
   stage: Stage<K, V>,
   slides: Slides<K>,
 }
-  claim @stage.is_nested() and @stage.parents_wait() and @stage.exits_take(@timing.exit)
+  claim @stage.is_nested() and @stage.parents_wait() and @stage.moves_at(@timing)
   claim @stage.is_current(@now)
 
 // No Duration is earlier, since the conversion stops at the end of the type's range.
@@ -211,17 +211,46 @@ pub fn Presence.advance(edit self, now: Duration) -> Frame<K, V> {
 // Makes `timing` the timing from `now` on, with the same data. Every item carries on from where it
 // is, at the new speed. One that's waiting for its turn keeps that turn.
 pub fn Presence.set_timing(edit self, timing: Timing, now: Duration) -> Frame<K, V> {
-  keeps_speed = timing.enter == @timing.enter and timing.exit == @timing.exit
-  @timing = timing
+  claim never panics
+  claim terminates
+  claim @now == max(old @now, now) and @timing == timing
+  claim is_drawable(result.items) and @is_drawn_as(result)
+  claim if timing.has_speeds_of(old @timing) {
+    @stage.keeps(old @stage, @now)
+      and (old @stage).lists_exits(result.exits, @now)
+      and identical(@slides, old @slides)
+  } else {
+    @follows_at_new_speed(old self, result)
+  }
 
-  // The rest of a timing is only for later updates, so giving it at every frame costs nothing.
-  if keeps_speed { return @advance(now) }
+  claim @depends_on_caught_up(old self, result)
+
+  if not timing.has_speeds_of(@timing) { return @change_speed(timing, now) }
+
+  // The rest of a timing is only for later updates, so this costs no more than a draw.
+  @timing = timing
+  @advance(now)
+}
+
+fn Timing.has_speeds_of(self, other: Timing) -> Bool {
+  @enter == other.enter and @exit == other.exit
+}
+
+fn Presence.change_speed(edit self, timing: Timing, now: Duration) -> Frame<K, V> {
+  claim @now == max(old @now, now) and @timing == timing
+  claim is_drawable(result.items) and @is_drawn_as(result)
+  claim @follows_at_new_speed(old self, result)
+  claim (old @stage).is_sped_to(@stage, result.exits, timing, @now)
+  claim @slides_from(old self)
 
   @now = max(@now, now)
-  spots = @spots()
+  @timing = timing
+  spots = layout.spots_to_slide(@stage, @slides, @now, timing.slide)
   exits = @stage.change_speed(timing, @now)
-  @slide_from(spots)
-  @frame(exits)
+  if spots is some(before) { @slides = layout.slides(before, @stage, @now, timing.slide) }
+  frame = @frame(exits)
+  proof stage.no_speed_jumps(old @stage, @stage, frame, timing, @now)
+  frame
 }
 
 // Makes `latest` the data, for a list and a tree alike.
@@ -240,22 +269,13 @@ fn Presence.show(edit self, latest: Outline<K, V>, now: Duration) -> Frame<K, V>
   claim @slides_from(old self)
 
   @now = max(@now, now)
-  spots = @spots()
+  spots = layout.spots_to_slide(@stage, @slides, @now, @timing.slide)
   exits = @stage.update(latest, @timing, @now)
-  @slide_from(spots)
+  if spots is some(before) { @slides = layout.slides(before, @stage, @now, @timing.slide) }
   frame = @frame(exits)
   proof stage.nothing_jumps(old @stage, @stage, frame, @timing, @now)
+  proof rows_are_drawn_in_order(@stage, latest, frame.items, @now)
   frame
-}
-
-// Where the items are before an update, or none if it can neither start a slide nor end one.
-fn Presence.spots(self) -> Spots<K>? {
-  if @timing.slide == 0s and @slides.is_empty() { return none }
-  layout.spots(@stage, @slides, @now)
-}
-
-fn Presence.slide_from(edit self, spots: Spots<K>?) {
-  if spots is some(before) { @slides = layout.slides(before, @stage, @now, @timing.slide) }
 }
 
 fn Presence.frame(self, take exits: List<Exit<K, V>>) -> Frame<K, V> {
@@ -278,6 +298,14 @@ spec fn Presence.follows(self, before: Presence<K, V>, frame: Frame<K, V>, now: 
     and @is_drawn_as(frame)
     and before.stage.is_continued_by(frame.items, @timing, @now)
     and before.stage.animates_to(@stage, frame.exits, @timing, @now)
+    and before.stage.reports_children_first(@stage, frame.exits, @now)
+    and @slides_on_from(before, frame)
+}
+
+// The same, for a change to this timing's speeds. src/speed_rules.stet spells that out.
+spec fn Presence.follows_at_new_speed(self, before: Presence<K, V>, frame: Frame<K, V>) -> Bool {
+  before.stage.is_continued_by(frame.items, @timing, @now)
+    and before.stage.changes_speed_to(@stage, frame.exits, @timing, @now)
     and before.stage.reports_children_first(@stage, frame.exits, @now)
     and @slides_on_from(before, frame)
 }
@@ -341,4 +369,20 @@ proof fn nested_is_drawable<K: Key + Copy + Owned, V: Copy + Owned>(
   require stage.is_nested() and stage.is_drawn_as(items, now)
 
   claim is_drawable(items)
+}
+
+// Without this, the proof of the drawing order takes a long search.
+proof fn rows_are_drawn_in_order<K: Key + Copy + Owned, V: Copy + Owned>(
+  stage: Stage<K, V>,
+  latest: Outline<K, V>,
+  items: [Item<K, V>],
+  now: Duration,
+) {
+  require stage.shows(latest) and stage.is_drawn_as(items, now)
+
+  claim every i in 0..latest.values.size {
+    every j in 0..i {
+      is_drawn_before(items, latest.values.key_at(j), latest.values.key_at(i))
+    }
+  }
 }

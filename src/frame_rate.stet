@@ -65,6 +65,52 @@ fn draw_then_update_tree<K: Key + Copy + Owned, V: Copy + Owned>(
   frames
 }
 
+fn draw_then_set_timing<K: Key + Copy + Owned, V: Copy + Owned>(
+  edit often: Presence<K, V>,
+  edit seldom: Presence<K, V>,
+  times: [Duration],
+  now: Duration,
+  timing: Timing,
+) -> (Frame<K, V>, Frame<K, V>) {
+  proved require identical(often, seldom) and every time in times { time <= now }
+
+  claim identical(often, seldom) and identical(result.0, result.1)
+
+  exits = often.draw_until(times, now)
+  spec drawn = often
+  frames = (with_earlier(exits, often.set_timing(timing, now)), seldom.set_timing(timing, now))
+  proof if not timing.has_speeds_of(drawn.timing) { slides_agree(drawn, old seldom, often, seldom) }
+  prove identical(often, seldom)
+  proof frame_is_unique(often, frames.0, frames.1)
+  frames
+}
+
+// Giving the timing that's in use is just a draw, and so makes no difference either.
+fn set_same_timing<K: Key + Copy + Owned, V: Copy + Owned>(
+  edit told: Presence<K, V>,
+  edit drawn: Presence<K, V>,
+  now: Duration,
+) -> (Frame<K, V>, Frame<K, V>) {
+  proved require identical(told, drawn)
+
+  claim identical(told, drawn) and identical(result.0, result.1)
+
+  frames = (told.set_timing(drawn.timing, now), drawn.advance(now))
+  prove identical(told, drawn)
+  proof frame_is_unique(told, frames.0, frames.1)
+  frames
+}
+
+// The outcome of a change of timing depends on the stage before it only through `caught_up`.
+spec fn Presence.depends_on_caught_up(self, before: Presence<K, V>, frame: Frame<K, V>) -> Bool {
+  if not @timing.has_speeds_of(before.timing) {
+    return before.stage.is_sped_to(@stage, frame.exits, @timing, @now) and @slides_from(before)
+  }
+
+  (rest, exits) = before.stage.caught_up(@now)
+  identical(@stage, rest) and identical(frame.exits, exits)
+}
+
 // An update's slides depend on the stage before it only through `spots`.
 spec fn Presence.slides_from(self, before: Presence<K, V>) -> Bool {
   if @timing.slide == 0s and before.slides.is_empty() { return identical(@slides, before.slides) }

@@ -25,6 +25,19 @@ pub spec fn Stage.updates_to(
   identical(after, rest) and identical(exits, earlier + instant)
 }
 
+// So does that of a change of speed.
+pub spec fn Stage.is_sped_to(
+  self,
+  after: Stage<K, V>,
+  exits: [Exit<K, V>],
+  timing: Timing,
+  now: Duration,
+) -> Bool {
+  (current, earlier) = @caught_up(now)
+  (rest, instant) = current.at_speed(timing, now).caught_up(now)
+  identical(after, rest) and identical(exits, earlier + instant)
+}
+
 pub proof fn removals_join<K: Key + Copy + Owned, V: Copy + Owned>(
   first: Stage<K, V>,
   second: Stage<K, V>,

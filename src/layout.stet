@@ -17,6 +17,17 @@ pub fn Slides.is_empty(self) -> Bool { @items.is_empty() and @length is none }
 // Where the visible items are just before an update, and the length too.
 pub data Spots<K: Key + Copy + Owned> { items: Map<K, Spot>, length: Spot }
 
+// The spots before an update with this slide time, or none if it can neither start a slide nor end
+// one.
+pub fn spots_to_slide<K: Key + Copy + Owned, V: Copy + Owned>(
+  stage: Stage<K, V>,
+  slides: Slides<K>,
+  now: Duration,
+  span: Span,
+) -> Spots<K>? {
+  if span == 0s and slides.is_empty() { none } else { spots(stage, slides, now) }
+}
+
 pub fn spots<K: Key + Copy + Owned, V: Copy + Owned>(
   stage: Stage<K, V>,
   slides: Slides<K>,

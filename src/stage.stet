@@ -1,6 +1,12 @@
 // The items that are being drawn, each with its motion, and how new data and time change them.
 
-part timing_rules, stage_proofs, timing_proofs, line_proofs, frame_rate_proofs
+part timing_rules
+part speed_rules
+part stage_proofs
+part timing_proofs
+part line_proofs
+part speed_proofs
+part frame_rate_proofs
 
 import ../presence { Exit, Frame, Item, Timing }
 import ./axis { Extent }
@@ -32,11 +38,11 @@ pub fn Stage.update(
 ) -> List<Exit<K, V>> {
   spec before = old self
 
-  proved require @is_nested() and @parents_wait() and @exits_take(timing.exit)
+  proved require @is_nested() and @parents_wait() and @moves_at(timing)
   proved require is_forest(latest.rows)
 
   claim never panics
-  claim @is_nested() and @parents_wait() and @exits_take(timing.exit)
+  claim @is_nested() and @parents_wait() and @moves_at(timing)
   claim @shows(latest)
   claim before.animates_to(self, result, timing, now)
   claim before.reports_children_first(self, result, now)
@@ -267,7 +273,7 @@ fn Stage.plan_entrance(
   timing: Timing,
   now: Duration,
 ) -> Motion {
-  proved require if parent is some(key) { @entries.has(key) }
+  proved require if parent is some(key) { @is_present(key) }
   proved require arrivals.is_from(now, timing.enter_stagger, timing.max_delay)
 
   claim never panics
@@ -318,16 +324,60 @@ fn plan_exit(
 
 // Has every item move at the speed that `timing` gives, and returns the exits that have finished.
 pub fn Stage.change_speed(edit self, timing: Timing, now: Duration) -> List<Exit<K, V>> {
+  spec before = old self
+
+  proved require @is_nested() and @parents_wait()
+
+  claim never panics
+  claim @is_nested() and @parents_wait() and @moves_at(timing)
+  claim before.changes_speed_to(self, result, timing, now)
+  claim before.reports_children_first(self, result, now)
+  claim before.is_sped_to(self, result, timing, now)
+
   earlier = @remove_finished(now)
+  spec current = self
   self = @at_speed(timing, now)
+  spec sped = self
 
   // An exit that now takes no time is already over.
   instant = @remove_finished(now)
+
+  proof change_keeps_time(before, current, sped, self, timing, now)
+  prove every exit in instant { before.is_due(exit, timing, now) } by {
+    hurried_exit_is_due(before, current, sped, timing, now, exit)
+  }
+
+  // Children come first in each list, so they still do when the two are joined.
+  prove every key, child in before.entries {
+    if child.parent is some(parent) {
+      if before.has_left(key, now) {
+        times_reported(earlier, key) == 1
+      } else {
+        is_reported_first(instant, key, parent)
+      }
+    }
+  }
+
   earlier + instant
 }
 
 fn Stage.at_speed(take self, timing: Timing, now: Duration) -> Stage<K, V> {
+  spec before = old self
+
+  proved require @is_nested() and @parents_wait() and @is_current(now)
+
+  claim never panics
+  claim result.is_nested() and result.parents_wait()
+  claim result.only_replans(before) and before.paces(result, timing, now)
+
   for at in 0..@entries.size {
+    invariant @only_replans(before)
+    invariant every done in 0..at { before.is_replanned_at(self, done, timing, now) }
+    invariant every later in at..@entries.size {
+      @entries.value_at(later).motion == before.entries.value_at(later).motion
+    }
+
+    proof next_is_deeper(before, at, now)
     has_children = @is_parent_at(at)
     edit planned = @entries.value_at(in_range(at, @entries.size)).motion
     planned = planned.at_speed(now, if planned.is_exit { timing.exit } else { timing.enter })
@@ -336,10 +386,14 @@ fn Stage.at_speed(take self, timing: Timing, now: Duration) -> Stage<K, V> {
     if planned.is_exit and has_children { planned.start = now }
   }
 
+  spec unheld = self
+  proof replanning_moves_nothing(before, self)
   @hold_parents()
+  proof holding_keeps_pace(before, unheld, self, timing, now)
   self
 }
 
+// A first child comes just after its parent.
 fn Stage.is_parent_at(self, at: Size) -> Bool {
   at + 1 < @entries.size and @entries.value_at(at + 1).depth > @entries.value_at(at).depth
 }

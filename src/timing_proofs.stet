@@ -46,6 +46,8 @@ proof fn first_child_is_next<K: Key + Copy + Owned, V: Copy + Owned>(
 spec fn Stage.plans(self, next: Stage<K, V>, timing: Timing, now: Duration, removals: Int) -> Bool {
   every key, entry in next.entries {
     @allows(key, entry.motion, timing, now, removals)
+      and (@motion_of(key, now) is not none
+        or next.is_first_turn(entry.motion.start, entry.parent, timing, now))
       and if entry.motion.is_exit and @has_children(key, now) { entry.motion.start == now }
   }
 }
@@ -88,6 +90,13 @@ proof fn merges_one_more<K: Key + Copy + Owned, V: Copy + Owned>(
   require next.entries.size == at + 1
     and identical(next.entries.entry_list()[..at], last.entries.entry_list())
   require stage.is_arranged_at(next, sources[at], previous, latest, at)
+  require stage.motion_of(next.entries.key_at(at), now) is not none
+    or last.is_first_turn(
+      next.entries.value_at(at).motion.start,
+      next.entries.value_at(at).parent,
+      timing,
+      now,
+    )
   require stage.is_merged_as(
     next.entries.key_at(at),
     next.entries.value_at(at),
@@ -152,7 +161,7 @@ proof fn none_is_put_off<K: Key + Copy + Owned, V: Copy + Owned>(
   now: Duration,
   removals: Int,
 ) {
-  require next.is_nested() and stage.parents_wait() and stage.exits_take(timing.exit)
+  require next.is_nested() and stage.parents_wait() and stage.moves_at(timing)
   require stage.times(next, timing, now, removals) and stage.leaves_as_it_was(next, now)
 
   claim stage.puts_off_no_exit(next, now)
@@ -174,7 +183,7 @@ proof fn is_not_put_off<K: Key + Copy + Owned, V: Copy + Owned>(
   at: Size,
 ) {
   require at < next.entries.size and next.is_nested()
-  require stage.parents_wait() and stage.exits_take(timing.exit)
+  require stage.parents_wait() and stage.moves_at(timing)
   require stage.times(next, timing, now, removals) and stage.leaves_as_it_was(next, now)
   decreases next.entries.size - at
 

@@ -217,9 +217,10 @@ spec fn Stage.level_of(self, key: K, now: Duration) -> motion.Level {
   if @entries.get(key) is some(entry) { entry.motion.level_at(now) } else { 0 }
 }
 
-pub spec fn Stage.exits_take(self, span: motion.Span) -> Bool {
+// Every item enters or leaves at this timing's speed, whichever update brought or removed it.
+pub spec fn Stage.moves_at(self, timing: Timing) -> Bool {
   every _, entry in @entries {
-    if entry.motion.is_exit { entry.motion.span == span }
+    entry.motion.span == if entry.motion.is_exit { timing.exit } else { timing.enter }
   }
 }
 
