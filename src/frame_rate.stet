@@ -77,9 +77,7 @@ fn draw_then_set_timing<K: Key + Copy + Owned, V: Copy + Owned>(
   claim identical(often, seldom) and identical(result.0, result.1)
 
   exits = often.draw_until(times, now)
-  spec drawn = often
   frames = (with_earlier(exits, often.set_timing(timing, now)), seldom.set_timing(timing, now))
-  proof if not timing.has_speeds_of(drawn.timing) { slides_agree(drawn, old seldom, often, seldom) }
   prove identical(often, seldom)
   proof frame_is_unique(often, frames.0, frames.1)
   frames
@@ -97,7 +95,6 @@ fn set_same_timing<K: Key + Copy + Owned, V: Copy + Owned>(
 
   frames = (told.set_timing(drawn.timing, now), drawn.advance(now))
   prove identical(told, drawn)
-  proof frame_is_unique(told, frames.0, frames.1)
   frames
 }
 

@@ -120,8 +120,6 @@ proof fn hurried_exit_is_due<K: Key + Copy + Owned, V: Copy + Owned>(
   require sped.has_left(exit.key, now) and sped.reports(exit)
 
   claim before.is_due(exit, timing, now)
-
-  replanning_moves_nothing(current, sped)
 }
 
 pub proof fn no_speed_jumps<K: Key + Copy + Owned, V: Copy + Owned>(

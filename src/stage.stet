@@ -372,10 +372,6 @@ fn Stage.at_speed(take self, timing: Timing, now: Duration) -> Stage<K, V> {
 
   for at in 0..@entries.size {
     invariant @only_replans(before)
-    invariant every done in 0..at { before.is_replanned_at(self, done, timing, now) }
-    invariant every later in at..@entries.size {
-      @entries.value_at(later).motion == before.entries.value_at(later).motion
-    }
 
     proof next_is_deeper(before, at, now)
     has_children = @is_parent_at(at)
