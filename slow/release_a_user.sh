@@ -34,6 +34,7 @@ fn main() {
   height = 20 + Env.args().size
   _ = shown.update([$4], _ => $2, 0s, _ => height)
   _ = shown.update_tree([Node { key: $2, value: $4 }], 0s)
+  _ = shown.set_timing(Timing { enter: 50ms }, 0s)
   Console.print("{shown.advance(1s).items.size}")
 }
 END

@@ -373,6 +373,14 @@ fn Stage.at_speed(take self, timing: Timing, now: Duration) -> Stage<K, V> {
   for at in 0..@entries.size {
     invariant @only_replans(before)
 
+    // The prover finds these two for our own types, but not for those of every user's release.
+    invariant every done in 0..at { before.is_replanned_at(self, done, timing, now) }
+
+    // The items that are still to come haven't been touched.
+    invariant every later in at..@entries.size {
+      @entries.value_at(later).motion == before.entries.value_at(later).motion
+    }
+
     proof next_is_deeper(before, at, now)
     has_children = @is_parent_at(at)
     edit planned = @entries.value_at(in_range(at, @entries.size)).motion
