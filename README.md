@@ -36,9 +36,10 @@ tree, with an undo halfway through an exit, and a slide: `stet run demo/main.ste
 | `update(values, key_of, now, size_of)` | Makes a list the data. `size_of` may be left out. |
 | `update_tree(roots, now)` | Makes a tree of `Node { key, value, children, size }` the data. The last two may be left out. |
 | `advance(now)` | Moves on in time, with the same data. |
+| `set_timing(timing, now)` | Changes the timing, with the same data. |
 
 `now` is a Duration since any fixed moment, such as `Clock.monotonic() - start`. An update fails with
-`DuplicateKey`, and changes nothing, if the data has a key twice. The last three calls return a Frame:
+`DuplicateKey`, and changes nothing, if the data has a key twice. The last four calls return a Frame:
 
 - **`items`** is everything to draw, in order, with each parent just before its descendants. An item
   has its `key`, its last known `value`, its `parent`'s key, its `depth`, its `phase`, its
@@ -66,7 +67,7 @@ for both directions, and a reversal stays smooth.
 | `enter`, `exit` | 200ms | The time for the whole way. An item that turns around halfway takes half. |
 | `enter_stagger`, `exit_stagger` | 0s | How far apart one update's arrivals, or departures, start. |
 | `max_delay` | none | The longest that a stagger holds an item back. Set it for long lists. |
-| `slide` | 0s | The time that an item takes to get to a new place. With 0s, nothing slides. |
+| `slide` | 0s | The time that an item takes to get to a new place. With 0s, no slide starts. |
 
 A stagger closes up when items drop out of it. The items that are still waiting to enter form one
 line, whichever update brought them, and those that are waiting for a turn to leave form another. A
@@ -79,11 +80,55 @@ stagger of their own.
 Time never goes back: a call with an earlier time than the latest so far takes effect at that latest
 time. So use a monotonic clock. If yours is set back an hour, nothing moves for an hour.
 
-To show a list with no animation, make a new Presence, give its very first call, the update, a time
-in the past, such as `-1h`, and then advance to the present. That doesn't work once you've drawn.
-
 Each call copies the keys and values into its frame, so wrap large values in `Frozen`. With 200,000
-items, an update took 20 to 120 ms, and `advance` 5 to 22 ms, even with all of them sliding.
+items, an update took 20 to 120 ms, and `advance` 5 to 22 ms, even with all of them sliding. A new `enter`
+or `exit` took 30 to 55 ms, and any other `set_timing` costs what `advance` does.
+
+## Changing the timing
+`set_timing` takes a whole new Timing, at any time, even before the first list. Here someone turns on
+"reduce motion" while a row is leaving, and you still hear of its exit.
+
+```stet
+import ui/presence { Frame, Presence, Timing }
+
+const lively = Timing { enter: 200ms, exit: 200ms, slide: 200ms }
+const still = Timing { enter: 0s, exit: 0s }
+
+fn timing_for(reduce_motion: Bool) -> Timing {
+  if reduce_motion { still } else { lively }
+}
+
+fn draw(frame: Frame<Text, Text>) {
+  gone = frame.exits.map(exit => "({exit.key} has gone)")
+  drawn = frame.items.map(item => "{item.key} {item.phase.name} {item.progress}")
+  Console.print((gone + drawn).join(", "))
+}
+
+fn main() {
+  // Show the first list with no animation.
+  var rows = Presence<Text, Text>.new(still)
+  draw(rows.update(["ann", "bob"], name => name, 0s))  // ann shown 1, bob shown 1
+  draw(rows.set_timing(timing_for(false), 0s))         // ann shown 1, bob shown 1
+
+  draw(rows.update(["bob"], name => name, 1s))         // ann leaving 1, bob shown 1
+  draw(rows.advance(1050ms))                           // ann leaving 0.75, bob shown 1
+  draw(rows.set_timing(timing_for(true), 1100ms))      // (ann has gone), bob shown 1
+}
+```
+
+To show a first list with no animation, do as `main` does: hand it over under a timing with no enter
+time, stagger or slide time, and then set the timing that you want.
+
+- **`enter` and `exit` apply at once,** to every item, whichever update brought or removed it. It
+  carries on from its progress at the new speed, and with 0s it's there at once. So for a brisk
+  "clear all", shorten `exit`, hand over an empty list, and only put `exit` back once they've gone.
+- **The staggers and `max_delay` are for later updates.** An item that's already waiting for its turn
+  keeps that turn, even under "reduce motion". A new child still doesn't start before its parent,
+  though that may now be later than `max_delay`.
+- **`slide` is for the slides that start from then on.** One that's under way keeps its own time,
+  unless an update gives its item a new place.
+- **In all else it's an update that brings the same data,** so read its frame's exits. It can't be
+  refused. Giving the timing that's in use is just an `advance`, so you may do so at every frame.
 
 ## Positions and slides
 Give each item a size, such as its height, and the frame says where to draw it along that axis. Set a
@@ -106,8 +151,9 @@ fn draw(frame: Frame<Text, Row>) {
 fn main() {
   ann = Row { name: "ann", height: 20 }
   bob = Row { name: "bob", height: 40 }
-  var rows = Presence<Text, Row>.new(Timing { slide: 200ms })
-  _ = show(edit rows, [ann, bob], -1h)
+  var rows = Presence<Text, Row>.new(Timing { enter: 0s })
+  _ = show(edit rows, [ann, bob], 0s)
+  _ = rows.set_timing(Timing { slide: 200ms }, 0s)
 
   draw(show(edit rows, [bob, ann], 0s))  // bob at 20, ann at 0, of 60
   draw(rows.advance(100ms))              // bob at 10, ann at 20, of 60
