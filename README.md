@@ -184,9 +184,10 @@ may then jump.
 
 ## What's proved
 These hold for lists and trees alike, with the types, key functions and size functions that demo/
-and test/ use. The claims are in presence.stet, src/timing_rules.stet, src/layout_rules.stet,
-src/slide.stet and src/frame_rate.stet. Positions are proved in whole millionths of a unit, and
-turning those into an F64 is only tested.
+and test/ use. The claims are in presence.stet, src/timing_rules.stet, src/speed_rules.stet,
+src/layout_rules.stet, src/slide.stet and src/frame_rate.stet. Positions are proved in whole
+millionths of a unit, and turning those into an F64 is only tested. "An update" here means a call of
+`update` or `update_tree`.
 - **Your data is drawn.** The present items are just yours, in your order, with your values and
   sizes, and under your parents. Data is refused exactly when it has a key twice, and a refusal
   changes nothing.
@@ -198,20 +199,29 @@ turning those into an F64 is only tested.
 - **No update makes a position jump,** if the slide time is above 0s. It leaves the length, and each
   item that was visible and is still drawn, just where it was.
 - **Each item is at its place, or between there and where it set out from.** Slides start, carry on
-  and move as "Positions and slides" says, and with a slide time of 0s there are none. Once nothing
+  and move as "Positions and slides" says, and with a slide time of 0s none starts. Once nothing
   is animating, the items lie exactly end to end from 0, and the length is their total size.
 - **A removed item is drawn, with its last value and size, until its exit has run.** The first frame
   from then on reports it, once, unless it came back in time. An update only ends an exit at once if
   the item's progress is 0, or exits take no time.
 - **No removed item is held forever.** One with no children starts to leave within one `exit_stagger`
-  for each other item that's removed with it, and within `max_delay`. No update puts off the end of
-  an exit that it doesn't call off. `is_animating` is true just while some item has yet to finish
-  entering, leaving or sliding, or the length is sliding.
+  for each other item that's removed with it, and within `max_delay`, as those were when you removed
+  it. No update puts off the end of an exit that it doesn't call off, though a longer `exit` does.
+  `is_animating` is true just while some item has yet to finish entering, leaving or sliding, or the
+  length is sliding.
 - **A stagger closes up.** The items that stay in a line take just its earliest turns, in order, so
   none overtakes another. No update puts off the start of an item that you keep in your data, or
   changes the motion of one that has started and that it neither removes nor brings back.
+- **A new child's first turn is no earlier than its parent's.** Only that wait can hold an arrival
+  back for longer than `max_delay`.
 - **A removed parent starts to leave just when its last child has gone** or moved away, and its exit
   is never reported before theirs.
+- **A change of timing keeps your data, and every waiting item's turn.** From then on, every item
+  moves at the new speed. The change makes no progress jump, unless that motion now takes no time,
+  and no visible item's position, if the new slide time is above 0s. Exits, waiting parents and
+  slides follow the same rules as at an update.
+- **Giving the timing that's in use is the same as `advance`,** in its frame and in the state that it
+  leaves. That's proved for Int keys and values.
 - **How often you draw makes no difference.** Put any number of calls of `advance` before a call that
   isn't refused, at times no later than its own. You get the same items, positions and length, the
   same exits in the same order, and the same state. That's proved for Int keys and values, on Stet's
@@ -221,18 +231,17 @@ turning those into an F64 is only tested.
 
 ## What's only tested
 Which slot a leaving item has among its siblings, the exact turn that an item is first given in a
-stagger, that a new child's first turn is no earlier than its parent's, that an arrival starts at all
-if there's no `max_delay`, that handing over the same data again changes no timing or position, that
-positions move smoothly between updates, that a slide time changes no order, phase, progress or exit,
-that a size is 1 if you give none, whether a phase says waiting or moving, the order of unrelated
-exits in an update's frame, the `depth` of an exit that an update causes at once, and the positions
-in a `DuplicateKey`.
+stagger, that an arrival starts at all if there's no `max_delay`, that handing over the same data
+again changes no timing or position, that positions move smoothly between updates, that a slide time
+changes no order, phase, progress or exit, that a size is 1 if you give none, whether a phase says
+waiting or moving, the order of unrelated exits in the frame of an update or a change of speed, the
+`depth` of an exit that one of those causes at once, and the positions in a `DuplicateKey`.
 
 Besides examples, the tests compare every frame of generated histories with a plain model that has no
-schedule. Those histories have motions and slides of any length up to five seconds, sizes that
-change, reversals at a rounded progress, times that go backward, and lists and trees that have a key
-twice. test/large.stet runs a list of 200,000 items, as many slides, a line of that length, and a
-tree of that depth.
+schedule. Those histories have motions and slides of any length up to five seconds, sizes and timings
+that change, reversals at a rounded progress, times that go backward, and lists and trees that have a
+key twice. test/large.stet runs a list of 200,000 items, as many slides, a line of that length, and a
+tree of that depth, and changes the timing of a list and a tree of that size.
 
 ## In your project
 `stet add` checks the proof that nothing panics, which takes a minute or so, and your first
