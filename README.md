@@ -221,7 +221,7 @@ millionths of a unit, and turning those into an F64 is only tested. "An update" 
   and no visible item's position, if the new slide time is above 0s. Exits, waiting parents and
   slides follow the same rules as at an update.
 - **Giving the timing that's in use is the same as `advance`,** in its frame and in the state that it
-  leaves. That's proved for Int keys and values.
+  leaves. This and the last are proved for Int keys and values.
 - **How often you draw makes no difference.** Put any number of calls of `advance` before a call that
   isn't refused, at times no later than its own. You get the same items, positions and length, the
   same exits in the same order, and the same state. That's proved for Int keys and values, on Stet's
