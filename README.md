@@ -178,24 +178,26 @@ fn main() {
 - **The length** is the position of an imaginary item after the last, which is always visible and
   slides like any other.
 
-With a slide time, there's just one way for a visible item to jump. If you have a stagger and an
-`enter` or `exit` of 0s, room can appear or vanish between updates in no time, and the items after it
-may then jump.
+With a slide time, there's just one way for a visible item to jump. If `enter` or `exit` is 0s when
+a waiting item's turn comes, its room appears or vanishes at once, and the items after it may jump.
+That takes a stagger, which may be left over from an earlier timing.
 
 ## What's proved
-These hold for lists and trees alike, with the types, key functions and size functions that demo/
-and test/ use. The claims are in presence.stet, src/timing_rules.stet, src/speed_rules.stet,
-src/layout_rules.stet, src/slide.stet and src/frame_rate.stet. Positions are proved in whole
-millionths of a unit, and turning those into an F64 is only tested. "An update" here means a call of
-`update` or `update_tree`.
+These rules are proved for lists and trees with Int keys and values, and for the key and size
+functions that test/ uses. Some are also proved for a tree with Text keys or Text values. Your own
+types and functions run through the same code, but these proofs don't cover them.
+
+"An update" here means a call of `update` or `update_tree`. The claims are in presence.stet,
+src/timing_rules.stet, src/speed_rules.stet, src/layout_rules.stet, src/slide.stet and
+src/frame_rate.stet.
 - **Your data is drawn.** The present items are just yours, in your order, with your values and
   sizes, and under your parents. Data is refused exactly when it has a key twice, and a refusal
   changes nothing.
 - **No frame has a key twice,** and each parent comes just before its descendants, leaving or not.
 - **No progress jumps.** An update leaves each item's progress as it was, and a new item's is 0. One
-  that comes back turns around at once. Progress then moves at the steady rate that `enter` or `exit`
-  gives. The exception is a motion that takes no time, because its timing is 0s or `now` is the
-  largest Duration.
+  that comes back turns around at once. Once it starts, an item moves at the steady rate that `enter`
+  or `exit` gives. The exception is a motion that takes no time, because its timing is 0s or `now` is
+  the largest Duration.
 - **No update makes a position jump,** if the slide time is above 0s. It leaves the length, and each
   item that was visible and is still drawn, just where it was.
 - **Each item is at its place, or between there and where it set out from.** Slides start, carry on
@@ -204,38 +206,43 @@ millionths of a unit, and turning those into an F64 is only tested. "An update" 
 - **A removed item is drawn, with its last value and size, until its exit has run.** The first frame
   from then on reports it, once, unless it came back in time. An update only ends an exit at once if
   the item's progress is 0, or exits take no time.
-- **No removed item is held forever.** One with no children starts to leave within one `exit_stagger`
-  for each other item that's removed with it, and within `max_delay`, as those were when you removed
-  it. No update puts off the end of an exit that it doesn't call off, though a longer `exit` does.
-  `is_animating` is true just while some item has yet to finish entering, leaving or sliding, or the
-  length is sliding.
-- **A stagger closes up.** The items that stay in a line take just its earliest turns, in order, so
-  none overtakes another. No update puts off the start of an item that you keep in your data, or
-  changes the motion of one that has started and that it neither removes nor brings back.
-- **A new child's first turn is no earlier than its parent's.** Only that wait can hold an arrival
-  back for longer than `max_delay`.
+- **No update holds a removed item forever.** One with no children waits for at most one
+  `exit_stagger` for each other item that's removed with it, and for at most `max_delay`. Both are
+  those in use when you removed it. No later update puts off the end of its exit, unless it brings
+  the item back. Changing `exit` can put it off.
 - **A removed parent starts to leave just when its last child has gone** or moved away, and its exit
   is never reported before theirs.
-- **A change of timing keeps your data, and every waiting item's turn.** From then on, every item
-  moves at the new speed. The change makes no progress jump, unless that motion now takes no time,
-  and no visible item's position, if the new slide time is above 0s. Exits, waiting parents and
-  slides follow the same rules as at an update.
-- **Giving the timing that's in use is the same as `advance`,** in its frame and in the state that it
-  leaves. This and the last are proved for Int keys and values.
+- **You're told when to stop drawing.** `is_animating` is true just while some item has yet to finish
+  entering, leaving or sliding, or the length is sliding.
+- **A stagger closes up.** The items that stay in a line take its earliest turns, in order, so none
+  overtakes another. No update puts off the start of an item that you keep in your data. Once an item
+  has started, an update only changes its motion by removing it or bringing it back.
+- **A new child's first turn is no earlier than its parent's.** Only that wait can hold an arrival
+  back for longer than the `max_delay` that was in use when it came.
+- **A change of timing keeps your data, and every waiting item's turn.** Each item carries on from
+  its progress at the new speed, or finishes at once if its motion now takes no time. If the new
+  slide time is above 0s, the change makes no visible item jump. Each exit is still reported once,
+  parents still wait for their children, and slides start and carry on as at an update.
+- **Giving the timing that's in use is the same as `advance`,** in this frame and all later ones.
 - **How often you draw makes no difference.** Put any number of calls of `advance` before a call that
-  isn't refused, at times no later than its own. You get the same items, positions and length, the
-  same exits in the same order, and the same state. That's proved for Int keys and values, on Stet's
-  model of a Map, which leaves out its hash table.
+  isn't refused, at times no later than its own. That call gives the same items, positions and
+  length, you hear of the same exits in the same order, and later frames are the same too.
 - **Every call ends, and none panics,** as long as memory lasts. That doesn't cover your key or size
   function, or a key of a recursive type that's too deep to hash.
 
 ## What's only tested
-Which slot a leaving item has among its siblings, the exact turn that an item is first given in a
-stagger, that an arrival starts at all if there's no `max_delay`, that handing over the same data
-again changes no timing or position, that positions move smoothly between updates, that a slide time
-changes no order, phase, progress or exit, that a size is 1 if you give none, whether a phase says
-waiting or moving, the order of unrelated exits in the frame of an update or a change of speed, the
-`depth` of an exit that one of those causes at once, and the positions in a `DuplicateKey`.
+- **Order:** where a leaving item is drawn among its siblings.
+- **Staggers:** the exact turn that an item is first given, and that an arrival starts at all if
+  there's no `max_delay`.
+- **Phases:** whether an item's phase says that it's waiting, moving or shown. Only `is_present` is
+  proved.
+- **The same data again** changes no timing or position.
+- **Positions** move smoothly between updates, and a size is 1 if you give none. Positions are proved
+  in whole millionths of a unit, so turning those into an F64 is only tested too.
+- **A slide time** changes no order, phase, progress or exit.
+- **Exits** in the frame of an update, or of a new `enter` or `exit`: the order of unrelated ones,
+  and the `depth` of one that the call causes at once.
+- **A `DuplicateKey`** has the right two positions.
 
 Besides examples, the tests compare every frame of generated histories with a plain model that has no
 schedule. Those histories have motions and slides of any length up to five seconds, sizes and timings
