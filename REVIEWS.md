@@ -34,3 +34,63 @@ Each of these follows the ticket or NOTES.md, but a user could mind. Times are i
    progress to a millionth. An exit that's switched between 1 hour and 1 hour plus 1 µs at every
    millisecond stays at progress 1. At 60 frames a second that needs a motion of over four hours, so
    I'd leave it.
+
+## 2027-01-07, at d84446b: two bugs, both in releasing a user's program
+
+I looked where the last review didn't: at JavaScript and pages, at many more of a user's types, and
+at long runs. I saw no wrong frame.
+
+### Bugs
+Each program below is the src/main.stet of a new `stet new DIR tool empty`, after
+`stet add PATH ui/presence`. Each builds, and prints 2. Each should also release, since README.md
+says that your own types run through the same code, and gives only two cases in which a release is
+refused: `must not panic`, and a tree whose key type is `()`. Both fail with `--fresh` too.
+
+1. **A program whose key is a variant with one case can't be released.**
+   ```stet
+   import ui/presence { Presence }
+
+   pub type Id = task(Int)
+
+   fn main() {
+     var rows = Presence<Id, Int>.new()
+     Console.print("{rows.update([1, 2], n => Id.task(n), 0s).items.size}")
+   }
+   ```
+   After three minutes, `stet release` says "FAILED: 10 claims aren't proved", and points into the
+   package. So it does for `task(Text)` with Text values, `task(Int)` with record values, and
+   `cell(Int, Int)`. For `only`, a case that holds nothing, 4 claims fail, even in a plain list.
+   `row(Int) | footer`, `distinct Int` and a record with one Int all release.
+2. **Nor can a list of prices that are their own keys.**
+   ```stet
+   import ui/presence { Presence }
+
+   pub type Usd = Decimal(2)
+
+   fn main() {
+     prices: List<Usd> = [1.50, 2.25]
+     var rows = Presence<Usd, Usd>.new()
+     Console.print("{rows.update(prices, price => price, 0s).items.size}")
+   }
+   ```
+   `stet release` says "FAILED: the claim at deps/ui.presence/src/line_proofs.stet:97 isn't proved",
+   and says so again on a second run and with `--thorough`. The type's name matters. With
+   `Decimal(3)`, a program that calls it `Usd` is refused, and the same one releases if it's called
+   `Kg`. So other types may meet this too. `Usd` as just the key, or just the value, releases.
+
+### What else I tried
+- About 40 other programs release. Their keys include UUIDs, dates, records, arrays and ranged
+  types, and their values include variants, Maps, functions and another Presence. So do programs
+  whose key or size function counts repeats, looks in a Map or logs, and one under
+  `must only panic explicitly`. `stet prove deps` passes.
+- 84,000 generated calls gave the same frames natively and in JavaScript, for each of nine sets of
+  keys. Those had `none` as a parent's key, Ints around 2^53, and texts and lists that look alike.
+  The times included negative ones, and ones that cross 2^31, 2^32 and 2^53 µs.
+- In those frames, each phase fitted its progress, and exits came earliest first. No leaving item
+  changed places with a sibling unless the data was reordered, and never with another leaving one.
+- A web page that fades, slides and turns on "reduce motion" passes a test in the simulated browser,
+  and releases. I didn't try a real browser.
+- A size that's out of range, or a negative time in a Timing, panics in the caller's own code.
+- With 200,000 items, keys chosen to collide cost little more than plain ones. The slowest call took
+  0.4 s natively and 1.9 s in JavaScript. Over 200,000 updates of a short list whose keys kept
+  changing, there were as many exits as keys, and native memory stayed at 14 MB.
