@@ -48,3 +48,29 @@ release_with Int 1 '()' '()'
 release_with Int 1 Task 'Task { id: 1, title: "wash" }'
 release_with Id 'Id.heading("chores")' 'Frozen<Task>' 'Frozen.of(Task { id: 1, title: "wash" })'
 release_with Bool true Folder 'Folder {}'
+
+# Takes a declaration, a key type, a value type, a list, its key function and its size, and releases
+# a program that hands over just that list.
+release_list() {
+  cat >src/main.stet <<END
+import ui/presence { Presence }
+
+$1
+
+fn main() {
+  values: List<$3> = $4
+  var rows = Presence<$2, $3>.new()
+  Console.print("{rows.update(values, $5, 0s).items.size}")
+}
+END
+
+  # A user's machine has none of our proofs in its cache.
+  stet release --fresh
+  test "$(out/main)" = "$6"
+}
+
+release_list 'pub type Id = task(Int)' Id Int '[1, 2]' 'n => Id.task(n)' 2
+release_list 'pub type Id = only' Id Int '[1]' '_ => Id.only' 1
+release_list 'pub type Usd = Decimal(2)' Usd Usd '[1.50, 2.25]' 'price => price' 2
+release_list 'pub type Usd = Decimal(3)' Usd Usd '[1.50, 2.25]' 'price => price' 2
+release_list 'pub type Kg = Decimal(3)' Kg Kg '[1.50, 2.25]' 'weight => weight' 2
