@@ -1,0 +1,36 @@
+#!/bin/sh
+# A user's release mustn't have to prove any of our claims. It would prove them for the user's own
+# types, and whether that search succeeds depends on a type's shape, and even on its name.
+set -eu
+
+package=$(cd "$(dirname "$0")/.." && pwd)
+user=$(mktemp -d)
+trap 'rm -rf "$user"' EXIT
+cd "$user"
+
+stet new . tool empty >/dev/null
+rm -rf src/*.tests test
+stet add "$package" ui/presence
+
+# This makes every call.
+cat >src/main.stet <<END
+import ui/presence { Node, Presence, Timing }
+
+pub data Task { id: Int }
+
+fn main() {
+  var rows = Presence<Int, Task>.new()
+  _ = rows.update([Task { id: 1 }], task => task.id, 0s)
+  _ = rows.update_tree([Node { key: 1, value: Task { id: 1 } }], 0s)
+  _ = rows.set_timing(Timing { enter: 50ms }, 0s)
+  Console.print("{rows.advance(1s).items.size}")
+}
+END
+
+stet release
+test "$(out/main)" = 1
+
+if ! grep -q '^claims: .*not proved here, because they all belong to packages' out/main.report; then
+  echo "The release had to prove some of our claims. Has a pub function got a proved require?"
+  exit 1
+fi
