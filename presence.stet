@@ -7,13 +7,13 @@ pub module
 
 must only panic explicitly
 
-part src/frame_rate
+part rules/frame_rate
 
-import ./src/axis { default_size }
-import ./src/layout { Slides, lies_end_to_end }
-import ./src/motion
-import ./src/outline { Outline, flattened, has_key_twice, is_forest }
-import ./src/stage { Stage, is_reported_first, times_reported }
+import ./axis { default_size }
+import ./layout { Slides, lies_end_to_end }
+import ./motion
+import ./outline { Outline, flattened, has_key_twice, is_forest }
+import ./stage { Stage, is_reported_first, times_reported }
 
 // A length of time that isn't negative.
 pub type Span = motion.Span
@@ -290,8 +290,8 @@ fn Presence.frame(self, take exits: List<Exit<K, V>>) -> Frame<K, V> {
 // The claims above are written in these terms.
 
 // Whether an update at `now` may turn `before` into this, and return `frame`. Nothing jumps, and
-// each removed item leaves in its own time and is then reported. src/timing_rules.stet and
-// src/layout_rules.stet spell that out.
+// each removed item leaves in its own time and is then reported. rules/timing_rules.stet and
+// rules/layout_rules.stet spell that out.
 spec fn Presence.follows(self, before: Presence<K, V>, frame: Frame<K, V>, now: Duration) -> Bool {
   @now == max(before.now, now)
     and @timing == before.timing
@@ -302,7 +302,7 @@ spec fn Presence.follows(self, before: Presence<K, V>, frame: Frame<K, V>, now: 
     and @slides_on_from(before, frame)
 }
 
-// The same, for a change to this timing's speeds. src/speed_rules.stet spells that out.
+// The same, for a change to this timing's speeds. rules/speed_rules.stet spells that out.
 spec fn Presence.follows_at_new_speed(self, before: Presence<K, V>, frame: Frame<K, V>) -> Bool {
   before.stage.is_continued_by(frame.items, @timing, @now)
     and before.stage.changes_speed_to(@stage, frame.exits, @timing, @now)

@@ -1,4 +1,4 @@
-part stagger_proofs
+part proofs/stagger_proofs
 
 import ./motion { Span }
 

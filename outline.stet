@@ -1,6 +1,6 @@
 // Lays the caller's list or tree out as rows, with each parent just before its descendants.
 
-part outline_proofs
+part proofs/outline_proofs
 
 import ./axis { Extent, default_size }
 import ./bounds { in_range }

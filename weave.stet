@@ -4,7 +4,7 @@
 // before it as did before, and an arrival goes after it. It doesn't follow a neighbor, since a
 // neighbor that moved would drag it across the list.
 
-part weave_proofs
+part proofs/weave_proofs
 
 import ./outline { Row, depth_under, is_forest, is_under_parent }
 

@@ -1,14 +1,14 @@
 // The items that are being drawn, each with its motion, and how new data and time change them.
 
-part timing_rules
-part speed_rules
-part stage_proofs
-part timing_proofs
-part line_proofs
-part speed_proofs
-part frame_rate_proofs
+part rules/timing_rules
+part rules/speed_rules
+part proofs/stage_proofs
+part proofs/timing_proofs
+part proofs/line_proofs
+part proofs/speed_proofs
+part proofs/frame_rate_proofs
 
-import ../presence { Exit, Frame, Item, Timing }
+import ./presence { Exit, Frame, Item, Timing }
 import ./axis { Extent }
 import ./bounds { in_range }
 import ./motion { Motion }

@@ -1,8 +1,8 @@
 // Where each item on a stage is drawn, and which items an update sets sliding.
 
-part layout_rules, layout_proofs
+part rules/layout_rules, proofs/layout_proofs
 
-import ../presence { Exit, Frame, Item }
+import ./presence { Exit, Frame, Item }
 import ./axis { Point, in_units, max_room, room, stands_for }
 import ./motion { Span, full }
 import ./slide { Slide, Spot, is_next, is_under_way, position_on }
