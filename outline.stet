@@ -97,25 +97,25 @@ fn Outline.add(edit self, take key: K, take value: read V, size: Extent, parent:
   @rows.push(Row { parent, depth, end: @rows.size + 1 })
 }
 
-pub fn Outline.key_at(self, row: Size) -> read K {
+internal fn Outline.key_at(self, row: Size) -> read K {
   proved require row < @rows.size
 
   @values.key_at(in_range(row, @values.size))
 }
 
-pub fn Outline.value_at(self, row: Size) -> read V {
+internal fn Outline.value_at(self, row: Size) -> read V {
   proved require row < @rows.size
 
   @values.value_at(in_range(row, @values.size)).value
 }
 
-pub fn Outline.size_at(self, row: Size) -> Extent {
+internal fn Outline.size_at(self, row: Size) -> Extent {
   proved require row < @rows.size
 
   @values.value_at(in_range(row, @values.size)).size
 }
 
-pub fn Outline.parent_at(self, row: Size) -> K? {
+internal fn Outline.parent_at(self, row: Size) -> K? {
   proved require row < @rows.size and @rows[row].above() < row
 
   @key_at(try @rows[in_range(row, @rows.size)].parent)

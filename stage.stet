@@ -30,7 +30,7 @@ pub type Stage<K: Key + Copy + Owned, V: Copy + Owned> { pub readonly entries: M
 pub fn Stage.new() -> Stage<K, V> { Stage { entries: Map() } }
 
 // Makes `latest` the data, and returns the exits that have finished.
-pub fn Stage.update(
+internal fn Stage.update(
   edit self,
   latest: Outline<K, V>,
   timing: Timing,
@@ -323,7 +323,7 @@ fn plan_exit(
 }
 
 // Has every item move at the speed that `timing` gives, and returns the exits that have finished.
-pub fn Stage.change_speed(edit self, timing: Timing, now: Duration) -> List<Exit<K, V>> {
+internal fn Stage.change_speed(edit self, timing: Timing, now: Duration) -> List<Exit<K, V>> {
   spec before = old self
 
   proved require @is_nested() and @parents_wait()
@@ -479,7 +479,7 @@ fn Stage.hold_parents(edit self) {
 }
 
 // Removes the items whose exits have finished, and returns them.
-pub fn Stage.remove_finished(edit self, now: Duration) -> List<Exit<K, V>> {
+internal fn Stage.remove_finished(edit self, now: Duration) -> List<Exit<K, V>> {
   proved require @is_nested() and @parents_wait()
 
   // Each item is either reported once and removed, or left as it was.

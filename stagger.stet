@@ -22,7 +22,7 @@ pub fn Stagger.wait_until(edit self, time: Duration) { @next = max(@next, time) 
 pub data Waiter { position: Size, turn: Duration, stays: Bool }
 
 // Takes a line in drawing order, and returns those that stay in it, with its earliest turns.
-pub fn closed_up(take line: List<Waiter>) -> List<Waiter> {
+internal fn closed_up(take line: List<Waiter>) -> List<Waiter> {
   spec given = old line
 
   proved require is_in_drawing_order(line)

@@ -22,7 +22,7 @@ data Slot { gap: Size, depth: Size }
 data Departure { position: Size, slot: Slot }
 
 // Returns the new drawing order.
-pub fn order(previous: [Previous], rows: [Row]) -> List<Source> {
+internal fn order(previous: [Previous], rows: [Row]) -> List<Source> {
   proved require is_forest(rows) and is_matched(previous, rows)
 
   claim never panics

@@ -3,7 +3,7 @@
 part of stage
 
 // What `remove_finished` leaves and returns, in a form that a claim can call.
-pub fn Stage.caught_up(self, now: Duration) -> (Stage<K, V>, List<Exit<K, V>>) {
+internal fn Stage.caught_up(self, now: Duration) -> (Stage<K, V>, List<Exit<K, V>>) {
   proved require @is_nested() and @parents_wait()
 
   var rest = copy self

@@ -1,6 +1,6 @@
 #!/bin/sh
-# Adds the package to a new program that has types of its own, and releases that program.
-# Its release proves some of our claims again for those types, which our own gate doesn't show.
+# Adds the package to a new program, and releases that program with many types of its own. Its
+# release checks our generic code's guards again for those types, which our own gate doesn't show.
 set -eu
 
 package=$(cd "$(dirname "$0")/.." && pwd)
@@ -48,6 +48,9 @@ release_with Int 1 '()' '()'
 release_with Int 1 Task 'Task { id: 1, title: "wash" }'
 release_with Id 'Id.heading("chores")' 'Frozen<Task>' 'Frozen.of(Task { id: 1, title: "wash" })'
 release_with Bool true Folder 'Folder {}'
+
+# And a key that holds nothing.
+release_with '()' '()' Int 1
 
 # Takes a declaration, a key type, a value type, a list, its key function and its size, and releases
 # a program that hands over just that list.
