@@ -84,7 +84,7 @@ pub type Presence<K: Key + Copy + Owned, V: Copy + Owned> {
   slides: Slides<K>,
 }
   claim @stage.is_nested() and @stage.parents_wait() and @stage.moves_at(@timing)
-  claim @stage.is_current(@now)
+  claim @stage.is_current(@now) and @stage.is_prompt(@timing, @now)
 
 // No Duration is earlier, since the conversion stops at the end of the type's range.
 const earliest_time = Duration.from_ms(Int.min_value())
@@ -321,13 +321,26 @@ spec fn Presence.slides_on_from(self, before: Presence<K, V>, frame: Frame<K, V>
     }
 }
 
-// The frame has the items as they are now, and only lets the caller stop drawing once they're at
-// rest.
+// The frame has the items as they are now, honors "reduce motion", and only lets the caller stop
+// drawing once they're at rest.
 spec fn Presence.is_drawn_as(self, frame: Frame<K, V>) -> Bool {
   @stage.is_drawn_as(frame.items, @now)
+    and honors_reduced_motion(frame.items, @timing)
     and @slides.are_drawn_as(@stage, frame, @now)
     and frame.is_animating == (@stage.is_moving(@now) or @slides.are_under_way(@stage, @now))
     and (frame.is_animating or lies_end_to_end(frame))
+}
+
+// With no enter time and no enter stagger, every item in the data is shown. With no exit time and
+// no exit stagger, no other item is drawn.
+spec fn honors_reduced_motion<K, V>(items: [Item<K, V>], timing: Timing) -> Bool {
+  every item in items {
+    if not item.phase.is_present {
+      timing.exit > 0s or timing.exit_stagger > 0s
+    } else if timing.enter == 0s and timing.enter_stagger == 0s {
+      item.phase == :shown and item.progress == 1.0
+    }
+  }
 }
 
 spec fn is_drawable<K: Key, V>(items: [Item<K, V>]) -> Bool {

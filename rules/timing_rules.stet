@@ -224,6 +224,27 @@ pub spec fn Stage.moves_at(self, timing: Timing) -> Bool {
   }
 }
 
+// No item is still to enter, or to leave, if this timing has that happen at once.
+pub spec fn Stage.is_prompt(self, timing: Timing, now: Duration) -> Bool {
+  (if is_at_once(timing, false) { @has_no_waiting_arrival(now) })
+    and if is_at_once(timing, true) {
+      every _, entry in @entries { not entry.motion.is_exit }
+    }
+}
+
+// Whether an exit, or else an entrance, has neither a time nor a stagger.
+spec fn is_at_once(timing: Timing, is_exit: Bool) -> Bool {
+  if is_exit {
+    timing.exit == 0s and timing.exit_stagger == 0s
+  } else {
+    timing.enter == 0s and timing.enter_stagger == 0s
+  }
+}
+
+spec fn Stage.has_no_waiting_arrival(self, now: Duration) -> Bool {
+  every _, entry in @entries { entry.motion.is_exit or entry.motion.start <= now }
+}
+
 // No item is still there after its exit has ended.
 pub spec fn Stage.is_current(self, now: Duration) -> Bool {
   every key, _ in @entries { not @has_left(key, now) }
