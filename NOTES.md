@@ -1,10 +1,7 @@
 # Notes
 
 ## Open questions
-- If I shorten `max_delay` while an item is waiting to enter, the item keeps its turn, which may now
-  be further off than `max_delay`. A new child of it can't both start within `max_delay` and wait for
-  its parent. Rule 9 wins, so the child starts with its parent, and the other arrivals of that update
-  keep to `max_delay`. Is that what you want?
+None.
 
 ## Rules that must always hold
 1. The items that I handed over are all drawn, in my order, under the parents that I gave them.
@@ -31,12 +28,14 @@
     position. Rule 7's exception applies here too.
 14. Giving the timing that's already in use changes nothing, even if I do so at every frame.
 15. A program that never changes its timing gets the answers that it got before it could.
+16. While the enter time and its stagger are both 0s, every item in my data is shown. While the exit
+    time and its stagger are both 0s, no removed item is drawn.
 
 ## Other rules
 - A change of timing can't be refused, and may come before the first list. From that moment every
-  item enters and leaves at the new speed. An item that's waiting for its turn keeps it, and a slide
-  that's under way keeps its own time. In all else, and in the rules above, the change counts as an
-  update that brings the same data.
+  item enters and leaves at the new speed. An item that's waiting for its turn keeps it, whatever
+  `max_delay` is, unless rule 16 ends its wait. A slide that's under way keeps its own time. In all
+  else, and in the rules above, the change counts as an update that brings the same data.
 - A parent that's waiting for its children has no turn to keep, so a new exit time moves its start.
 - An enter or exit time of 0s ends the motions that are under way at once. If that changes an item's
   place, it slides there in the new slide time.
@@ -52,7 +51,8 @@
   still waiting, it may start before its new parent.
 - A new child doesn't start to enter before its parent does, at the turn that the parent has after
   closing up. If the child has to wait, so do the arrivals after it in the same update, though they
-  wait no longer than `max_delay`.
+  wait no longer than `max_delay`. The child itself may, if its parent's turn is from an earlier
+  timing.
 - An item that's removed as it enters leaves from its current progress.
 - An item that's removed while its progress is 0 takes no turn, and exits as soon as it has no
   children. That exit is reported like any other.
@@ -61,7 +61,8 @@
 - Exits are reported earliest first. Of those that finish together, deeper ones come first, and
   then drawing order decides. Exits that an update causes at once come after those that were due.
 - Progress moves in millionths, and a motion ends on a whole microsecond. A motion whose speed
-  changes carries on from its rounded progress.
+  changes carries on from its rounded progress, so changing the speed at every frame can stall one
+  that lasts for hours.
 - A size is part of the data, so an update that gives none makes it 1, whatever it was before.
 - An item of size 0 is visible if its progress is above 0, and so it slides like any other.
 - A slide's distance from its place is rounded toward the place, to a millionth of a unit. That

@@ -123,8 +123,11 @@ time, stagger or slide time, and then set the timing that you want.
   carries on from its progress at the new speed, and with 0s it's there at once. So for a brisk
   "clear all", shorten `exit`, hand over an empty list, and only put `exit` back once they've gone.
 - **The staggers and `max_delay` are for later updates.** An item that's already waiting for its turn
-  keeps that turn, even under "reduce motion". A new child still doesn't start before its parent,
+  keeps that turn, with the one exception below. A new child still doesn't start before its parent,
   though that may now be later than `max_delay`.
+- **With no time and no stagger, nothing waits.** If `enter` and `enter_stagger` are both 0s, every
+  item that's waiting to enter is shown at once. If `exit` and `exit_stagger` are both 0s, every
+  removed item exits at once, and is reported in the usual order. Each of these stands alone.
 - **`slide` is for the slides that start from then on.** One that's under way keeps its own time,
   unless an update gives its item a new place.
 - **In all else it's an update that brings the same data,** so read its frame's exits. It can't be
@@ -180,7 +183,7 @@ fn main() {
 
 With a slide time, there's just one way for a visible item to jump. If `enter` or `exit` is 0s when
 a waiting item's turn comes, its room appears or vanishes at once, and the items after it may jump.
-That takes a stagger, which may be left over from an earlier timing.
+That takes a stagger for the same motion, in the timing that's in use.
 
 ## What's proved
 These rules are proved for lists and trees with Int keys and values, and for the key and size

@@ -209,13 +209,14 @@ pub fn Presence.advance(edit self, now: Duration) -> Frame<K, V> {
 }
 
 // Makes `timing` the timing from `now` on, with the same data. Every item carries on from where it
-// is, at the new speed. One that's waiting for its turn keeps that turn.
+// is, at the new speed. One that's waiting for its turn keeps that turn, unless its motion now has
+// neither a time nor a stagger.
 pub fn Presence.set_timing(edit self, timing: Timing, now: Duration) -> Frame<K, V> {
   claim never panics
   claim terminates
   claim @now == max(old @now, now) and @timing == timing
   claim is_drawable(result.items) and @is_drawn_as(result)
-  claim if timing.has_speeds_of(old @timing) {
+  claim if timing.keeps_motions_of(old @timing) {
     @stage.keeps(old @stage, @now)
       and (old @stage).lists_exits(result.exits, @now)
       and identical(@slides, old @slides)
@@ -225,15 +226,24 @@ pub fn Presence.set_timing(edit self, timing: Timing, now: Duration) -> Frame<K,
 
   claim @depends_on_caught_up(old self, result)
 
-  if not timing.has_speeds_of(@timing) { return @change_speed(timing, now) }
+  if not timing.keeps_motions_of(@timing) { return @change_speed(timing, now) }
 
   // The rest of a timing is only for later updates, so this costs no more than a draw.
   @timing = timing
   @advance(now)
 }
 
-fn Timing.has_speeds_of(self, other: Timing) -> Bool {
-  @enter == other.enter and @exit == other.exit
+// Whether a change from `before` to this timing leaves every motion as it is.
+fn Timing.keeps_motions_of(self, before: Timing) -> Bool {
+  @enter == before.enter
+    and @exit == before.exit
+    and (before.is_instant(is_exit: false) or not @is_instant(is_exit: false))
+    and (before.is_instant(is_exit: true) or not @is_instant(is_exit: true))
+}
+
+// Whether items leave, or else enter, in no time and without waiting for a turn.
+internal fn Timing.is_instant(self, is_exit: Bool) -> Bool {
+  if is_exit { @exit == 0s and @exit_stagger == 0s } else { @enter == 0s and @enter_stagger == 0s }
 }
 
 fn Presence.change_speed(edit self, timing: Timing, now: Duration) -> Frame<K, V> {

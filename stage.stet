@@ -385,6 +385,7 @@ fn Stage.at_speed(take self, timing: Timing, now: Duration) -> Stage<K, V> {
     has_children = @is_parent_at(at)
     edit planned = @entries.value_at(in_range(at, @entries.size)).motion
     planned = planned.at_speed(now, if planned.is_exit { timing.exit } else { timing.enter })
+    if timing.is_instant(planned.is_exit) { planned.start = min(planned.start, now) }
 
     // A parent's wait is worked out afresh, since its children may now go sooner.
     if planned.is_exit and has_children { planned.start = now }

@@ -1,5 +1,5 @@
-// What a new enter or exit time may do to each item. The claims on `set_timing` are written in
-// these terms.
+// What a new enter or exit time, or an end to waiting, may do to each item. The claims on
+// `set_timing` are written in these terms.
 
 part of stage
 
@@ -44,8 +44,8 @@ spec fn Stage.paces(self, after: Stage<K, V>, timing: Timing, now: Duration) -> 
   }
 }
 
-// An item that's waiting for its turn keeps it, and one that has started carries on from where it
-// is. If its own speed is the same, it's left alone.
+// An item that's waiting for its turn keeps it, unless its motion is now to happen at once. One
+// that has started carries on from where it is, and if its own speed is the same, it's left alone.
 spec fn allows_speed(
   current: Motion,
   next: Motion,
@@ -59,10 +59,11 @@ spec fn allows_speed(
     return next.from == current.level_at(now) and next.start >= now
   }
 
-  if span == current.span { return next == current }
   if now < current.start {
-    return next.from == current.from and next.start == current.start
+    return next.from == current.from
+      and next.start == if is_at_once(timing, current.is_exit) { now } else { current.start }
   }
 
+  if span == current.span { return next == current }
   next.from == current.level_at(now) and next.start == now
 }

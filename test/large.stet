@@ -77,6 +77,17 @@ fn changing_timing() {
   timed("the slides carry on", half, 0, () => list.set_timing(timing, 900ms))
 }
 
+fn ending_waits() {
+  still = Timing { enter: 0s, exit: 0s }
+  var list = Presence<Int, Int>.new(still)
+  half = size / 2
+  _ = list.update(List.filled_by(half, n => n), n => n, 0s)
+  _ = list.set_timing(Timing { ..timing, enter_stagger: 1s, exit_stagger: 1s }, 0s)
+  _ = list.update(List.filled_by(half, n => half + n), n => n, 0s)
+  timed("both lines end at once", half, half, () => list.set_timing(still, 1ms))
+  if list.advance(1ms).is_animating { fail Unexpected { what: "a wait after they ended" } }
+}
+
 fn wide_tree() {
   var tree = Presence<Text, Int>.new(timing)
   groups = List.filled_by(size / 100, group => Node<Text, Int> {
@@ -109,6 +120,7 @@ fn main() {
   long_lines()
   sliding_list()
   changing_timing()
+  ending_waits()
   wide_tree()
   deep_tree()
 }

@@ -178,11 +178,13 @@ fn any_pace(edit rng: random.Rng, longest: Int) -> Pace {
   }
 }
 
-// A change often takes away the time for motions, as "reduce motion" does.
+// A change often takes away the time for motions, or their staggers, as "reduce motion" does.
 fn any_change(edit rng: random.Rng, longest: Int) -> Step {
   var pace = any_pace(edit rng, longest)
   if rng.below(5) == 0 { pace.enter = 0 }
   if rng.below(5) == 0 { pace.exit = 0 }
+  if rng.below(3) == 0 { pace.enter_stagger = 0 }
+  if rng.below(3) == 0 { pace.exit_stagger = 0 }
   :set_timing(pace, Parts {
     enter: rng.below(2) == 0,
     exit: rng.below(2) == 0,

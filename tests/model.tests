@@ -120,6 +120,14 @@ pub fn Model.set_timing(edit self, timing: Timing) {
     }
 
     if is_new_speed { state.carry = 0 }
+
+    times = if state.is_present {
+      [timing.enter, timing.enter_stagger]
+    } else {
+      [timing.exit, timing.exit_stagger]
+    }
+
+    if times == [0s, 0s] { state.delay = 0 }
   }
 
   @timing = timing

@@ -93,7 +93,7 @@ test "a parent starts to leave when its children have gone, be that sooner or la
 test "a parent waits for a child that keeps its turn, even if exits take no time" {
   var letters = settled("p .x .y", Timing { ..plain, exit_stagger: 200ms })
   _ = show_tree(edit letters, "", 0s)
-  frame = letters.set_timing(Timing { exit: 0s }, 50ms)
+  frame = letters.set_timing(Timing { exit: 0s, exit_stagger: 1ms }, 50ms)
   expect drawn(frame) == "p--100 .y--100" and exited(frame) == "x@50"
   expect exited(letters.advance(1h)) == "y@200 p@200"
 }

@@ -62,9 +62,14 @@ test "no start is put off, overtaken or ahead of its parent's, or changed by a r
     var keys = List.filled_by(key_count, key => key).filter(_ => rng.below(4) > 0)
     rng.shuffle(edit keys)
 
-    before = waits(future(tree, now))
+    var before = waits(future(tree, now))
     if changes_timing {
-      _ = tree.set_timing(any_timing(edit rng), now * 1us)
+      timing = any_timing(edit rng)
+      _ = tree.set_timing(timing, now * 1us)
+      if timing.enter == 0s and timing.enter_stagger == 0s {
+        for _, edit wait in before { wait = 0 }
+      }
+
       expect waits(future(tree, now)) == before
     }
 
