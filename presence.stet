@@ -344,6 +344,8 @@ spec fn Presence.is_drawn_as(self, frame: Frame<K, V>) -> Bool {
 // With no enter time and no enter stagger, every item in the data is shown. With no exit time and
 // no exit stagger, no other item is drawn.
 spec fn honors_reduced_motion<K, V>(items: [Item<K, V>], timing: Timing) -> Bool {
+  opaque
+
   every item in items {
     if not item.phase.is_present {
       timing.exit > 0s or timing.exit_stagger > 0s

@@ -6,6 +6,7 @@ part proofs/stage_proofs
 part proofs/timing_proofs
 part proofs/line_proofs
 part proofs/speed_proofs
+part proofs/prompt_proofs
 part proofs/frame_rate_proofs
 
 import ./presence { Exit, Frame, Item, Timing }
@@ -38,11 +39,11 @@ internal fn Stage.update(
 ) -> List<Exit<K, V>> {
   spec before = old self
 
-  proved require @is_nested() and @parents_wait() and @moves_at(timing)
+  proved require @is_nested() and @parents_wait() and @moves_at(timing) and @is_prompt(timing, now)
   proved require is_forest(latest.rows)
 
   claim never panics
-  claim @is_nested() and @parents_wait() and @moves_at(timing)
+  claim @is_nested() and @parents_wait() and @moves_at(timing) and @is_prompt(timing, now)
   claim @shows(latest)
   claim before.animates_to(self, result, timing, now)
   claim before.reports_children_first(self, result, now)
@@ -65,6 +66,7 @@ internal fn Stage.update(
   proof none_overtakes(before, self, now)
   proof no_start_is_put_off(before, self, timing, now, before.removals(key => @is_present(key)))
   proof none_is_put_off(before, self, timing, now, before.removals(key => @is_present(key)))
+  proof update_is_prompt(before, current, merged, self, timing, now)
 
   // Children come first in each list, so they still do when the two are joined.
   prove every key, child in before.entries {
@@ -96,6 +98,7 @@ fn Stage.merged(take self, latest: Outline<K, V>, timing: Timing, now: Duration)
 
   claim before.leaves_as_it_was(result, now) and before.times(result, timing, now, removals)
   claim before.closes_up(result, key => latest.values.has(key), now)
+  claim if before.admits_at_once(timing, now) { result.has_no_waiting_arrival(now) }
 
   previous = @matched(latest)
   @close_up(previous, now, proof_only(latest))
@@ -217,6 +220,7 @@ fn Stage.arranged(
   claim @is_arranged_as(result, sources, previous, latest)
   claim result.has_values_of(latest) and @leaves_as_it_was(result, now)
   claim @plans(result, timing, now, removals)
+  claim if @admits_at_once(timing, now) { result.has_no_waiting_arrival(now) }
 
   proof turns_are_removals(self, latest, previous, sources)
   var arrivals = Stagger(now, timing.enter_stagger, timing.max_delay)
@@ -227,6 +231,9 @@ fn Stage.arranged(
     invariant arrivals.is_from(now, timing.enter_stagger, timing.max_delay)
     invariant departures.is_from(now, timing.exit_stagger, timing.max_delay)
     invariant departures.is_within(@turns(sources[..at]), now)
+    invariant if @admits_at_once(timing, now) {
+      next.has_no_waiting_arrival(now) and arrivals.is_within(0, now)
+    }
 
     spec last = next
     proof can_come_next(self, latest, previous, sources, next, at)
@@ -280,6 +287,9 @@ fn Stage.plan_entrance(
   claim arrivals.is_from(now, timing.enter_stagger, timing.max_delay)
   claim not result.is_exit and allows_entrance(current, result, timing, now)
   claim if current is none { @is_first_turn(result.start, parent, timing, now) }
+  claim if @admits_at_once(timing, now) and (old arrivals).is_within(0, now) {
+    arrivals.is_within(0, now) and if current is none { result.start == now }
+  }
 
   if current is some(known) { return known.toward_shown(now, timing.enter) }
   earliest = if parent is some(key) {
@@ -329,7 +339,7 @@ internal fn Stage.change_speed(edit self, timing: Timing, now: Duration) -> List
   proved require @is_nested() and @parents_wait()
 
   claim never panics
-  claim @is_nested() and @parents_wait() and @moves_at(timing)
+  claim @is_nested() and @parents_wait() and @moves_at(timing) and @is_prompt(timing, now)
   claim before.changes_speed_to(self, result, timing, now)
   claim before.reports_children_first(self, result, now)
   claim before.is_sped_to(self, result, timing, now)
@@ -343,6 +353,7 @@ internal fn Stage.change_speed(edit self, timing: Timing, now: Duration) -> List
   instant = @remove_finished(now)
 
   proof change_keeps_time(before, current, sped, self, timing, now)
+  proof change_is_prompt(before, self, timing, now)
   prove every exit in instant { before.is_due(exit, timing, now) } by {
     hurried_exit_is_due(before, current, sped, timing, now, exit)
   }

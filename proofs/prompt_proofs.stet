@@ -1,0 +1,53 @@
+// Why nothing waits for a motion that has neither a time nor a stagger.
+
+part of stage
+
+// Whether an arrival would have nothing to wait for: no stagger, and no parent that's waiting.
+spec fn Stage.admits_at_once(self, timing: Timing, now: Duration) -> Bool {
+  is_at_once(timing, false) and @has_no_waiting_arrival(now)
+}
+
+proof fn update_is_prompt<K: Key + Copy + Owned, V: Copy + Owned>(
+  before: Stage<K, V>,
+  current: Stage<K, V>,
+  merged: Stage<K, V>,
+  after: Stage<K, V>,
+  timing: Timing,
+  now: Duration,
+) {
+  require before.is_prompt(timing, now) and current.keeps(before, now) and after.keeps(merged, now)
+  require if current.admits_at_once(timing, now) { merged.has_no_waiting_arrival(now) }
+  require before.times(after, timing, now, before.removals(key => after.is_present(key)))
+  require after.is_nested() and after.is_current(now)
+
+  claim after.is_prompt(timing, now)
+
+  if is_at_once(timing, true) { none_is_leaving(after, 0) }
+}
+
+proof fn change_is_prompt<K: Key + Copy + Owned, V: Copy + Owned>(
+  before: Stage<K, V>,
+  after: Stage<K, V>,
+  timing: Timing,
+  now: Duration,
+) {
+  require before.paces(after, timing, now) and after.is_nested() and after.is_current(now)
+
+  claim after.is_prompt(timing, now)
+
+  if is_at_once(timing, true) { none_is_leaving(after, 0) }
+}
+
+// If an item could only still be leaving because a child holds it, then the last one isn't.
+proof fn none_is_leaving<K: Key + Copy + Owned, V: Copy + Owned>(stage: Stage<K, V>, from: Size) {
+  require stage.is_nested() and from <= stage.entries.size
+  require every key, entry in stage.entries {
+    if entry.motion.is_exit { stage.has_child_until(key, entry.motion.start) }
+  }
+
+  decreases stage.entries.size - from
+
+  claim every at in from..stage.entries.size { not stage.entries.value_at(at).motion.is_exit }
+
+  if from < stage.entries.size { none_is_leaving(stage, from + 1) }
+}
