@@ -1,6 +1,7 @@
 #!/bin/sh
-# Adds the package to a new program, and releases that program with many types of its own. Its
-# release checks our generic code's guards again for those types, which our own gate doesn't show.
+# Adds the package to a new program, and releases that program with many types of its own. If the
+# program has any claim, its release proves some of ours again for those types, which our own gate
+# doesn't show.
 set -eu
 
 package=$(cd "$(dirname "$0")/.." && pwd)
@@ -15,6 +16,15 @@ stet add "$package" ui/presence >added.txt 2>&1 || { cat added.txt; exit 1; }
 
 # Whoever adds the package should be told of no panic, guard or endless loop.
 if grep -E 'panic|guard|terminate' added.txt; then exit 1; fi
+
+# Releases src/main.stet with `$extra` at its end, and expects it to print this.
+release() {
+  echo "$extra" >>src/main.stet
+
+  # A user's machine has none of our proofs in its cache.
+  stet release --fresh
+  test "$(out/main)" = "$1"
+}
 
 # Takes a key type, a key, a value type and a value, and releases a program that makes every call.
 release_with() {
@@ -39,18 +49,8 @@ fn main() {
 }
 END
 
-  stet release
-  test "$(out/main)" = 1
+  release 1
 }
-
-# There's a line for each shape of value: empty, a record, shared and recursive.
-release_with Int 1 '()' '()'
-release_with Int 1 Task 'Task { id: 1, title: "wash" }'
-release_with Id 'Id.heading("chores")' 'Frozen<Task>' 'Frozen.of(Task { id: 1, title: "wash" })'
-release_with Bool true Folder 'Folder {}'
-
-# And a key that holds nothing.
-release_with '()' '()' Int 1
 
 # Takes a declaration, a key type, a value type, a list, its key function and its size, and releases
 # a program that hands over just that list.
@@ -67,13 +67,35 @@ fn main() {
 }
 END
 
-  # A user's machine has none of our proofs in its cache.
-  stet release --fresh
-  test "$(out/main)" = "$6"
+  release "$6"
 }
 
+claim='pub fn natural(n: Int) -> Int {
+  claim result >= 0
+
+  max(n, 0)
+}'
+
+for extra in '' "$claim"; do
+  # There's a line for each shape of value: empty, a record, shared and recursive.
+  release_with Int 1 '()' '()'
+  release_with Int 1 Task 'Task { id: 1, title: "wash" }'
+  release_with Id 'Id.heading("chores")' 'Frozen<Task>' 'Frozen.of(Task { id: 1, title: "wash" })'
+  release_with Bool true Folder 'Folder {}'
+
+  release_list 'pub type Usd = Decimal(2)' Usd Usd '[1.50, 2.25]' 'price => price' 2
+  release_list 'pub type Usd = Decimal(3)' Usd Usd '[1.50, 2.25]' 'price => price' 2
+  release_list 'pub type Kg = Decimal(3)' Kg Kg '[1.50, 2.25]' 'weight => weight' 2
+done
+
+# The prover can't reason about these keys, so only a program with no claim can have them.
+extra=''
+release_with '()' '()' Int 1
 release_list 'pub type Id = task(Int)' Id Int '[1, 2]' 'n => Id.task(n)' 2
 release_list 'pub type Id = only' Id Int '[1]' '_ => Id.only' 1
-release_list 'pub type Usd = Decimal(2)' Usd Usd '[1.50, 2.25]' 'price => price' 2
-release_list 'pub type Usd = Decimal(3)' Usd Usd '[1.50, 2.25]' 'price => price' 2
-release_list 'pub type Kg = Decimal(3)' Kg Kg '[1.50, 2.25]' 'weight => weight' 2
+
+# A program that has one can take README.md's way round.
+extra=$claim
+release_with Text '"{()}"' Int 1
+release_list 'pub type Id = task(Int)' Text Id '[Id.task(1), Id.task(2)]' 'id => "{id}"' 2
+release_list 'pub type Id = only' Text Id '[Id.only]' 'id => "{id}"' 1
