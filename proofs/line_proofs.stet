@@ -96,6 +96,47 @@ proof fn counts_agree<K: Key + Copy + Owned, V: Copy + Owned>(
   claim line.count(other => other.is_ahead_of(waiter)) == stage.count_ahead(key, now)
   claim line.count(other => other.is_ahead_of(waiter) and other.stays)
     == stage.count_staying_ahead(key, other => latest.values.has(other), now)
+
+  // Left to itself, the prover only just finds these, and for some users' types it doesn't.
+  counts_in_line(
+    stage,
+    latest,
+    now,
+    is_exit,
+    other => other.is_ahead_of(waiter),
+    other => stage.is_ahead(other, key, now),
+  )
+
+  counts_in_line(
+    stage,
+    latest,
+    now,
+    is_exit,
+    other => other.is_ahead_of(waiter) and other.stays,
+    other => stage.is_ahead(other, key, now)
+      and stage.stays_in_line(other, kept => latest.values.has(kept), now),
+  )
+}
+
+proof fn counts_in_line<K: Key + Copy + Owned, V: Copy + Owned>(
+  stage: Stage<K, V>,
+  latest: Outline<K, V>,
+  now: Duration,
+  is_exit: Bool,
+  counted: fn(Waiter) -> Bool,
+  counts: fn(K) -> Bool,
+) {
+  items = stage.entries.entry_list()
+
+  require every item in items {
+    counts(item.key)
+      == (stage.is_in_line(item.key, now)
+        and stage.is_present(item.key) != is_exit
+        and counted(stage.waiter(item.key, latest)))
+  }
+
+  claim stage.waiters(items, latest, now, is_exit).count(counted)
+    == items.count(item => counts(item.key))
 }
 
 // The two stages are the same, except for when their motions start.

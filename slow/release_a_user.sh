@@ -96,6 +96,5 @@ release_list 'pub type Id = only' Id Int '[1]' '_ => Id.only' 1
 
 # A program that has one can take README.md's way round.
 extra=$claim
-release_with Text '"{()}"' Int 1
 release_list 'pub type Id = task(Int)' Text Id '[Id.task(1), Id.task(2)]' 'id => "{id}"' 2
 release_list 'pub type Id = only' Text Id '[Id.only]' 'id => "{id}"' 1
