@@ -197,8 +197,6 @@ fn interleave(
     invariant can_go_on(planned, sources, row, departures[at..])
 
     while row < departure.slot.gap {
-      invariant can_go_on(planned, sources, row, departures[at..])
-
       sources.push(:row(row))
       row += 1
     }
