@@ -81,8 +81,9 @@ Time never goes back: a call with an earlier time than the latest so far takes e
 time. So use a monotonic clock. If yours is set back an hour, nothing moves for an hour.
 
 Each call copies the keys and values into its frame, so wrap large values in `Frozen`. With 200,000
-items, an update took 20 to 120 ms, and `advance` 5 to 22 ms, even with all of them sliding. A new `enter`
-or `exit` took 30 to 55 ms, and any other `set_timing` costs what `advance` does.
+items, an update took 20 to 120 ms, and `advance` 5 to 22 ms, even with all of them sliding. A
+`set_timing` that changes a speed or ends the waits took 10 to 55 ms, and any other costs what
+`advance` does.
 
 ## Changing the timing
 `set_timing` takes a whole new Timing, at any time, even before the first list. Here someone turns on
@@ -222,10 +223,14 @@ rules/frame_rate.stet.
   has started, an update only changes its motion by removing it or bringing it back.
 - **A new child's first turn is no earlier than its parent's.** Only that wait can hold an arrival
   back for longer than the `max_delay` that was in use when it came.
-- **A change of timing keeps your data, and every waiting item's turn.** Each item carries on from
-  its progress at the new speed, or finishes at once if its motion now takes no time. If the new
-  slide time is above 0s, the change makes no visible item jump. Each exit is still reported once,
-  parents still wait for their children, and slides start and carry on as at an update.
+- **With no time and no stagger, nothing waits.** While `enter` and `enter_stagger` are both 0s,
+  every frame has each of your items shown, with a progress of 1. While `exit` and `exit_stagger`
+  are both 0s, no frame has a removed item.
+- **A change of timing keeps your data,** and every waiting item's turn unless the rule above ends
+  its wait. Each item that has started carries on from its progress at the new speed, or finishes at
+  once if its motion now takes no time. If the new slide time is above 0s, the change makes no
+  visible item jump. Each exit is still reported once, parents still wait for their children, and
+  slides start and carry on as at an update.
 - **Giving the timing that's in use is the same as `advance`,** in this frame and all later ones.
 - **How often you draw makes no difference.** Put any number of calls of `advance` before a call that
   isn't refused, at times no later than its own. That call gives the same items, positions and
@@ -238,13 +243,13 @@ rules/frame_rate.stet.
 - **Staggers:** the exact turn that an item is first given, and that an arrival starts at all if
   there's no `max_delay`.
 - **Phases:** whether an item's phase says that it's waiting, moving or shown. Only `is_present` is
-  proved.
+  proved, and that it's shown while `enter` and `enter_stagger` are both 0s.
 - **The same data again** changes no timing or position.
 - **Positions** move smoothly between updates, and a size is 1 if you give none. Positions are proved
   in whole millionths of a unit, so turning those into an F64 is only tested too.
 - **A slide time** changes no order, phase, progress or exit.
-- **Exits** in the frame of an update, or of a new `enter` or `exit`: the order of unrelated ones,
-  and the `depth` of one that the call causes at once.
+- **Exits** in the frame of an update, or of a `set_timing` that changes a speed or ends the waits:
+  the order of unrelated ones, and the `depth` of one that the call causes at once.
 - **A `DuplicateKey`** has the right two positions.
 
 Besides examples, the tests compare every frame of generated histories with a plain model that has no
@@ -254,10 +259,22 @@ key twice. test/large.stet runs a list of 200,000 items, as many slides, a line 
 tree of that depth, and changes the timing of a list and a tree of that size.
 
 ## In your project
-`stet add` checks the proof that nothing panics, which takes a minute or so, and your first
-release proves some of the claims again for your own types. slow/release_a_user.sh tries both, so run
-it after changing a proof.
+`stet add` checks the proof that nothing panics, which takes a minute or so. If your program has no
+claim of its own, its release proves none of this package's claims, so none can fail for your types.
 
-A release is refused if you call an update under `must not panic`, since Stet doesn't take this
-package's proofs of its guards there. Write `must only panic explicitly`. A release is also refused
-for a tree whose key type is `()`, so give a lone item a key such as 0.
+If your program has a claim, about anything, Stet proves some of this package's again for your types,
+which takes about half a minute. That passed for every type that was tried, apart from these keys,
+for which the release is refused:
+- a variant with just one case, such as `Id = task(Int)` or `Id = only`, or a record or a tuple that
+  holds one
+- `()`, in a tree
+
+**The way round is to use a Text or an Int as the key.** With `Presence<Text, V>`, the key of an `Id`
+can be `"{id}"`, and your values may still be Ids or hold them. Give a lone item a key such as 0. Try
+the same if another type's release is refused, since each type's proof is a search of its own.
+
+A release is also refused if you call an update under `must not panic`, since Stet doesn't take this
+package's proofs of its guards there. Write `must only panic explicitly`.
+
+test/release.sh checks that a program with no claim has nothing to prove. slow/release_a_user.sh
+releases programs of many types, with a claim and without, so run it after changing a proof.

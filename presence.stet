@@ -312,7 +312,7 @@ spec fn Presence.follows(self, before: Presence<K, V>, frame: Frame<K, V>, now: 
     and @slides_on_from(before, frame)
 }
 
-// The same, for a change to this timing's speeds. rules/speed_rules.stet spells that out.
+// The same, for a change of timing that alters motions. rules/speed_rules.stet spells that out.
 spec fn Presence.follows_at_new_speed(self, before: Presence<K, V>, frame: Frame<K, V>) -> Bool {
   before.stage.is_continued_by(frame.items, @timing, @now)
     and before.stage.changes_speed_to(@stage, frame.exits, @timing, @now)

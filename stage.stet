@@ -332,7 +332,8 @@ fn plan_exit(
   motion.exit(level, if level == 0 { now } else { departures.next_start() }, timing.exit)
 }
 
-// Has every item move at the speed that `timing` gives, and returns the exits that have finished.
+// Has every item move at the speed that `timing` gives, ends the waits for a motion that's now
+// instant, and returns the exits that have finished.
 internal fn Stage.change_speed(edit self, timing: Timing, now: Duration) -> List<Exit<K, V>> {
   spec before = old self
 

@@ -1,6 +1,6 @@
 #!/bin/sh
-# A user's release mustn't have to prove any of our claims. It would prove them for the user's own
-# types, and whether that search succeeds depends on a type's shape, and even on its name.
+# A program with no claim of its own mustn't have to prove any of ours. It would prove them for its
+# own types, and whether that search succeeds depends on a type's shape, and even on its name.
 set -eu
 
 package=$(cd "$(dirname "$0")/.." && pwd)
