@@ -12,33 +12,26 @@ None.
    takes no time, which is over as soon as it starts.
 5. I hear of each completed exit exactly once, and never of one that was called off.
 6. A parent doesn't start to leave until its children have gone, and I hear of their exits first.
-7. How often I draw makes no difference to what happens, with one exception. An earlier time counts
-   as no time passing, so an update whose time is earlier than a draw's takes effect at that draw's
-   time.
+7. Drawing more often, handing over the same data again and giving the timing that's already in use
+   make no difference to any item's timing or position, even if I do so at every frame. There's one
+   exception. An earlier time counts as no time passing, so an update whose time is earlier than one
+   of those calls takes effect at that call's time.
 8. Every item that I keep in my data starts to enter in the end, and no later update puts off its
    start.
 9. Closing up never lets an item overtake another in its line. Neither that nor a change of timing
    lets a new child start before its parent.
-10. Handing over the same data again changes no item's timing.
-11. With a slide time above 0s, an update leaves the length, and every visible item that's still
+10. With a slide time above 0s, an update leaves the length, and every visible item that's still
     drawn, just where it was.
-12. A sliding item is always between where it set out from and its place. Once nothing is animating,
+11. A sliding item is always between where it set out from and its place. Once nothing is animating,
     the items lie exactly end to end from 0.
-13. Neither how often I draw, nor handing over the same data again, makes a difference to any
-    position. Rule 7's exception applies here too.
-14. Giving the timing that's already in use changes nothing, even if I do so at every frame.
-15. A program that never changes its timing gets the answers that it got before it could.
-16. While the enter time and its stagger are both 0s, every item in my data is shown. While the exit
+12. While the enter time and its stagger are both 0s, every item in my data is shown. While the exit
     time and its stagger are both 0s, no removed item is drawn.
 
+In these rules, a change of timing counts as an update that brings the same data.
+
 ## Other rules
-- A change of timing can't be refused, and may come before the first list. From that moment every
-  item enters and leaves at the new speed. An item that's waiting for its turn keeps it, whatever
-  `max_delay` is, unless rule 16 ends its wait. A slide that's under way keeps its own time. In all
-  else, and in the rules above, the change counts as an update that brings the same data.
 - A parent that's waiting for its children has no turn to keep, so a new exit time moves its start.
-- An enter or exit time of 0s ends the motions that are under way at once. If that changes an item's
-  place, it slides there in the new slide time.
+- If a change of timing changes an item's place, it slides there in the new slide time.
 - With a slide time of 0s, an item whose place an update changes drops its slide and is there at once.
 - A key is unique in the whole tree. So one that turns up under another parent has moved, and neither
   leaves nor enters.
@@ -65,6 +58,6 @@ None.
   that lasts for hours.
 - A size is part of the data, so an update that gives none makes it 1, whatever it was before.
 - An item of size 0 is visible if its progress is above 0, and so it slides like any other.
-- A slide's distance from its place is rounded toward the place, to a millionth of a unit. That
-  rounded position is where the next slide sets out from.
+- A slide's distance from its place is rounded toward the place. That rounded position is where the
+  next slide sets out from.
 - A slide always takes its whole time, so one that would end after the largest Duration never ends.
