@@ -1,9 +1,9 @@
 // When an item drops out of a stagger before its turn, the items behind it move up.
 
 import presence { Presence, Timing }
-import ./helpers { drawn, exited, settled, show, show_tree }
+import ./helpers { drawn, exited, plain, settled, show, show_tree }
 
-const staggered = Timing { enter: 100ms, exit: 100ms, enter_stagger: 50ms, exit_stagger: 50ms }
+const staggered = Timing { ..plain, enter_stagger: 50ms, exit_stagger: 50ms }
 
 fn numbers_to(last: Size) -> List<Int> { List.filled_by(last, at => at + 1) }
 

@@ -2,6 +2,9 @@ import presence { Extent, Frame, Node, Presence, Timing }
 
 pub type Letters = Presence<Text, Text>
 
+// The timing that most examples start from.
+pub const plain = Timing { enter: 100ms, exit: 100ms }
+
 // A value's key is its first letter, so "a2" is a new value for "a1".
 pub fn key_of(value: Text) -> Text { value.first_bytes(1) }
 
@@ -35,7 +38,7 @@ fn parse_nodes(words: [Str], depth: Int) -> List<Node<Text, Text>> {
 }
 
 // Returns a Presence whose values have all finished entering before the time 0.
-pub fn settled(outline: Str, timing: Timing = Timing { enter: 100ms, exit: 100ms }) -> Letters {
+pub fn settled(outline: Str, timing: Timing = plain) -> Letters {
   var letters = Letters.new(timing)
   _ = show_tree(edit letters, outline, -24h)
   letters

@@ -1,9 +1,8 @@
 // A timing in which a motion and its stagger both take no time ends every wait for that motion.
 
 import presence { Presence, Timing }
-import ./helpers { Letters, drawn, exited, placed, settled, show, show_tree }
+import ./helpers { Letters, drawn, exited, placed, plain, settled, show, show_tree }
 
-const plain = Timing { enter: 100ms, exit: 100ms }
 const still = Timing { enter: 0s, exit: 0s }
 
 test "every row that's waiting to enter is shown at once" {

@@ -1,9 +1,9 @@
 // An item whose place an update changes slides there.
 
 import presence { Presence, Timing }
-import ./helpers { Letters, drawn, exited, placed, settled, show, show_tree }
+import ./helpers { Letters, drawn, exited, placed, plain, settled, show, show_tree }
 
-const sliding = Timing { enter: 100ms, exit: 100ms, slide: 200ms }
+const sliding = Timing { ..plain, slide: 200ms }
 
 fn stops_at(take letters: Letters, now: Duration) -> Bool {
   letters.advance(now - 1us).is_animating and not letters.advance(now).is_animating

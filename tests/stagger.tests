@@ -1,7 +1,7 @@
 import presence { Timing }
-import ./helpers { drawn, exited, settled, show, show_tree }
+import ./helpers { drawn, exited, plain, settled, show, show_tree }
 
-const staggered = Timing { enter: 100ms, exit: 100ms, enter_stagger: 50ms, exit_stagger: 25ms }
+const staggered = Timing { ..plain, enter_stagger: 50ms, exit_stagger: 25ms }
 
 test "arrivals start one after another, and survivors take no turn" {
   var letters = settled("s", staggered)

@@ -1,9 +1,7 @@
 // The timing can be changed while items are on the screen.
 
 import presence { Timing }
-import ./helpers { Letters, drawn, exited, settled, show, show_tree }
-
-const plain = Timing { enter: 100ms, exit: 100ms }
+import ./helpers { Letters, drawn, exited, plain, settled, show, show_tree }
 
 test "a change while nothing moves is for the next exit" {
   var letters = settled("a b")
