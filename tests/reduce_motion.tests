@@ -74,3 +74,15 @@ test "with any stagger left, a waiting row keeps its turn, whatever the longest 
   _ = letters.set_timing(Timing { ..timing, max_delay }, 200ms)
   expect [499ms, 500ms].map(now => drawn(letters.advance(now))) == ["a b++0", "a b"]
 }
+
+test "waits that were ended don't come back with the timing that made them" {
+  timing = Timing { ..plain, enter_stagger: 100ms }
+  var letters = Letters.new(timing)
+  _ = show(edit letters, "a b c", 0s)
+  _ = letters.set_timing(still, 50ms)
+  frame = letters.set_timing(timing, 50ms)
+  expect drawn(frame) == "a b c" and not frame.is_animating
+
+  _ = show(edit letters, "a b c d e", 60ms)
+  expect drawn(letters.advance(110ms)) == "a b c d+50 e++0"
+}

@@ -1,6 +1,6 @@
 // An item whose place an update changes slides there.
 
-import presence { Presence, Timing }
+import presence { DuplicateKey, Presence, Timing }
 import ./helpers { Letters, drawn, exited, placed, plain, settled, show, show_tree }
 
 const sliding = Timing { ..plain, slide: 200ms }
@@ -189,4 +189,11 @@ test "a change of speed that moves no place starts no slide" {
   expect placed(letters.set_timing(Timing { ..sliding, exit: 20ms }, 1050ms)) == "a@0 b@20 / 30"
   expect placed(letters.advance(1055ms)) == "a@0 b@10 / 20"
   expect stops_at(letters, 1060ms)
+}
+
+test "a refused tree leaves a slide alone, and its time doesn't count" {
+  var letters = settled("a b", sliding)
+  _ = show_tree(edit letters, "b a", 1000ms)
+  expect show_tree(edit letters, "b .x a .x", 1150ms) fails DuplicateKey { first: 1, second: 3 }
+  expect placed(letters.advance(1100ms)) == "b@5 a@5 / 20"
 }

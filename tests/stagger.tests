@@ -56,3 +56,19 @@ test "a new child doesn't start before a parent that's still waiting" {
   expect drawn(letters.advance(75ms)) == "a+75 b+25 c++0 .x++0 .y++0"
   expect drawn(letters.advance(175ms)) == "a b c+75 .x+75 .y+25"
 }
+
+test "a waiting item that's moved keeps its turn, even if that's before its new parent's" {
+  var letters = settled("", Timing { ..plain, enter_stagger: 200ms })
+  _ = show_tree(edit letters, "a b c", 0s)
+  _ = show_tree(edit letters, "a c .b", 50ms)
+  expect drawn(letters.advance(250ms)) == "a c++0 .b+50"
+  expect drawn(letters.advance(450ms)) == "a c+50 .b"
+}
+
+test "an arrival waits behind a new child that has to wait" {
+  var letters = settled("", Timing { ..plain, enter_stagger: 100ms })
+  _ = show_tree(edit letters, "a b c", 0s)
+  _ = show_tree(edit letters, "a b c .x d", 50ms)
+  expect drawn(letters.advance(250ms)) == "a b c+50 .x+50 d++0"
+  expect drawn(letters.advance(350ms)) == "a b c .x d+50"
+}

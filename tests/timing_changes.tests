@@ -128,3 +128,10 @@ test "a new child waits for a parent whose turn is beyond the new longest delay"
   expect drawn(letters.advance(75ms)) == "a+75 b++0 .x++0 ..y++0 .z++0 n+25"
   expect drawn(letters.advance(225ms)) == "a b+25 .x+25 ..y+25 .z+25 n"
 }
+
+test "an exit that was due comes before one that the change causes, even a deeper one" {
+  var letters = settled("a p .x")
+  _ = show_tree(edit letters, "p .x", 1000ms)
+  _ = show_tree(edit letters, "p", 1050ms)
+  expect exited(letters.set_timing(Timing { ..plain, exit: 0s }, 1100ms)) == "a@1100 x@1100"
+}

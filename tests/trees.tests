@@ -1,5 +1,5 @@
-import presence { Timing }
-import ./helpers { drawn, exited, settled, show_tree }
+import presence { Exit, Timing }
+import ./helpers { drawn, exited, plain, settled, show_tree }
 
 test "each item names its parent" {
   var letters = settled("a .b ..c .d e")
@@ -59,4 +59,29 @@ test "a parent takes no turn in a stagger, and waits for its last child" {
   var letters = settled("a .b .c d", Timing { exit: 100ms, exit_stagger: 10ms })
   _ = show_tree(edit letters, "", 0s)
   expect exited(letters.advance(1s)) == "b@100 c@110 d@120 a@210"
+}
+
+test "an exit has the depth at which it was last drawn" {
+  var letters = settled("p .x q")
+  expect drawn(show_tree(edit letters, "q .p", 1000ms)) == "q .p ..x-100"
+  expect letters.advance(1100ms).exits == [Exit { key: "x", value: "x", depth: 2, at: 1100ms }]
+}
+
+test "a parent that never appeared still waits for its child" {
+  var letters = settled("", Timing { ..plain, enter_stagger: 500ms })
+  _ = show_tree(edit letters, "a p", 0s)
+  _ = show_tree(edit letters, "p .a", 200ms)
+  _ = show_tree(edit letters, "", 300ms)
+  expect drawn(letters.advance(350ms)) == "p--0 .a-50"
+
+  frame = letters.advance(400ms)
+  expect frame.items.is_empty() and exited(frame) == "a@400 p@400"
+}
+
+test "an undo can be in time for a parent, and too late for its child" {
+  var letters = settled("p .x")
+  _ = show_tree(edit letters, "", 1000ms)
+  frame = show_tree(edit letters, "p .x", 1150ms)
+  expect exited(frame) == "x@1100" and drawn(frame) == "p+50 .x+0"
+  expect drawn(letters.advance(1200ms)) == "p .x+50"
 }
