@@ -253,7 +253,7 @@ rules/frame_rate.stet.
 - **A `DuplicateKey`** has the right two positions.
 
 Besides examples, the tests compare every frame of generated histories with a plain model that has no
-schedule. Those histories have motions and slides of any length up to five seconds, sizes and timings
+schedule. Those histories have motions and slides of any length up to seven seconds, sizes and timings
 that change, reversals at a rounded progress, times that go backward, and lists and trees that have a
 key twice. test/large.stet runs a list of 200,000 items, as many slides, a line of that length, and a
 tree of that depth, and changes the timing of a list and a tree of that size.

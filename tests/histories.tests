@@ -1,34 +1,12 @@
 // Runs generated histories of a changing tree through both the package and the model.
 
-import presence { DuplicateKey, Extent, Frame, Node, Presence, Timing }
+import presence { DuplicateKey, Extent, Frame, Node, Timing }
 import random
+import ./generators { Micros, Pace, Times, Tree, any_pace }
 import ./model { Model, first_duplicate }
 
 // There are few keys, so that steps often meet.
 type Key = Int where 0 <= it < 8
-
-// A motion of more than a second moves less than a millionth in each microsecond.
-type Micros = Int where 0 <= it <= 5_000_000
-
-data Pace {
-  enter: Micros,
-  exit: Micros,
-  enter_stagger: Micros,
-  exit_stagger: Micros,
-  max_delay: Micros?,
-  slide: Micros,
-}
-
-fn Pace.timing(self) -> Timing {
-  Timing {
-    enter: @enter * 1us,
-    exit: @exit * 1us,
-    enter_stagger: @enter_stagger * 1us,
-    exit_stagger: @exit_stagger * 1us,
-    max_delay: if @max_delay is some(micros) { micros * 1us } else { none },
-    slide: @slide * 1us,
-  }
-}
 
 // Which parts of a timing a change takes from its new pace. It keeps the others.
 data Parts { enter: Bool, exit: Bool, staggers: Bool, slide: Bool }
@@ -104,7 +82,7 @@ fn expect_update(
 
 fn compare(pace: Pace, steps: [Step]) {
   var timing = pace.timing()
-  var tree = Presence<Int, Int>.new(timing), model = Model(timing), now = 0
+  var tree = Tree.new(timing), model = Model(timing), now = 0
   var members =
     List.filled_by(8, key => Member { key, parent: if key < 2 { none } else { key / 2 - 1 } })
   for serial, step in [Step.update] + steps + [Step.update, :wait(pace.exit), :draw] {
@@ -167,20 +145,15 @@ fn compare(pace: Pace, steps: [Step]) {
 
 test "every frame is the model's" (pace: Pace, steps: List<Step>) { compare(pace, steps) }
 
-fn any_pace(edit rng: random.Rng, longest: Int) -> Pace {
-  Pace {
-    enter: rng.below(longest),
-    exit: rng.below(longest),
-    enter_stagger: rng.below(longest),
-    exit_stagger: rng.below(longest),
-    max_delay: if rng.below(2) == 0 { rng.below(longest) } else { none },
-    slide: if rng.below(4) == 0 { 0 } else { rng.below(longest) },
-  }
+// A quarter of these have no slide time.
+fn pace_below(edit rng: random.Rng, longest: Micros) -> Pace {
+  times = Times.below(longest)
+  any_pace(edit rng, times, times, times, if rng.below(4) == 0 { none } else { times })
 }
 
 // A change often takes away the time for motions, or their staggers, as "reduce motion" does.
-fn any_change(edit rng: random.Rng, longest: Int) -> Step {
-  var pace = any_pace(edit rng, longest)
+fn any_change(edit rng: random.Rng, longest: Micros) -> Step {
+  var pace = pace_below(edit rng, longest)
   if rng.below(5) == 0 { pace.enter = 0 }
   if rng.below(5) == 0 { pace.exit = 0 }
   if rng.below(3) == 0 { pace.enter_stagger = 0 }
@@ -199,7 +172,7 @@ test "every frame of a long, busy history is the model's" (seed: u64) {
   longest = each(4, 13, 300_000, 5_000_000)
   changes_timing = each(false, true)
   var rng = random.new(seed)
-  pace = any_pace(edit rng, longest)
+  pace = pace_below(edit rng, longest)
   steps = List.filled_by(400, _ => match rng.below(if changes_timing { 32 } else { 28 }) {
     0..=3 => Step.toggle(rng.below(8))
     4..=5 => Step.move(rng.below(8), rng.below(8))

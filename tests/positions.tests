@@ -1,9 +1,8 @@
 // Checks what must hold of every position, through generated updates and without the model.
 
-import presence { Extent, Frame, Item, Node, Presence, Timing }
+import presence { Extent, Frame, Item, Node, Timing }
 import random
-
-type Tree = Presence<Int, Int>
+import ./generators { Times, Tree, any_pace, future }
 
 const key_count = 8
 
@@ -31,17 +30,6 @@ fn positions(frame: Frame<Int, Int>) -> Map<Int, F64> {
   found
 }
 
-// Every frame from `now` until nothing is animating, a microsecond apart.
-fn future(take tree: Tree, now: Int) -> List<Frame<Int, Int>> {
-  var frames = List<Frame<Int, Int>>()
-  while frames.last()?.is_animating != false {
-    expect frames.size < 1000
-    frames.push(tree.advance((now + frames.size) * 1us))
-  }
-
-  frames
-}
-
 fn unplaced(frame: Frame<Int, Int>) -> List<Item<Int, Int>> {
   frame.items.map(item => Item { ..item, position: 0.0 })
 }
@@ -59,13 +47,7 @@ fn expect_end_to_end(frame: Frame<Int, Int>) {
 // `still` has no slide time, so it draws each item at its place.
 test "no item jumps at an update, strays as it slides or is moved by a repeat" (seed: u64) {
   var rng = random.new(seed)
-  timing = Timing {
-    enter: rng.below(8) * 1us,
-    exit: rng.below(8) * 1us,
-    enter_stagger: rng.below(3) * 1us,
-    exit_stagger: rng.below(3) * 1us,
-  }
-
+  timing = any_pace(edit rng, motions: :below(8), staggers: :below(3)).timing()
   var still = Tree.new(timing)
   var tree = Tree.new(Timing { ..timing, slide: (1 + rng.below(12)) * 1us })
   var set_out = Map<Int, F64>(), now = 0
@@ -112,25 +94,15 @@ test "no item jumps at an update, strays as it slides or is moved by a repeat" (
   }
 }
 
-// Some motions take seconds, so that nearly every progress is rounded.
-fn any_timing(edit rng: random.Rng) -> Timing {
-  spans = [0s, 3us, 7us, 3s, 7s]
-  Timing {
-    enter: spans[rng.below(5)],
-    exit: spans[rng.below(5)],
-    enter_stagger: rng.below(3) * 1us,
-    exit_stagger: rng.below(3) * 1us,
-    slide: rng.below(3) * 5us,
-  }
-}
-
 test "nothing jumps at a change of timing, and giving it at every frame changes nothing" (
   seed: u64,
 ) {
+  // Some motions take seconds, so that nearly every progress is rounded.
+  motions = Times.one_of([0, 3, 7, 3_000_000, 7_000_000])
   var rng = random.new(seed)
   var tree = Tree.new(), told = Tree.new(), now = 0s
   for _ in 0..12 {
-    timing = any_timing(edit rng)
+    timing = any_pace(edit rng, motions, staggers: :below(3), slides: :one_of([0, 5, 10])).timing()
     var unchanged = copy tree
     before = unchanged.advance(now)
     after = tree.set_timing(timing, now)

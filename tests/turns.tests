@@ -1,9 +1,8 @@
 // Checks what must hold of every item's turn, through generated updates and without the model.
 
-import presence { Frame, Node, Presence, Timing }
+import presence { Frame, Node, Timing }
 import random
-
-type Tree = Presence<Int, Int>
+import ./generators { Tree, any_pace, future }
 
 // Keys below 4 are at the top, and each of the others always has the same parent.
 const key_count = 16
@@ -16,17 +15,6 @@ fn nodes(keys: [Int], parent: Int? = none) -> List<Node<Int, Int>> {
   keys
     .filter(key => parent_of(key) == parent)
     .map(key => Node<Int, Int> { key, value: key, children: nodes(keys, key) })
-}
-
-// Every frame from `now` until nothing is animating, a microsecond apart.
-fn future(take tree: Tree, now: Int) -> List<Frame<Int, Int>> {
-  var frames = List<Frame<Int, Int>>()
-  while frames.last()?.is_animating != false {
-    expect frames.size < 1000
-    frames.push(tree.advance((now + frames.size) * 1us))
-  }
-
-  frames
 }
 
 // How long each present item has to wait before it starts to enter, in drawing order.
@@ -43,20 +31,15 @@ fn waits(frames: [Frame<Int, Int>]) -> Map<Int, Int> {
   found
 }
 
-fn any_timing(edit rng: random.Rng) -> Timing {
-  Timing {
-    enter: rng.below(4) * 1us,
-    exit: rng.below(4) * 1us,
-    enter_stagger: rng.below(4) * 1us,
-    exit_stagger: rng.below(4) * 1us,
-    max_delay: if rng.below(2) == 0 { rng.below(12) * 1us } else { none },
-  }
+// These times are so short that things often happen at the same moment.
+fn brief_timing(edit rng: random.Rng) -> Timing {
+  any_pace(edit rng, motions: :below(4), staggers: :below(4), max_delays: :below(12)).timing()
 }
 
 test "no start is put off, overtaken or ahead of its parent's, or changed by a repeat" (seed: u64) {
   changes_timing = each(false, true)
   var rng = random.new(seed)
-  var tree = Tree.new(any_timing(edit rng)), now = 0
+  var tree = Tree.new(brief_timing(edit rng)), now = 0
   for _ in 0..12 {
     now += rng.below(5)
     var keys = List.filled_by(key_count, key => key).filter(_ => rng.below(4) > 0)
@@ -64,7 +47,7 @@ test "no start is put off, overtaken or ahead of its parent's, or changed by a r
 
     var before = waits(future(tree, now))
     if changes_timing {
-      timing = any_timing(edit rng)
+      timing = brief_timing(edit rng)
       _ = tree.set_timing(timing, now * 1us)
       if timing.enter == 0s and timing.enter_stagger == 0s {
         for _, edit wait in before { wait = 0 }
