@@ -1,3 +1,5 @@
+// How parents and children wait for each other, and how their exits are reported.
+
 import presence { Exit, Timing }
 import ./helpers { drawn, exited, plain, settled, show_tree }
 

@@ -1,3 +1,5 @@
+// The examples hand over lists and trees of letters, and compare frames that are written as text.
+
 import presence { Extent, Frame, Node, Presence, Timing }
 
 pub type Letters = Presence<Text, Text>

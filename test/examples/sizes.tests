@@ -1,3 +1,5 @@
+// Which size each item has.
+
 import presence { Extent, Frame, Node, Presence }
 import ./helpers { settled, show, show_tree }
 

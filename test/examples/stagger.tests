@@ -1,3 +1,5 @@
+// Which turn an item is given when it arrives or is removed.
+
 import presence { Timing }
 import ./helpers { drawn, exited, plain, settled, show, show_tree }
 

@@ -1,3 +1,5 @@
+// Where a leaving item is drawn among the others.
+
 import ./helpers { drawn, settled, show, show_tree }
 
 fn woven(before: Str, after: Str) -> Text {

@@ -1,3 +1,5 @@
+// How the items of a list enter, leave and turn around.
+
 import presence { DuplicateKey, Timing }
 import ./helpers { Letters, drawn, exited, settled, show }
 
