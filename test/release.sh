@@ -3,14 +3,7 @@
 # own types, and whether that search succeeds depends on a type's shape, and even on its name.
 set -eu
 
-package=$(cd "$(dirname "$0")/.." && pwd)
-user=$(mktemp -d)
-trap 'rm -rf "$user"' EXIT
-cd "$user"
-
-stet new . tool empty >/dev/null
-rm -rf src/*.tests test
-stet add "$package" ui/presence
+. "$(dirname "$0")/support/new_user.sh"
 
 # This makes every call.
 cat >src/main.stet <<END
