@@ -115,38 +115,6 @@ spec fn Presence.slides_from(self, before: Presence<K, V>) -> Bool {
   identical(@slides, layout.slides(spots, @stage, @now, @timing.slide))
 }
 
-// `often` and `seldom` are what the same update made of `drawn` and `undrawn`.
-proof fn slides_agree<K: Key + Copy + Owned, V: Copy + Owned>(
-  drawn: Presence<K, V>,
-  undrawn: Presence<K, V>,
-  often: Presence<K, V>,
-  seldom: Presence<K, V>,
-) {
-  require identical(often.stage, seldom.stage)
-  require often.now == seldom.now and often.timing == seldom.timing
-  require identical(drawn.slides, undrawn.slides)
-  require identical(
-    layout.spots(drawn.stage, drawn.slides, often.now),
-    layout.spots(undrawn.stage, drawn.slides, often.now),
-  )
-  require often.slides_from(drawn)
-  require seldom.slides_from(undrawn)
-
-  claim identical(often.slides, seldom.slides)
-}
-
-// Apart from its exits, a frame depends only on the Presence that it leaves behind.
-proof fn frame_is_unique<K: Key + Copy + Owned, V: Copy + Owned>(
-  presence: Presence<K, V>,
-  one: Frame<K, V>,
-  other: Frame<K, V>,
-) {
-  require presence.is_drawn_as(one) and presence.is_drawn_as(other)
-
-  claim identical(one.items, other.items) and identical(one.length, other.length)
-  claim one.is_animating == other.is_animating
-}
-
 fn with_earlier<K: Key + Copy + Owned, V: Copy + Owned>(
   exits: [Exit<K, V>],
   frame: Frame<K, V>,
