@@ -1,0 +1,40 @@
+// How the items that are being drawn take on a new timing.
+
+part of stage
+
+fn Stage.at_speed(take self, timing: Timing, now: Duration) -> Stage<K, V> {
+  spec before = old self
+
+  proved require @is_nested() and @parents_wait() and @is_current(now)
+
+  claim never panics
+  claim result.is_nested() and result.parents_wait()
+  claim result.only_replans(before) and before.paces(result, timing, now)
+
+  for at in 0..@entries.size {
+    invariant @only_replans(before)
+
+    // The prover finds these two for our own types, but not for those of every user's release.
+    invariant every done in 0..at { before.is_replanned_at(self, done, timing, now) }
+
+    // The items that are still to come haven't been touched.
+    invariant every later in at..@entries.size {
+      @entries.value_at(later).motion == before.entries.value_at(later).motion
+    }
+
+    proof next_is_deeper(before, at, now)
+    has_children = @is_parent_at(at)
+    edit planned = @entries.value_at(in_range(at, @entries.size)).motion
+    planned = planned.at_speed(now, if planned.is_exit { timing.exit } else { timing.enter })
+    if timing.is_instant(planned.is_exit) { planned.start = min(planned.start, now) }
+
+    // A parent's wait is worked out afresh, since its children may now go sooner.
+    if planned.is_exit and has_children { planned.start = now }
+  }
+
+  spec unheld = self
+  proof replanning_moves_nothing(before, self)
+  @hold_parents()
+  proof holding_keeps_pace(before, unheld, self, timing, now)
+  self
+}
