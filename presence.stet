@@ -86,7 +86,7 @@ pub type Presence<K: Key + Copy + Owned, V: Copy + Owned> {
   slides: Slides<K>,
 }
   claim @stage.is_nested() and @stage.parents_wait() and @stage.moves_at(@timing)
-  claim @stage.is_current(@now) and @stage.is_prompt(@timing, @now)
+  claim @stage.is_current(@now) and @stage.has_no_instant_wait(@timing, @now)
 
 // No Duration is earlier, since the conversion stops at the end of the type's range.
 const earliest_time = Duration.from_ms(Int.min_value())
@@ -243,7 +243,8 @@ fn Timing.keeps_motions_of(self, before: Timing) -> Bool {
     and (before.is_instant(is_exit: true) or not @is_instant(is_exit: true))
 }
 
-// Whether items leave, or else enter, in no time and without waiting for a turn.
+// Whether exits, or else entrances, are instant, which means that they have neither a time nor a
+// stagger.
 internal fn Timing.is_instant(self, is_exit: Bool) -> Bool {
   if is_exit { @exit == 0s and @exit_stagger == 0s } else { @enter == 0s and @enter_stagger == 0s }
 }

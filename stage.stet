@@ -11,7 +11,7 @@ part proofs/stage_proofs
 part proofs/timing_proofs
 part proofs/line_proofs
 part proofs/speed_proofs
-part proofs/prompt_proofs
+part proofs/instant_proofs
 part proofs/frame_rate_proofs
 
 import ./presence { Exit, Frame, Item, Timing }
@@ -44,11 +44,14 @@ internal fn Stage.update(
 ) -> List<Exit<K, V>> {
   spec before = old self
 
-  proved require @is_nested() and @parents_wait() and @moves_at(timing) and @is_prompt(timing, now)
+  proved require @is_nested()
+    and @parents_wait()
+    and @moves_at(timing)
+    and @has_no_instant_wait(timing, now)
   proved require is_forest(latest.rows)
 
   claim never panics
-  claim @is_nested() and @parents_wait() and @moves_at(timing) and @is_prompt(timing, now)
+  claim @is_nested() and @parents_wait() and @moves_at(timing) and @has_no_instant_wait(timing, now)
   claim @shows(latest)
   claim before.animates_to(self, result, timing, now)
   claim before.reports_children_first(self, result, now)
@@ -60,18 +63,18 @@ internal fn Stage.update(
   spec merged = self
 
   // An exit that takes no time is already over.
-  instant = @remove_finished(now)
+  caused = @remove_finished(now)
 
   proof update_keeps_time(before, current, merged, self, latest, timing, now)
-  prove every exit in instant { before.is_due(exit, timing, now) } by {
-    instant_exit_is_due(before, current, merged, self, latest, timing, now, exit)
+  prove every exit in caused { before.is_due(exit, timing, now) } by {
+    merged_exit_is_due(before, current, merged, self, latest, timing, now, exit)
   }
 
   proof update_closes_up(before, current, merged, self, latest, timing, now)
   proof none_overtakes(before, self, now)
   proof no_start_is_put_off(before, self, timing, now, before.removals(key => @is_present(key)))
   proof none_is_put_off(before, self, timing, now, before.removals(key => @is_present(key)))
-  proof update_is_prompt(before, current, merged, self, timing, now)
+  proof update_leaves_no_instant_wait(before, current, merged, self, timing, now)
 
   // Children come first in each list, so they still do when the two are joined.
   prove every key, child in before.entries {
@@ -79,12 +82,12 @@ internal fn Stage.update(
       if before.has_left(key, now) {
         times_reported(earlier, key) == 1
       } else {
-        is_reported_first(instant, key, parent)
+        is_reported_first(caused, key, parent)
       }
     }
   }
 
-  earlier + instant
+  earlier + caused
 }
 
 // Has every item move at the speed that `timing` gives, ends the waits for a motion that's now
@@ -95,7 +98,7 @@ internal fn Stage.change_speed(edit self, timing: Timing, now: Duration) -> List
   proved require @is_nested() and @parents_wait()
 
   claim never panics
-  claim @is_nested() and @parents_wait() and @moves_at(timing) and @is_prompt(timing, now)
+  claim @is_nested() and @parents_wait() and @moves_at(timing) and @has_no_instant_wait(timing, now)
   claim before.changes_speed_to(self, result, timing, now)
   claim before.reports_children_first(self, result, now)
   claim before.is_sped_to(self, result, timing, now)
@@ -106,11 +109,11 @@ internal fn Stage.change_speed(edit self, timing: Timing, now: Duration) -> List
   spec sped = self
 
   // An exit that now takes no time is already over.
-  instant = @remove_finished(now)
+  caused = @remove_finished(now)
 
   proof change_keeps_time(before, current, sped, self, timing, now)
-  proof change_is_prompt(before, self, timing, now)
-  prove every exit in instant { before.is_due(exit, timing, now) } by {
+  proof change_leaves_no_instant_wait(before, self, timing, now)
+  prove every exit in caused { before.is_due(exit, timing, now) } by {
     hurried_exit_is_due(before, current, sped, timing, now, exit)
   }
 
@@ -120,12 +123,12 @@ internal fn Stage.change_speed(edit self, timing: Timing, now: Duration) -> List
       if before.has_left(key, now) {
         times_reported(earlier, key) == 1
       } else {
-        is_reported_first(instant, key, parent)
+        is_reported_first(caused, key, parent)
       }
     }
   }
 
-  earlier + instant
+  earlier + caused
 }
 
 // A first child comes just after its parent.

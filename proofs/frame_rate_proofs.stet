@@ -21,8 +21,8 @@ pub spec fn Stage.updates_to(
   now: Duration,
 ) -> Bool {
   (current, earlier) = @caught_up(now)
-  (rest, instant) = current.merged(latest, timing, now).caught_up(now)
-  identical(after, rest) and identical(exits, earlier + instant)
+  (rest, caused) = current.merged(latest, timing, now).caught_up(now)
+  identical(after, rest) and identical(exits, earlier + caused)
 }
 
 // So does that of a change of speed.
@@ -34,8 +34,8 @@ pub spec fn Stage.is_sped_to(
   now: Duration,
 ) -> Bool {
   (current, earlier) = @caught_up(now)
-  (rest, instant) = current.at_speed(timing, now).caught_up(now)
-  identical(after, rest) and identical(exits, earlier + instant)
+  (rest, caused) = current.at_speed(timing, now).caught_up(now)
+  identical(after, rest) and identical(exits, earlier + caused)
 }
 
 pub proof fn removals_join<K: Key + Copy + Owned, V: Copy + Owned>(

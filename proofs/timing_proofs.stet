@@ -274,7 +274,7 @@ proof fn unfinished_child_stays<K: Key + Copy + Owned, V: Copy + Owned>(
   claim after.has_child_until(parent, end)
 }
 
-proof fn instant_exit_is_due<K: Key + Copy + Owned, V: Copy + Owned>(
+proof fn merged_exit_is_due<K: Key + Copy + Owned, V: Copy + Owned>(
   before: Stage<K, V>,
   current: Stage<K, V>,
   merged: Stage<K, V>,

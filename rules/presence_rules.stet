@@ -35,11 +35,11 @@ spec fn Presence.slides_on_from(self, before: Presence<K, V>, frame: Frame<K, V>
     }
 }
 
-// The frame has the items as they are now, honors "reduce motion", and only lets the caller stop
-// drawing once they're at rest.
+// The frame has the items as they are now, with every instant motion over, and only lets the caller
+// stop drawing once they're at rest.
 spec fn Presence.is_drawn_as(self, frame: Frame<K, V>) -> Bool {
   @stage.is_drawn_as(frame.items, @now)
-    and honors_reduced_motion(frame.items, @timing)
+    and shows_no_instant_motion(frame.items, @timing)
     and @slides.are_drawn_as(@stage, frame, @now)
     and frame.is_animating == (@stage.is_moving(@now) or @slides.are_under_way(@stage, @now))
     and (frame.is_animating or lies_end_to_end(frame))
@@ -47,7 +47,7 @@ spec fn Presence.is_drawn_as(self, frame: Frame<K, V>) -> Bool {
 
 // With no enter time and no enter stagger, every item in the data is shown. With no exit time and
 // no exit stagger, no other item is drawn.
-spec fn honors_reduced_motion<K, V>(items: [Item<K, V>], timing: Timing) -> Bool {
+spec fn shows_no_instant_motion<K, V>(items: [Item<K, V>], timing: Timing) -> Bool {
   opaque
 
   every item in items {

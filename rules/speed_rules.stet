@@ -44,7 +44,7 @@ spec fn Stage.paces(self, after: Stage<K, V>, timing: Timing, now: Duration) -> 
   }
 }
 
-// An item that's waiting for its turn keeps it, unless its motion is now to happen at once. One
+// An item that's waiting for its turn keeps it, unless its motion is now instant. One
 // that has started carries on from where it is, and if its own speed is the same, it's left alone.
 spec fn allows_speed(
   current: Motion,
@@ -60,8 +60,13 @@ spec fn allows_speed(
   }
 
   if now < current.start {
-    return next.from == current.from
-      and next.start == if is_at_once(timing, current.is_exit) { now } else { current.start }
+    is_instant = if current.is_exit {
+      has_instant_exits(timing)
+    } else {
+      has_instant_entrances(timing)
+    }
+
+    return next.from == current.from and next.start == if is_instant { now } else { current.start }
   }
 
   if span == current.span { return next == current }

@@ -224,21 +224,22 @@ pub spec fn Stage.moves_at(self, timing: Timing) -> Bool {
   }
 }
 
-// No item is still to enter, or to leave, if this timing has that happen at once.
-pub spec fn Stage.is_prompt(self, timing: Timing, now: Duration) -> Bool {
-  (if is_at_once(timing, false) { @has_no_waiting_arrival(now) })
-    and if is_at_once(timing, true) {
+// No item is still to enter, or to leave, if this timing makes that motion instant.
+pub spec fn Stage.has_no_instant_wait(self, timing: Timing, now: Duration) -> Bool {
+  (if has_instant_entrances(timing) { @has_no_waiting_arrival(now) })
+    and if has_instant_exits(timing) {
       every _, entry in @entries { not entry.motion.is_exit }
     }
 }
 
-// Whether an exit, or else an entrance, has neither a time nor a stagger.
-spec fn is_at_once(timing: Timing, is_exit: Bool) -> Bool {
-  if is_exit {
-    timing.exit == 0s and timing.exit_stagger == 0s
-  } else {
-    timing.enter == 0s and timing.enter_stagger == 0s
-  }
+// A motion is instant if it has neither a time nor a stagger. These are kept apart from the code's
+// `Timing.is_instant`, so that one slip can't change both.
+spec fn has_instant_entrances(timing: Timing) -> Bool {
+  timing.enter == 0s and timing.enter_stagger == 0s
+}
+
+spec fn has_instant_exits(timing: Timing) -> Bool {
+  timing.exit == 0s and timing.exit_stagger == 0s
 }
 
 spec fn Stage.has_no_waiting_arrival(self, now: Duration) -> Bool {

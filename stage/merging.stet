@@ -18,7 +18,7 @@ fn Stage.merged(take self, latest: Outline<K, V>, timing: Timing, now: Duration)
 
   claim before.leaves_as_it_was(result, now) and before.times(result, timing, now, removals)
   claim before.closes_up(result, key => latest.values.has(key), now)
-  claim if before.admits_at_once(timing, now) { result.has_no_waiting_arrival(now) }
+  claim if before.admits_instantly(timing, now) { result.has_no_waiting_arrival(now) }
 
   previous = @matched(latest)
   @close_up(previous, now, proof_only(latest))
@@ -73,7 +73,7 @@ fn Stage.arranged(
   claim @is_arranged_as(result, sources, previous, latest)
   claim result.has_values_of(latest) and @leaves_as_it_was(result, now)
   claim @plans(result, timing, now, removals)
-  claim if @admits_at_once(timing, now) { result.has_no_waiting_arrival(now) }
+  claim if @admits_instantly(timing, now) { result.has_no_waiting_arrival(now) }
 
   proof turns_are_removals(self, latest, previous, sources)
   var arrivals = Stagger(now, timing.enter_stagger, timing.max_delay)
@@ -84,7 +84,7 @@ fn Stage.arranged(
     invariant arrivals.is_from(now, timing.enter_stagger, timing.max_delay)
     invariant departures.is_from(now, timing.exit_stagger, timing.max_delay)
     invariant departures.is_within(@turns(sources[..at]), now)
-    invariant if @admits_at_once(timing, now) {
+    invariant if @admits_instantly(timing, now) {
       next.has_no_waiting_arrival(now) and arrivals.is_within(0, now)
     }
 
@@ -140,7 +140,7 @@ fn Stage.plan_entrance(
   claim arrivals.is_from(now, timing.enter_stagger, timing.max_delay)
   claim not result.is_exit and allows_entrance(current, result, timing, now)
   claim if current is none { @is_first_turn(result.start, parent, timing, now) }
-  claim if @admits_at_once(timing, now) and (old arrivals).is_within(0, now) {
+  claim if @admits_instantly(timing, now) and (old arrivals).is_within(0, now) {
     arrivals.is_within(0, now) and if current is none { result.start == now }
   }
 

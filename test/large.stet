@@ -78,13 +78,13 @@ fn changing_timing() {
 }
 
 fn ending_waits() {
-  still = Timing { enter: 0s, exit: 0s }
-  var list = Presence<Int, Int>.new(still)
+  instant = Timing { enter: 0s, exit: 0s }
+  var list = Presence<Int, Int>.new(instant)
   half = size / 2
   _ = list.update(List.filled_by(half, n => n), n => n, 0s)
   _ = list.set_timing(Timing { ..timing, enter_stagger: 1s, exit_stagger: 1s }, 0s)
   _ = list.update(List.filled_by(half, n => half + n), n => n, 0s)
-  timed("both lines end at once", half, half, () => list.set_timing(still, 1ms))
+  timed("both lines end at once", half, half, () => list.set_timing(instant, 1ms))
   if list.advance(1ms).is_animating { fail Unexpected { what: "a wait after they ended" } }
 }
 

@@ -1,14 +1,15 @@
-// A timing in which a motion and its stagger both take no time ends every wait for that motion.
+// A motion is instant if it has neither a time nor a stagger, as under "reduce motion". A timing
+// that makes it so ends every wait for that motion.
 
 import presence { Presence, Timing }
 import ./helpers { Letters, drawn, exited, placed, plain, settled, show, show_tree }
 
-const still = Timing { enter: 0s, exit: 0s }
+const instant = Timing { enter: 0s, exit: 0s }
 
 test "every row that's waiting to enter is shown at once" {
   var rows = Presence<Int, Int>.new(Timing { ..plain, enter_stagger: 100ms })
   _ = rows.update(List.filled_by(100, n => n), n => n, 0s, _ => 10)
-  frame = rows.set_timing(still, 50ms)
+  frame = rows.set_timing(instant, 50ms)
   expect frame.items.count(item => item.phase == :shown) == 100
   expect frame.length == 1000.0 and not frame.is_animating
 }
@@ -16,7 +17,7 @@ test "every row that's waiting to enter is shown at once" {
 test "a row that's added afterwards has nothing to wait for" {
   var letters = Letters.new(Timing { ..plain, enter_stagger: 1000ms })
   _ = show_tree(edit letters, "a b", 0s)
-  expect drawn(letters.set_timing(still, 100ms)) == "a b"
+  expect drawn(letters.set_timing(instant, 100ms)) == "a b"
 
   frame = show_tree(edit letters, "a b .c d", 200ms)
   expect drawn(frame) == "a b .c d" and placed(frame) == "a@0 b@10 c@20 d@30 / 40"
@@ -37,7 +38,7 @@ test "a row that's waiting to leave exits at once, and what's after it slides" {
 test "a whole tree exits at once, in the usual order" {
   var letters = settled("p .x .y q", Timing { ..plain, exit_stagger: 500ms })
   _ = show_tree(edit letters, "", 1000ms)
-  frame = letters.set_timing(still, 1200ms)
+  frame = letters.set_timing(instant, 1200ms)
   expect frame.items.is_empty() and not frame.is_animating
   expect exited(frame) == "x@1100 y@1200 p@1200 q@1200"
 }
@@ -59,10 +60,10 @@ test "ending the waits to leave leaves the waits to enter alone" {
 }
 
 test "it's enough to take away the staggers, if motions already take no time" {
-  var letters = settled("a b", Timing { ..still, enter_stagger: 500ms, exit_stagger: 500ms })
+  var letters = settled("a b", Timing { ..instant, enter_stagger: 500ms, exit_stagger: 500ms })
   expect drawn(show(edit letters, "c d", 1000ms)) == "b--100 c d++0"
 
-  frame = letters.set_timing(still, 1200ms)
+  frame = letters.set_timing(instant, 1200ms)
   expect drawn(frame) == "c d" and exited(frame) == "b@1200" and not frame.is_animating
 }
 
@@ -79,7 +80,7 @@ test "waits that were ended don't come back with the timing that made them" {
   timing = Timing { ..plain, enter_stagger: 100ms }
   var letters = Letters.new(timing)
   _ = show(edit letters, "a b c", 0s)
-  _ = letters.set_timing(still, 50ms)
+  _ = letters.set_timing(instant, 50ms)
   frame = letters.set_timing(timing, 50ms)
   expect drawn(frame) == "a b c" and not frame.is_animating
 

@@ -1,13 +1,13 @@
-// Why nothing waits for a motion that has neither a time nor a stagger.
+// Why nothing waits for an instant motion, which is one that has neither a time nor a stagger.
 
 part of stage
 
 // Whether an arrival would have nothing to wait for: no stagger, and no parent that's waiting.
-spec fn Stage.admits_at_once(self, timing: Timing, now: Duration) -> Bool {
-  is_at_once(timing, false) and @has_no_waiting_arrival(now)
+spec fn Stage.admits_instantly(self, timing: Timing, now: Duration) -> Bool {
+  has_instant_entrances(timing) and @has_no_waiting_arrival(now)
 }
 
-proof fn update_is_prompt<K: Key + Copy + Owned, V: Copy + Owned>(
+proof fn update_leaves_no_instant_wait<K: Key + Copy + Owned, V: Copy + Owned>(
   before: Stage<K, V>,
   current: Stage<K, V>,
   merged: Stage<K, V>,
@@ -15,17 +15,19 @@ proof fn update_is_prompt<K: Key + Copy + Owned, V: Copy + Owned>(
   timing: Timing,
   now: Duration,
 ) {
-  require before.is_prompt(timing, now) and current.keeps(before, now) and after.keeps(merged, now)
-  require if current.admits_at_once(timing, now) { merged.has_no_waiting_arrival(now) }
+  require before.has_no_instant_wait(timing, now)
+    and current.keeps(before, now)
+    and after.keeps(merged, now)
+  require if current.admits_instantly(timing, now) { merged.has_no_waiting_arrival(now) }
   require before.times(after, timing, now, before.removals(key => after.is_present(key)))
   require after.is_nested() and after.is_current(now)
 
-  claim after.is_prompt(timing, now)
+  claim after.has_no_instant_wait(timing, now)
 
-  if is_at_once(timing, true) { none_is_leaving(after, 0) }
+  if has_instant_exits(timing) { none_is_leaving(after, 0) }
 }
 
-proof fn change_is_prompt<K: Key + Copy + Owned, V: Copy + Owned>(
+proof fn change_leaves_no_instant_wait<K: Key + Copy + Owned, V: Copy + Owned>(
   before: Stage<K, V>,
   after: Stage<K, V>,
   timing: Timing,
@@ -33,9 +35,9 @@ proof fn change_is_prompt<K: Key + Copy + Owned, V: Copy + Owned>(
 ) {
   require before.paces(after, timing, now) and after.is_nested() and after.is_current(now)
 
-  claim after.is_prompt(timing, now)
+  claim after.has_no_instant_wait(timing, now)
 
-  if is_at_once(timing, true) { none_is_leaving(after, 0) }
+  if has_instant_exits(timing) { none_is_leaving(after, 0) }
 }
 
 // If an item could only still be leaving because a child holds it, then the last one isn't.
