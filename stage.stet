@@ -8,6 +8,7 @@ part rules/stage_rules
 part rules/timing_rules
 part rules/speed_rules
 part proofs/stage_proofs
+part proofs/same_items_proofs
 part proofs/timing_proofs
 part proofs/line_proofs
 part proofs/speed_proofs
@@ -152,11 +153,11 @@ fn Stage.hold_parents(edit self) {
 
   claim never panics
   claim @is_nested() and @parents_wait()
-  claim @only_delays(old self) and @is_held_by_children(old self)
+  claim @differs_only_in_later_exits(old self) and @is_held_by_children(old self)
 
   for position in reverse 0..@entries.size {
     invariant every at in position..@entries.size { @is_awaited(@entries.value_at(at)) }
-    invariant @only_delays(old self)
+    invariant @differs_only_in_later_exits(old self)
     invariant every at in 0..@entries.size {
       @entries.value_at(at).motion == (old @entries).value_at(at).motion
         or any below in position..@entries.size {

@@ -139,22 +139,9 @@ proof fn counts_in_line<K: Key + Copy + Owned, V: Copy + Owned>(
     == items.count(item => counts(item.key))
 }
 
-// The two stages are the same, except for when their motions start.
-spec fn Stage.only_retimes(self, before: Stage<K, V>) -> Bool {
-  @entries.size == before.entries.size and every at in 0..@entries.size {
-    @entries.key_at(at) == before.entries.key_at(at) and identical(@entries.value_at(at), Entry {
-      ..before.entries.value_at(at),
-      motion: Motion {
-        ..before.entries.value_at(at).motion,
-        start: @entries.value_at(at).motion.start,
-      },
-    })
-  }
-}
-
 // Whether `closed` is this stage with its lines closed up.
 spec fn Stage.hands_on(self, closed: Stage<K, V>, latest: Outline<K, V>, now: Duration) -> Bool {
-  closed.only_retimes(self) and every at in 0..@entries.size {
+  closed.differs_only_in_starts(self) and every at in 0..@entries.size {
     if @stays_in_line(@entries.key_at(at), key => latest.values.has(key), now) {
       @takes_turn(@entries.key_at(at), closed.entries.value_at(at).motion.start, latest, now)
     } else {
@@ -163,7 +150,7 @@ spec fn Stage.hands_on(self, closed: Stage<K, V>, latest: Outline<K, V>, now: Du
   }
 }
 
-proof fn hastening_moves_nothing<K: Key + Copy + Owned, V: Copy + Owned>(
+proof fn closing_up_moves_nothing<K: Key + Copy + Owned, V: Copy + Owned>(
   stage: Stage<K, V>,
   closed: Stage<K, V>,
   previous: [Previous],
@@ -179,7 +166,7 @@ proof fn hastening_moves_nothing<K: Key + Copy + Owned, V: Copy + Owned>(
     == stage.removals(key => latest.values.has(key))
 }
 
-proof fn hastening_keeps_time<K: Key + Copy + Owned, V: Copy + Owned>(
+proof fn closing_up_keeps_time<K: Key + Copy + Owned, V: Copy + Owned>(
   stage: Stage<K, V>,
   closed: Stage<K, V>,
   next: Stage<K, V>,

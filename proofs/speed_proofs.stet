@@ -2,18 +2,6 @@
 
 part of stage
 
-// The two stages are the same, except for their motions, and none of those has turned around.
-spec fn Stage.only_replans(self, before: Stage<K, V>) -> Bool {
-  @entries.size == before.entries.size and every at in 0..@entries.size {
-    @entries.key_at(at) == before.entries.key_at(at)
-      and @entries.value_at(at).motion.is_exit == before.entries.value_at(at).motion.is_exit
-      and identical(@entries.value_at(at), Entry {
-        ..before.entries.value_at(at),
-        motion: @entries.value_at(at).motion,
-      })
-  }
-}
-
 // Whether the item at this index has the new speed on `next`, where no parent waits yet.
 spec fn Stage.is_replanned_at(
   self,
@@ -47,16 +35,6 @@ proof fn next_is_deeper<K: Key + Copy + Owned, V: Copy + Owned>(
   claim if planned.is_exit and has_children { now < planned.start }
 }
 
-proof fn replanning_moves_nothing<K: Key + Copy + Owned, V: Copy + Owned>(
-  before: Stage<K, V>,
-  after: Stage<K, V>,
-) {
-  require after.only_replans(before) and before.is_nested()
-
-  claim every key: K { after.entries.position(key) == before.entries.position(key) }
-  claim after.is_nested()
-}
-
 proof fn holding_keeps_pace<K: Key + Copy + Owned, V: Copy + Owned>(
   stage: Stage<K, V>,
   unheld: Stage<K, V>,
@@ -64,15 +42,15 @@ proof fn holding_keeps_pace<K: Key + Copy + Owned, V: Copy + Owned>(
   timing: Timing,
   now: Duration,
 ) {
-  require stage.is_nested() and stage.is_current(now) and unheld.only_replans(stage)
+  require stage.is_nested() and stage.is_current(now) and unheld.differs_only_in_motions(stage)
   require every at in 0..stage.entries.size { stage.is_replanned_at(unheld, at, timing, now) }
-  require next.only_delays(unheld) and next.is_held_by_children(unheld)
+  require next.differs_only_in_later_exits(unheld) and next.is_held_by_children(unheld)
 
-  claim next.only_replans(stage)
+  claim next.differs_only_in_motions(stage)
   claim stage.paces(next, timing, now)
 
-  replanning_moves_nothing(stage, unheld)
-  replanning_moves_nothing(stage, next)
+  new_motions_move_nothing(stage, unheld)
+  new_motions_move_nothing(stage, next)
 }
 
 // A change removes the exits that were due, changes speed, and then removes those that take no
@@ -86,13 +64,13 @@ proof fn change_keeps_time<K: Key + Copy + Owned, V: Copy + Owned>(
   now: Duration,
 ) {
   require current.keeps(before, now) and current.is_nested() and after.keeps(sped, now)
-  require sped.only_replans(current) and current.paces(sped, timing, now)
+  require sped.differs_only_in_motions(current) and current.paces(sped, timing, now)
 
   claim every key: K { sped.entries.position(key) == current.entries.position(key) }
   claim before.keeps_data(after) and before.leaves_as_it_was(after, now)
   claim before.paces(after, timing, now) and after.moves_at(timing)
 
-  replanning_moves_nothing(current, sped)
+  new_motions_move_nothing(current, sped)
   prove every key: K { current.motion_of(key, now) == before.motion_of(key, now) }
   prove every key: K {
     current.has_children(key, now) == before.has_children(key, now)
@@ -116,7 +94,7 @@ proof fn hurried_exit_is_due<K: Key + Copy + Owned, V: Copy + Owned>(
   exit: Exit<K, V>,
 ) {
   require current.keeps(before, now) and current.is_nested()
-  require sped.only_replans(current) and current.paces(sped, timing, now)
+  require sped.differs_only_in_motions(current) and current.paces(sped, timing, now)
   require sped.has_left(exit.key, now) and sped.reports(exit)
 
   claim before.is_due(exit, timing, now)

@@ -11,23 +11,6 @@ spec fn Stage.key_of(self, source: Source, latest: Outline<K, V>) -> K? {
   }
 }
 
-// The two stages are the same, except that some exits start later on this one.
-spec fn Stage.only_delays(self, before: Stage<K, V>) -> Bool {
-  @entries.size == before.entries.size and every at in 0..@entries.size {
-    @entries.key_at(at) == before.entries.key_at(at)
-      and is_delayed(@entries.value_at(at), before.entries.value_at(at))
-  }
-}
-
-spec fn is_delayed<K: Owned, V: Owned>(entry: Entry<K, V>, before: Entry<K, V>) -> Bool {
-  identical(entry, Entry {
-    ..before,
-    motion: Motion { ..before.motion, start: entry.motion.start },
-  })
-    and (entry.motion.start == before.motion.start
-      or (before.motion.is_exit and entry.motion.start > before.motion.start))
-}
-
 spec fn Stage.has_values_of(self, latest: Outline<K, V>) -> Bool {
   every key, entry in @entries {
     if latest.values.get(key) is some(given) {
@@ -158,12 +141,12 @@ proof fn comes_out_whole<K: Key + Copy + Owned, V: Copy + Owned>(
   unfold stage.is_woven_as(sources, previous, latest)
 }
 
-proof fn delays_move_nothing<K: Key + Copy + Owned, V: Copy + Owned>(
+proof fn holding_moves_nothing<K: Key + Copy + Owned, V: Copy + Owned>(
   before: Stage<K, V>,
   after: Stage<K, V>,
   latest: Outline<K, V>,
 ) {
-  require after.only_delays(before) and before.shows(latest)
+  require after.differs_only_in_later_exits(before) and before.shows(latest)
 
   claim every key: K { after.entries.position(key) == before.entries.position(key) }
   claim after.shows(latest)

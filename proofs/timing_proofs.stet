@@ -147,7 +147,9 @@ proof fn holding_keeps_time<K: Key + Copy + Owned, V: Copy + Owned>(
   removals: Int,
 ) {
   require stage.plans(unheld, timing, now, removals) and stage.leaves_as_it_was(unheld, now)
-  require next.only_delays(unheld) and next.is_held_by_children(unheld) and next.parents_wait()
+  require next.differs_only_in_later_exits(unheld)
+    and next.is_held_by_children(unheld)
+    and next.parents_wait()
 
   claim stage.leaves_as_it_was(next, now)
   claim stage.times(next, timing, now, removals)

@@ -25,7 +25,7 @@ fn Stage.close_up(
 
   staying = arrivals + departures
   for done, waiter in staying {
-    invariant @only_retimes(before)
+    invariant @differs_only_in_starts(before)
     invariant every at in 0..@entries.size {
       if any moved in staying[..done] { moved.position == at } {
         any moved in staying[..done] {

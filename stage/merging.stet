@@ -22,7 +22,7 @@ fn Stage.merged(take self, latest: Outline<K, V>, timing: Timing, now: Duration)
 
   previous = @matched(latest)
   @close_up(previous, now, proof_only(latest))
-  proof hastening_moves_nothing(before, self, previous, latest, now)
+  proof closing_up_moves_nothing(before, self, previous, latest, now)
   sources = weave.order(previous, latest.rows)
   var next = @arranged(latest, previous, sources, timing, now)
   proof {
@@ -32,9 +32,9 @@ fn Stage.merged(take self, latest: Outline<K, V>, timing: Timing, now: Duration)
 
   spec unheld = next
   next.hold_parents()
-  proof delays_move_nothing(unheld, next, latest)
+  proof holding_moves_nothing(unheld, next, latest)
   proof holding_keeps_time(self, unheld, next, timing, now, removals)
-  proof hastening_keeps_time(before, self, next, latest, timing, now, removals)
+  proof closing_up_keeps_time(before, self, next, latest, timing, now, removals)
   next
 }
 

@@ -9,10 +9,10 @@ fn Stage.at_speed(take self, timing: Timing, now: Duration) -> Stage<K, V> {
 
   claim never panics
   claim result.is_nested() and result.parents_wait()
-  claim result.only_replans(before) and before.paces(result, timing, now)
+  claim result.differs_only_in_motions(before) and before.paces(result, timing, now)
 
   for at in 0..@entries.size {
-    invariant @only_replans(before)
+    invariant @differs_only_in_motions(before)
 
     // The prover finds these two for our own types, but not for those of every user's release.
     invariant every done in 0..at { before.is_replanned_at(self, done, timing, now) }
@@ -33,7 +33,7 @@ fn Stage.at_speed(take self, timing: Timing, now: Duration) -> Stage<K, V> {
   }
 
   spec unheld = self
-  proof replanning_moves_nothing(before, self)
+  proof new_motions_move_nothing(before, self)
   @hold_parents()
   proof holding_keeps_pace(before, unheld, self, timing, now)
   self
