@@ -192,7 +192,7 @@ functions that test/ uses. Some are also proved for a tree with Text keys or Tex
 types and functions run through the same code, but these proofs don't cover them.
 
 "An update" here means a call of `update` or `update_tree`. The claims are in presence.stet,
-rules/timing_rules.stet, rules/speed_rules.stet, rules/layout_rules.stet, slide.stet and
+rules/update_rules.stet, rules/retiming_rules.stet, rules/layout_rules.stet, slide.stet and
 rules/frame_rate.stet.
 - **Your data is drawn.** The present items are just yours, in your order, with your values and
   sizes, and under your parents. Data is refused exactly when it has a key twice, and a refusal

@@ -218,29 +218,29 @@ pub fn Presence.set_timing(edit self, timing: Timing, now: Duration) -> Frame<K,
   claim terminates
   claim @now == max(old @now, now) and @timing == timing
   claim is_drawable(result.items) and @is_drawn_as(result)
-  claim if timing.keeps_motions_of(old @timing) {
+  claim if needs_retiming(old @timing, timing) {
+    @follows_retimed(old self, result)
+  } else {
     @stage.keeps(old @stage, @now)
       and (old @stage).lists_exits(result.exits, @now)
       and identical(@slides, old @slides)
-  } else {
-    @follows_at_new_speed(old self, result)
   }
 
   claim @depends_on_caught_up(old self, result)
 
-  if not timing.keeps_motions_of(@timing) { return @change_speed(timing, now) }
+  if needs_retiming(@timing, timing) { return @retime(timing, now) }
 
   // The rest of a timing is only for later updates, so this costs no more than a draw.
   @timing = timing
   @advance(now)
 }
 
-// Whether a change from `before` to this timing leaves every motion as it is.
-fn Timing.keeps_motions_of(self, before: Timing) -> Bool {
-  @enter == before.enter
-    and @exit == before.exit
-    and (before.is_instant(is_exit: false) or not @is_instant(is_exit: false))
-    and (before.is_instant(is_exit: true) or not @is_instant(is_exit: true))
+// Whether this change of timing affects the items that are already drawn.
+fn needs_retiming(before: Timing, after: Timing) -> Bool {
+  changes_speed = after.enter != before.enter or after.exit != before.exit
+  ends_waits_to_enter = after.is_instant(is_exit: false) and not before.is_instant(is_exit: false)
+  ends_waits_to_leave = after.is_instant(is_exit: true) and not before.is_instant(is_exit: true)
+  changes_speed or ends_waits_to_enter or ends_waits_to_leave
 }
 
 // Whether exits, or else entrances, are instant, which means that they have neither a time nor a
@@ -249,20 +249,20 @@ internal fn Timing.is_instant(self, is_exit: Bool) -> Bool {
   if is_exit { @exit == 0s and @exit_stagger == 0s } else { @enter == 0s and @enter_stagger == 0s }
 }
 
-fn Presence.change_speed(edit self, timing: Timing, now: Duration) -> Frame<K, V> {
+fn Presence.retime(edit self, timing: Timing, now: Duration) -> Frame<K, V> {
   claim @now == max(old @now, now) and @timing == timing
   claim is_drawable(result.items) and @is_drawn_as(result)
-  claim @follows_at_new_speed(old self, result)
-  claim (old @stage).is_sped_to(@stage, result.exits, timing, @now)
+  claim @follows_retimed(old self, result)
+  claim (old @stage).is_retimed_to(@stage, result.exits, timing, @now)
   claim @slides_from(old self)
 
   @now = max(@now, now)
   @timing = timing
   spots = layout.spots_to_slide(@stage, @slides, @now, timing.slide)
-  exits = @stage.change_speed(timing, @now)
+  exits = @stage.retime(timing, @now)
   if spots is some(before) { @slides = layout.slides(before, @stage, @now, timing.slide) }
   frame = @frame(exits)
-  proof stage.no_speed_jumps(old @stage, @stage, frame, timing, @now)
+  proof stage.retiming_makes_no_jump(old @stage, @stage, frame, timing, @now)
   frame
 }
 

@@ -5,13 +5,13 @@ part stage/closing_up
 part stage/retiming
 part stage/removing
 part rules/stage_rules
-part rules/timing_rules
-part rules/speed_rules
+part rules/update_rules
+part rules/retiming_rules
 part proofs/stage_proofs
 part proofs/same_items_proofs
-part proofs/timing_proofs
-part proofs/line_proofs
-part proofs/speed_proofs
+part proofs/update_proofs
+part proofs/closing_up_proofs
+part proofs/retiming_proofs
 part proofs/instant_proofs
 part proofs/frame_rate_proofs
 
@@ -93,29 +93,29 @@ internal fn Stage.update(
 
 // Has every item move at the speed that `timing` gives, ends the waits for a motion that's now
 // instant, and returns the exits that have finished.
-internal fn Stage.change_speed(edit self, timing: Timing, now: Duration) -> List<Exit<K, V>> {
+internal fn Stage.retime(edit self, timing: Timing, now: Duration) -> List<Exit<K, V>> {
   spec before = old self
 
   proved require @is_nested() and @parents_wait()
 
   claim never panics
   claim @is_nested() and @parents_wait() and @moves_at(timing) and @has_no_instant_wait(timing, now)
-  claim before.changes_speed_to(self, result, timing, now)
+  claim before.retimes_to(self, result, timing, now)
   claim before.reports_children_first(self, result, now)
-  claim before.is_sped_to(self, result, timing, now)
+  claim before.is_retimed_to(self, result, timing, now)
 
   earlier = @remove_finished(now)
   spec current = self
-  self = @at_speed(timing, now)
-  spec sped = self
+  self = @retimed(timing, now)
+  spec retimed = self
 
   // An exit that now takes no time is already over.
   caused = @remove_finished(now)
 
-  proof change_keeps_time(before, current, sped, self, timing, now)
-  proof change_leaves_no_instant_wait(before, self, timing, now)
+  proof retiming_keeps_time(before, current, retimed, self, timing, now)
+  proof retiming_leaves_no_instant_wait(before, self, timing, now)
   prove every exit in caused { before.is_due(exit, timing, now) } by {
-    hurried_exit_is_due(before, current, sped, timing, now, exit)
+    retimed_exit_is_due(before, current, retimed, timing, now, exit)
   }
 
   // Children come first in each list, so they still do when the two are joined.

@@ -25,8 +25,8 @@ pub spec fn Stage.updates_to(
   identical(after, rest) and identical(exits, earlier + caused)
 }
 
-// So does that of a change of speed.
-pub spec fn Stage.is_sped_to(
+// So does that of retiming.
+pub spec fn Stage.is_retimed_to(
   self,
   after: Stage<K, V>,
   exits: [Exit<K, V>],
@@ -34,7 +34,7 @@ pub spec fn Stage.is_sped_to(
   now: Duration,
 ) -> Bool {
   (current, earlier) = @caught_up(now)
-  (rest, caused) = current.at_speed(timing, now).caught_up(now)
+  (rest, caused) = current.retimed(timing, now).caught_up(now)
   identical(after, rest) and identical(exits, earlier + caused)
 }
 

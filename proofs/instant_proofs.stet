@@ -27,13 +27,13 @@ proof fn update_leaves_no_instant_wait<K: Key + Copy + Owned, V: Copy + Owned>(
   if has_instant_exits(timing) { none_is_leaving(after, 0) }
 }
 
-proof fn change_leaves_no_instant_wait<K: Key + Copy + Owned, V: Copy + Owned>(
+proof fn retiming_leaves_no_instant_wait<K: Key + Copy + Owned, V: Copy + Owned>(
   before: Stage<K, V>,
   after: Stage<K, V>,
   timing: Timing,
   now: Duration,
 ) {
-  require before.paces(after, timing, now) and after.is_nested() and after.is_current(now)
+  require before.retimes_each(after, timing, now) and after.is_nested() and after.is_current(now)
 
   claim after.has_no_instant_wait(timing, now)
 

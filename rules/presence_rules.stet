@@ -4,7 +4,7 @@
 part of presence
 
 // Whether an update at `now` may turn `before` into this, and return `frame`. Nothing jumps, and
-// each removed item leaves in its own time and is then reported. rules/timing_rules.stet and
+// each removed item leaves in its own time and is then reported. rules/update_rules.stet and
 // rules/layout_rules.stet spell that out.
 spec fn Presence.follows(self, before: Presence<K, V>, frame: Frame<K, V>, now: Duration) -> Bool {
   @now == max(before.now, now)
@@ -16,10 +16,10 @@ spec fn Presence.follows(self, before: Presence<K, V>, frame: Frame<K, V>, now: 
     and @slides_on_from(before, frame)
 }
 
-// The same, for a change of timing that alters motions. rules/speed_rules.stet spells that out.
-spec fn Presence.follows_at_new_speed(self, before: Presence<K, V>, frame: Frame<K, V>) -> Bool {
+// The same, for a change of timing that alters motions. rules/retiming_rules.stet spells that out.
+spec fn Presence.follows_retimed(self, before: Presence<K, V>, frame: Frame<K, V>) -> Bool {
   before.stage.is_continued_by(frame.items, @timing, @now)
-    and before.stage.changes_speed_to(@stage, frame.exits, @timing, @now)
+    and before.stage.retimes_to(@stage, frame.exits, @timing, @now)
     and before.stage.reports_children_first(@stage, frame.exits, @now)
     and @slides_on_from(before, frame)
 }

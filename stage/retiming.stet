@@ -2,22 +2,22 @@
 
 part of stage
 
-fn Stage.at_speed(take self, timing: Timing, now: Duration) -> Stage<K, V> {
+// Returns a stage on which every item moves at this timing's speed, and none waits for an instant
+// motion.
+fn Stage.retimed(take self, timing: Timing, now: Duration) -> Stage<K, V> {
   spec before = old self
 
   proved require @is_nested() and @parents_wait() and @is_current(now)
 
   claim never panics
   claim result.is_nested() and result.parents_wait()
-  claim result.differs_only_in_motions(before) and before.paces(result, timing, now)
+  claim result.differs_only_in_motions(before) and before.retimes_each(result, timing, now)
 
   for at in 0..@entries.size {
     invariant @differs_only_in_motions(before)
 
-    // The prover finds these two for our own types, but not for those of every user's release.
-    invariant every done in 0..at { before.is_replanned_at(self, done, timing, now) }
-
-    // The items that are still to come haven't been touched.
+    // The prover finds the next two invariants for our own types, but not for every user's.
+    invariant every done in 0..at { before.is_retimed_at(self, done, timing, now) }
     invariant every later in at..@entries.size {
       @entries.value_at(later).motion == before.entries.value_at(later).motion
     }
@@ -35,6 +35,6 @@ fn Stage.at_speed(take self, timing: Timing, now: Duration) -> Stage<K, V> {
   spec unheld = self
   proof new_motions_move_nothing(before, self)
   @hold_parents()
-  proof holding_keeps_pace(before, unheld, self, timing, now)
+  proof holding_keeps_retiming(before, unheld, self, timing, now)
   self
 }

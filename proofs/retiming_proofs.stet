@@ -1,9 +1,9 @@
-// Why a change of timing keeps the rules in speed_rules.stet.
+// Why a change of timing keeps the rules in retiming_rules.stet.
 
 part of stage
 
-// Whether the item at this index has the new speed on `next`, where no parent waits yet.
-spec fn Stage.is_replanned_at(
+// Whether the item at this index has been retimed on `next`, where no parent waits yet.
+spec fn Stage.is_retimed_at(
   self,
   next: Stage<K, V>,
   at: Int,
@@ -14,7 +14,7 @@ spec fn Stage.is_replanned_at(
 
   planned = next.entries.value_at(at).motion
   has_children = @has_children(@entries.key_at(at), now)
-  allows_speed(@entries.value_at(at).motion, planned, has_children, timing, now)
+  allows_retiming(@entries.value_at(at).motion, planned, has_children, timing, now)
     and if planned.is_exit and has_children { planned.start == now }
 }
 
@@ -35,7 +35,7 @@ proof fn next_is_deeper<K: Key + Copy + Owned, V: Copy + Owned>(
   claim if planned.is_exit and has_children { now < planned.start }
 }
 
-proof fn holding_keeps_pace<K: Key + Copy + Owned, V: Copy + Owned>(
+proof fn holding_keeps_retiming<K: Key + Copy + Owned, V: Copy + Owned>(
   stage: Stage<K, V>,
   unheld: Stage<K, V>,
   next: Stage<K, V>,
@@ -43,72 +43,74 @@ proof fn holding_keeps_pace<K: Key + Copy + Owned, V: Copy + Owned>(
   now: Duration,
 ) {
   require stage.is_nested() and stage.is_current(now) and unheld.differs_only_in_motions(stage)
-  require every at in 0..stage.entries.size { stage.is_replanned_at(unheld, at, timing, now) }
+  require every at in 0..stage.entries.size { stage.is_retimed_at(unheld, at, timing, now) }
   require next.differs_only_in_later_exits(unheld) and next.is_held_by_children(unheld)
 
   claim next.differs_only_in_motions(stage)
-  claim stage.paces(next, timing, now)
+  claim stage.retimes_each(next, timing, now)
 
   new_motions_move_nothing(stage, unheld)
   new_motions_move_nothing(stage, next)
 }
 
-// A change removes the exits that were due, changes speed, and then removes those that take no
-// time. `current` and `sped` are the stages in between.
-proof fn change_keeps_time<K: Key + Copy + Owned, V: Copy + Owned>(
+// A change removes the exits that were due, retimes, and then removes those that take no
+// time. `current` and `retimed` are the stages in between.
+proof fn retiming_keeps_time<K: Key + Copy + Owned, V: Copy + Owned>(
   before: Stage<K, V>,
   current: Stage<K, V>,
-  sped: Stage<K, V>,
+  retimed: Stage<K, V>,
   after: Stage<K, V>,
   timing: Timing,
   now: Duration,
 ) {
-  require current.keeps(before, now) and current.is_nested() and after.keeps(sped, now)
-  require sped.differs_only_in_motions(current) and current.paces(sped, timing, now)
+  require current.keeps(before, now) and current.is_nested() and after.keeps(retimed, now)
+  require retimed.differs_only_in_motions(current) and current.retimes_each(retimed, timing, now)
 
-  claim every key: K { sped.entries.position(key) == current.entries.position(key) }
+  claim every key: K {
+    retimed.entries.position(key) == current.entries.position(key)
+  }
+
   claim before.keeps_data(after) and before.leaves_as_it_was(after, now)
-  claim before.paces(after, timing, now) and after.moves_at(timing)
+  claim before.retimes_each(after, timing, now) and after.moves_at(timing)
 
-  new_motions_move_nothing(current, sped)
+  new_motions_move_nothing(current, retimed)
   prove every key: K { current.motion_of(key, now) == before.motion_of(key, now) }
   prove every key: K {
     current.has_children(key, now) == before.has_children(key, now)
   }
 
   prove every key, entry in after.entries {
-    if entry.motion.start > now and sped.has_child_until(key, entry.motion.start) {
+    if entry.motion.start > now and retimed.has_child_until(key, entry.motion.start) {
       after.has_child_until(key, entry.motion.start)
     }
   } by {
-    unfinished_child_stays(sped, after, key, entry.motion.start, now)
+    unfinished_child_stays(retimed, after, key, entry.motion.start, now)
   }
 }
 
-proof fn hurried_exit_is_due<K: Key + Copy + Owned, V: Copy + Owned>(
+proof fn retimed_exit_is_due<K: Key + Copy + Owned, V: Copy + Owned>(
   before: Stage<K, V>,
   current: Stage<K, V>,
-  sped: Stage<K, V>,
+  retimed: Stage<K, V>,
   timing: Timing,
   now: Duration,
   exit: Exit<K, V>,
 ) {
   require current.keeps(before, now) and current.is_nested()
-  require sped.differs_only_in_motions(current) and current.paces(sped, timing, now)
-  require sped.has_left(exit.key, now) and sped.reports(exit)
+  require retimed.differs_only_in_motions(current) and current.retimes_each(retimed, timing, now)
+  require retimed.has_left(exit.key, now) and retimed.reports(exit)
 
   claim before.is_due(exit, timing, now)
 }
 
-pub proof fn no_speed_jumps<K: Key + Copy + Owned, V: Copy + Owned>(
+pub proof fn retiming_makes_no_jump<K: Key + Copy + Owned, V: Copy + Owned>(
   before: Stage<K, V>,
   after: Stage<K, V>,
   frame: Frame<K, V>,
   timing: Timing,
   now: Duration,
 ) {
-  require before.changes_speed_to(after, frame.exits, timing, now)
-    and after.is_drawn_as(frame.items, now)
+  require before.retimes_to(after, frame.exits, timing, now) and after.is_drawn_as(frame.items, now)
 
   claim before.is_continued_by(frame.items, timing, now)
 

@@ -1,4 +1,4 @@
-// Why an update closes up each line as timing_rules.stet says.
+// Why an update closes up each line as update_rules.stet says.
 
 part of stage
 

@@ -5,7 +5,7 @@ part of stage
 
 // Whether a change to this timing at `now` may turn this stage into `after`, and report these
 // exits.
-pub spec fn Stage.changes_speed_to(
+pub spec fn Stage.retimes_to(
   self,
   after: Stage<K, V>,
   exits: [Exit<K, V>],
@@ -14,7 +14,7 @@ pub spec fn Stage.changes_speed_to(
 ) -> Bool {
   @loses_nothing(after, exits, now)
     and @keeps_data(after)
-    and @paces(after, timing, now)
+    and @retimes_each(after, timing, now)
     and after.is_current(now)
     and every exit in exits { @is_due(exit, timing, now) }
 }
@@ -33,11 +33,11 @@ spec fn Stage.keeps_data(self, after: Stage<K, V>) -> Bool {
     }
 }
 
-// Every item takes the new speed, and no parent waits for longer than its children now take.
-spec fn Stage.paces(self, after: Stage<K, V>, timing: Timing, now: Duration) -> Bool {
+// Every item is retimed, and no parent waits for longer than its children now take.
+spec fn Stage.retimes_each(self, after: Stage<K, V>, timing: Timing, now: Duration) -> Bool {
   every key, entry in after.entries {
     @motion_of(key, now) is some(current)
-      and allows_speed(current, entry.motion, @has_children(key, now), timing, now)
+      and allows_retiming(current, entry.motion, @has_children(key, now), timing, now)
       and if entry.motion.is_exit and @has_children(key, now) {
         entry.motion.start == now or after.has_child_until(key, entry.motion.start)
       }
@@ -46,7 +46,7 @@ spec fn Stage.paces(self, after: Stage<K, V>, timing: Timing, now: Duration) -> 
 
 // An item that's waiting for its turn keeps it, unless its motion is now instant. One
 // that has started carries on from where it is, and if its own speed is the same, it's left alone.
-spec fn allows_speed(
+spec fn allows_retiming(
   current: Motion,
   next: Motion,
   has_children: Bool,

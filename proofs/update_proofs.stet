@@ -1,4 +1,4 @@
-// Why an update keeps the rules in timing_rules.stet.
+// Why an update keeps the rules in update_rules.stet.
 
 part of stage
 
