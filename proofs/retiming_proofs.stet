@@ -18,23 +18,6 @@ spec fn Stage.is_retimed_at(
     and if planned.is_exit and has_children { planned.start == now }
 }
 
-proof fn next_is_deeper<K: Key + Copy + Owned, V: Copy + Owned>(
-  stage: Stage<K, V>,
-  at: Size,
-  now: Duration,
-) {
-  require stage.is_nested() and stage.parents_wait() and stage.is_current(now)
-  require at < stage.entries.size
-
-  planned = stage.entries.value_at(at).motion
-  has_children = stage.has_children(stage.entries.key_at(at), now)
-
-  claim has_children
-    == (at + 1 < stage.entries.size
-      and stage.entries.value_at(at + 1).depth > stage.entries.value_at(at).depth)
-  claim if planned.is_exit and has_children { now < planned.start }
-}
-
 proof fn holding_keeps_retiming<K: Key + Copy + Owned, V: Copy + Owned>(
   stage: Stage<K, V>,
   unheld: Stage<K, V>,

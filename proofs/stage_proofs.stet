@@ -152,6 +152,24 @@ proof fn holding_moves_nothing<K: Key + Copy + Owned, V: Copy + Owned>(
   claim after.shows(latest)
 }
 
+// So `is_parent_at` says whether an item has children.
+proof fn first_child_is_next<K: Key + Copy + Owned, V: Copy + Owned>(
+  stage: Stage<K, V>,
+  at: Size,
+  now: Duration,
+) {
+  require stage.is_nested() and stage.is_current(now) and at < stage.entries.size
+
+  has_children = stage.has_children(stage.entries.key_at(at), now)
+
+  claim has_children
+    == (at + 1 < stage.entries.size
+      and stage.entries.value_at(at + 1).depth > stage.entries.value_at(at).depth)
+  claim if stage.parents_wait() and stage.motion_at(at).is_exit and has_children {
+    now < stage.motion_at(at).start
+  }
+}
+
 // No parent is removed before its children, so what's left is still a tree.
 proof fn stays_nested<K: Key + Copy + Owned, V: Copy + Owned>(
   before: Stage<K, V>,

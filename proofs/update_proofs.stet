@@ -28,20 +28,6 @@ proof fn turns_are_removals<K: Key + Copy + Owned, V: Copy + Owned>(
   pigeonhole(takers, source => stage.key_of(source, latest), removed.map(item => some(item.key)))
 }
 
-proof fn first_child_is_next<K: Key + Copy + Owned, V: Copy + Owned>(
-  stage: Stage<K, V>,
-  latest: Outline<K, V>,
-  previous: [Previous],
-  position: Size,
-  now: Duration,
-) {
-  require stage.is_nested() and stage.is_current(now) and stage.is_matched_as(previous, latest)
-  require position < stage.entries.size
-
-  claim stage.has_children(stage.entries.key_at(position), now)
-    == (previous.get(position + 1)?.parent == position)
-}
-
 // Whether each motion on `next` is allowed, and each leaving parent is to start at once.
 spec fn Stage.plans(self, next: Stage<K, V>, timing: Timing, now: Duration, removals: Int) -> Bool {
   every key, entry in next.entries {

@@ -58,9 +58,9 @@ fn Stage.line(
   for position, item in previous {
     invariant line == @waiters(@entries.entry_list()[..position], latest, now, is_exit)
 
-    proof first_child_is_next(self, latest, previous, position, now)
+    proof first_child_is_next(self, position, now)
     planned = @entries.value_at(in_range(position, @entries.size)).motion
-    waits_for_children = planned.is_exit and previous.get(position + 1)?.parent == position
+    waits_for_children = planned.is_exit and @is_parent_at(position)
     if planned.is_exit == is_exit and now < planned.start and not waits_for_children {
       line.push(Waiter { position, turn: planned.start, stays: (item.row is none) == is_exit })
     }

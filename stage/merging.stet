@@ -101,8 +101,8 @@ fn Stage.arranged(
       :leaving(index) => {
         position = in_range(index, @entries.size)
         entry = @entries.value_at(position)
-        has_children = previous.get(position + 1)?.parent == position
-        proof first_child_is_next(self, latest, previous, position, now)
+        has_children = @is_parent_at(position)
+        proof first_child_is_next(self, position, now)
         prove if not entry.motion.is_exit { @turns(sources[..at]) < removals }
         exit = plan_exit(
           entry.motion,

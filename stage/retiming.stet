@@ -22,7 +22,7 @@ fn Stage.retimed(take self, timing: Timing, now: Duration) -> Stage<K, V> {
       @entries.value_at(later).motion == before.entries.value_at(later).motion
     }
 
-    proof next_is_deeper(before, at, now)
+    proof first_child_is_next(before, at, now)
     has_children = @is_parent_at(at)
     edit planned = @entries.value_at(in_range(at, @entries.size)).motion
     planned = planned.at_speed(now, if planned.is_exit { timing.exit } else { timing.enter })
