@@ -15,7 +15,7 @@ import ./axis { default_size }
 import ./layout { Slides, lies_end_to_end }
 import ./motion
 import ./outline { Outline, flattened, has_key_twice, is_forest }
-import ./stage { Stage, is_reported_first, times_reported }
+import ./stage { Change, Stage, is_reported_first, times_reported }
 
 // A length of time that isn't negative.
 pub type Span = motion.Span
@@ -144,7 +144,7 @@ pub fn Presence.update(
 
   claim if succeeds { @follows(old self, result, now) }
 
-  @show(Outline.of_list(values, key_of, size_of), now)
+  @apply(:new_data(Outline.of_list(values, key_of, size_of)), @timing, now)
 }
 
 // The `size_of` of an update that gives none.
@@ -187,7 +187,7 @@ pub fn Presence.update_tree(edit self, roots: [Node<K, V>], now: Duration) -> Fr
 
   claim if succeeds { @follows(old self, result, now) }
 
-  @show(Outline.of_tree(roots), now)
+  @apply(:new_data(Outline.of_tree(roots)), @timing, now)
 }
 
 // Moves on to `now`, with the same data.
@@ -228,7 +228,7 @@ pub fn Presence.set_timing(edit self, timing: Timing, now: Duration) -> Frame<K,
 
   claim @depends_on_caught_up(old self, result)
 
-  if needs_retiming(@timing, timing) { return @retime(timing, now) }
+  if needs_retiming(@timing, timing) { return @apply(:new_timing, timing, now) }
 
   // The rest of a timing is only for later updates, so this costs no more than a draw.
   @timing = timing
@@ -249,45 +249,32 @@ internal fn Timing.is_instant(self, is_exit: Bool) -> Bool {
   if is_exit { @exit == 0s and @exit_stagger == 0s } else { @enter == 0s and @enter_stagger == 0s }
 }
 
-fn Presence.retime(edit self, timing: Timing, now: Duration) -> Frame<K, V> {
+// Makes the change at `now`, under `timing`, and slides the items whose places it moves.
+fn Presence.apply(edit self, change: Change<K, V>, timing: Timing, now: Duration) -> Frame<K, V> {
+  proved require if change is :new_data(latest) { is_forest(latest.rows) and timing == @timing }
+
   claim @now == max(old @now, now) and @timing == timing
   claim is_drawable(result.items) and @is_drawn_as(result)
-  claim @follows_retimed(old self, result)
-  claim (old @stage).is_retimed_to(@stage, result.exits, timing, @now)
+  claim if change is :new_data(latest) {
+    @stage.shows(latest) and draws_rows_in_order(result.items, latest)
+  }
+
+  claim if change is :new_data(_) { @follows(old self, result, now) }
+  claim if change is :new_timing { @follows_retimed(old self, result) }
+  claim (old @stage).changes_to(@stage, result.exits, change, timing, @now)
   claim @slides_from(old self)
 
   @now = max(@now, now)
   @timing = timing
   spots = layout.spots_to_slide(@stage, @slides, @now, timing.slide)
-  exits = @stage.retime(timing, @now)
+  exits = @stage.apply(change, timing, @now)
   if spots is some(before) { @slides = layout.slides(before, @stage, @now, timing.slide) }
   frame = @frame(exits)
-  proof stage.retiming_makes_no_jump(old @stage, @stage, frame, timing, @now)
-  frame
-}
-
-// Makes `latest` the data, for a list and a tree alike.
-fn Presence.show(edit self, latest: Outline<K, V>, now: Duration) -> Frame<K, V> {
-  proved require is_forest(latest.rows)
-
-  claim is_drawable(result.items) and @stage.shows(latest)
-  claim every i in 0..latest.values.size {
-    every j in 0..i {
-      is_drawn_before(result.items, latest.values.key_at(j), latest.values.key_at(i))
-    }
+  proof {
+    stage.nothing_jumps(old @stage, @stage, frame, timing, @now)
+    if change is :new_data(latest) { rows_are_drawn_in_order(@stage, latest, frame.items, @now) }
   }
 
-  claim @follows(old self, result, now)
-  claim (old @stage).updates_to(@stage, result.exits, latest, @timing, @now)
-  claim @slides_from(old self)
-
-  @now = max(@now, now)
-  spots = layout.spots_to_slide(@stage, @slides, @now, @timing.slide)
-  exits = @stage.update(latest, @timing, @now)
-  if spots is some(before) { @slides = layout.slides(before, @stage, @now, @timing.slide) }
-  frame = @frame(exits)
-  proof stage.nothing_jumps(old @stage, @stage, frame, @timing, @now)
-  proof rows_are_drawn_in_order(@stage, latest, frame.items, @now)
   frame
 }
 

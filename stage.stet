@@ -36,50 +36,49 @@ pub type Stage<K: Key + Copy + Owned, V: Copy + Owned> { pub readonly entries: M
 
 pub fn Stage.new() -> Stage<K, V> { Stage { entries: Map() } }
 
-// Makes `latest` the data, and returns the exits that have finished.
-internal fn Stage.update(
+// What a call brings. New data comes under the timing that's already in use.
+pub type Change<K: Key + Copy + Owned, V> = new_data(Outline<K, V>) | new_timing
+
+// Makes the change at `now`, and returns the exits that have finished: first those that were due,
+// and then those that it causes at once.
+internal fn Stage.apply(
   edit self,
-  latest: Outline<K, V>,
+  change: Change<K, V>,
   timing: Timing,
   now: Duration,
 ) -> List<Exit<K, V>> {
   spec before = old self
 
-  proved require @is_nested()
-    and @parents_wait()
-    and @moves_at(timing)
-    and @has_no_instant_wait(timing, now)
-  proved require is_forest(latest.rows)
+  proved require @is_nested() and @parents_wait()
+  proved require if change is :new_data(latest) {
+    is_forest(latest.rows) and @moves_at(timing) and @has_no_instant_wait(timing, now)
+  }
 
   claim never panics
   claim @is_nested() and @parents_wait() and @moves_at(timing) and @has_no_instant_wait(timing, now)
-  claim @shows(latest)
-  claim before.animates_to(self, result, timing, now)
+  claim if change is :new_data(latest) { @shows(latest) }
+  claim if change is :new_data(_) { before.animates_to(self, result, timing, now) }
+  claim if change is :new_timing { before.retimes_to(self, result, timing, now) }
   claim before.reports_children_first(self, result, now)
-  claim before.updates_to(self, result, latest, timing, now)
+  claim before.changes_to(self, result, change, timing, now)
 
   earlier = @remove_finished(now)
   spec current = self
-  self = @merged(latest, timing, now)
-  spec merged = self
-
-  // An exit that takes no time is already over.
+  self = @changed(change, timing, now)
+  spec changed = self
   caused = @remove_finished(now)
 
-  proof update_keeps_time(before, current, merged, self, latest, timing, now)
-  prove every exit in caused { before.is_due(exit, timing, now) } by {
-    merged_exit_is_due(before, current, merged, self, latest, timing, now, exit)
+  proof {
+    if change is :new_data(latest) {
+      update_keeps_rules(before, current, changed, self, caused, latest, timing, now)
+    } else {
+      retiming_keeps_rules(before, current, changed, self, caused, timing, now)
+    }
   }
-
-  proof update_closes_up(before, current, merged, self, latest, timing, now)
-  proof none_overtakes(before, self, now)
-  proof no_start_is_put_off(before, self, timing, now, before.removals(key => @is_present(key)))
-  proof none_is_put_off(before, self, timing, now, before.removals(key => @is_present(key)))
-  proof update_leaves_no_instant_wait(before, current, merged, self, timing, now)
 
   // Children come first in each list, so they still do when the two are joined.
   prove every key, child in before.entries {
-    if child.parent is some(parent) and (before.has_left(key, now) or not latest.values.has(key)) {
+    if child.parent is some(parent) and (before.has_left(key, now) or not @is_present(key)) {
       if before.has_left(key, now) {
         times_reported(earlier, key) == 1
       } else {
@@ -91,45 +90,14 @@ internal fn Stage.update(
   earlier + caused
 }
 
-// Has every item move at the speed that `timing` gives, ends the waits for a motion that's now
-// instant, and returns the exits that have finished.
-internal fn Stage.retime(edit self, timing: Timing, now: Duration) -> List<Exit<K, V>> {
-  spec before = old self
+fn Stage.changed(take self, change: Change<K, V>, timing: Timing, now: Duration) -> Stage<K, V> {
+  proved require @is_nested() and @parents_wait() and @is_current(now)
+  proved require if change is :new_data(latest) { is_forest(latest.rows) }
 
-  proved require @is_nested() and @parents_wait()
-
-  claim never panics
-  claim @is_nested() and @parents_wait() and @moves_at(timing) and @has_no_instant_wait(timing, now)
-  claim before.retimes_to(self, result, timing, now)
-  claim before.reports_children_first(self, result, now)
-  claim before.is_retimed_to(self, result, timing, now)
-
-  earlier = @remove_finished(now)
-  spec current = self
-  self = @retimed(timing, now)
-  spec retimed = self
-
-  // An exit that now takes no time is already over.
-  caused = @remove_finished(now)
-
-  proof retiming_keeps_time(before, current, retimed, self, timing, now)
-  proof retiming_leaves_no_instant_wait(before, self, timing, now)
-  prove every exit in caused { before.is_due(exit, timing, now) } by {
-    retimed_exit_is_due(before, current, retimed, timing, now, exit)
+  match change {
+    :new_data(latest) => @merged(latest, timing, now)
+    :new_timing => @retimed(timing, now)
   }
-
-  // Children come first in each list, so they still do when the two are joined.
-  prove every key, child in before.entries {
-    if child.parent is some(parent) {
-      if before.has_left(key, now) {
-        times_reported(earlier, key) == 1
-      } else {
-        is_reported_first(caused, key, parent)
-      }
-    }
-  }
-
-  earlier + caused
 }
 
 // A first child comes just after its parent.

@@ -11,30 +11,17 @@ internal fn Stage.caught_up(self, now: Duration) -> (Stage<K, V>, List<Exit<K, V
   (rest, exits)
 }
 
-// An update's outcome depends on this stage only through `caught_up`.
-pub spec fn Stage.updates_to(
+// A change's outcome depends on this stage only through `caught_up`.
+pub spec fn Stage.changes_to(
   self,
   after: Stage<K, V>,
   exits: [Exit<K, V>],
-  latest: Outline<K, V>,
+  change: Change<K, V>,
   timing: Timing,
   now: Duration,
 ) -> Bool {
   (current, earlier) = @caught_up(now)
-  (rest, caused) = current.merged(latest, timing, now).caught_up(now)
-  identical(after, rest) and identical(exits, earlier + caused)
-}
-
-// So does that of retiming.
-pub spec fn Stage.is_retimed_to(
-  self,
-  after: Stage<K, V>,
-  exits: [Exit<K, V>],
-  timing: Timing,
-  now: Duration,
-) -> Bool {
-  (current, earlier) = @caught_up(now)
-  (rest, caused) = current.retimed(timing, now).caught_up(now)
+  (rest, caused) = current.changed(change, timing, now).caught_up(now)
   identical(after, rest) and identical(exits, earlier + caused)
 }
 

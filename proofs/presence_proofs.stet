@@ -21,11 +21,7 @@ proof fn rows_are_drawn_in_order<K: Key + Copy + Owned, V: Copy + Owned>(
 ) {
   require stage.shows(latest) and stage.is_drawn_as(items, now)
 
-  claim every i in 0..latest.values.size {
-    every j in 0..i {
-      is_drawn_before(items, latest.values.key_at(j), latest.values.key_at(i))
-    }
-  }
+  claim draws_rows_in_order(items, latest)
 }
 
 // `often` and `seldom` are what the same update made of `drawn` and `undrawn`.

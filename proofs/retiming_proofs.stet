@@ -38,6 +38,34 @@ proof fn holding_keeps_retiming<K: Key + Copy + Owned, V: Copy + Owned>(
 
 // A change removes the exits that were due, retimes, and then removes those that take no
 // time. `current` and `retimed` are the stages in between.
+proof fn retiming_keeps_rules<K: Key + Copy + Owned, V: Copy + Owned>(
+  before: Stage<K, V>,
+  current: Stage<K, V>,
+  retimed: Stage<K, V>,
+  after: Stage<K, V>,
+  caused: [Exit<K, V>],
+  timing: Timing,
+  now: Duration,
+) {
+  require current.keeps(before, now) and current.is_nested() and after.keeps(retimed, now)
+  require retimed.differs_only_in_motions(current) and current.retimes_each(retimed, timing, now)
+  require retimed.lists_exits(caused, now) and after.is_nested() and after.is_current(now)
+
+  claim every key: K {
+    retimed.entries.position(key) == current.entries.position(key)
+  }
+
+  claim before.keeps_data(after) and before.leaves_as_it_was(after, now)
+  claim before.retimes_each(after, timing, now) and after.moves_at(timing)
+  claim after.has_no_instant_wait(timing, now)
+  claim every exit in caused { before.is_due(exit, timing, now) } by {
+    retimed_exit_is_due(before, current, retimed, timing, now, exit)
+  }
+
+  retiming_keeps_time(before, current, retimed, after, timing, now)
+  retiming_leaves_no_instant_wait(before, after, timing, now)
+}
+
 proof fn retiming_keeps_time<K: Key + Copy + Owned, V: Copy + Owned>(
   before: Stage<K, V>,
   current: Stage<K, V>,
@@ -84,22 +112,4 @@ proof fn retimed_exit_is_due<K: Key + Copy + Owned, V: Copy + Owned>(
   require retimed.has_left(exit.key, now) and retimed.reports(exit)
 
   claim before.is_due(exit, timing, now)
-}
-
-pub proof fn retiming_makes_no_jump<K: Key + Copy + Owned, V: Copy + Owned>(
-  before: Stage<K, V>,
-  after: Stage<K, V>,
-  frame: Frame<K, V>,
-  timing: Timing,
-  now: Duration,
-) {
-  require before.retimes_to(after, frame.exits, timing, now) and after.is_drawn_as(frame.items, now)
-
-  claim before.is_continued_by(frame.items, timing, now)
-
-  prove every key, entry in after.entries {
-    if now + (if entry.motion.is_exit { timing.exit } else { timing.enter }) > now {
-      entry.motion.level_at(now) == before.level_of(key, now)
-    }
-  }
 }

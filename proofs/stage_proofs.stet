@@ -204,3 +204,23 @@ proof fn children_sort_first<K: Key + Copy + Owned, V: Copy + Owned>(
 
   claim is_reported_first(exits, key, parent)
 }
+
+pub proof fn nothing_jumps<K: Key + Copy + Owned, V: Copy + Owned>(
+  before: Stage<K, V>,
+  after: Stage<K, V>,
+  frame: Frame<K, V>,
+  timing: Timing,
+  now: Duration,
+) {
+  require before.animates_to(after, frame.exits, timing, now)
+    or before.retimes_to(after, frame.exits, timing, now)
+  require after.is_drawn_as(frame.items, now)
+
+  claim before.is_continued_by(frame.items, timing, now)
+
+  prove every key, entry in after.entries {
+    if now + (if entry.motion.is_exit { timing.exit } else { timing.enter }) > now {
+      entry.motion.level_at(now) == before.level_of(key, now)
+    }
+  }
+}

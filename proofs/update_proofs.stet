@@ -217,6 +217,43 @@ spec fn Stage.steps_to(
     and every key: K { merged.is_present(key) == latest.values.has(key) }
 }
 
+// `caused` is the exits that were removed after merging.
+proof fn update_keeps_rules<K: Key + Copy + Owned, V: Copy + Owned>(
+  before: Stage<K, V>,
+  current: Stage<K, V>,
+  merged: Stage<K, V>,
+  after: Stage<K, V>,
+  caused: [Exit<K, V>],
+  latest: Outline<K, V>,
+  timing: Timing,
+  now: Duration,
+) {
+  removals = before.removals(key => after.is_present(key))
+
+  require before.parents_wait()
+    and before.moves_at(timing)
+    and before.has_no_instant_wait(timing, now)
+  require before.steps_to(current, merged, after, latest, timing, now)
+  require current.closes_up(merged, key => latest.values.has(key), now)
+  require if current.admits_instantly(timing, now) { merged.has_no_waiting_arrival(now) }
+  require merged.lists_exits(caused, now) and after.is_nested() and after.is_current(now)
+
+  claim before.leaves_as_it_was(after, now) and before.times(after, timing, now, removals)
+  claim before.closes_up(after, key => after.is_present(key), now)
+  claim before.lets_none_overtake(after, now) and after.has_no_instant_wait(timing, now)
+  claim before.puts_off_no_start(after) and before.puts_off_no_exit(after, now)
+  claim every exit in caused { before.is_due(exit, timing, now) } by {
+    merged_exit_is_due(before, current, merged, after, latest, timing, now, exit)
+  }
+
+  update_keeps_time(before, current, merged, after, latest, timing, now)
+  update_closes_up(before, current, merged, after, latest, timing, now)
+  none_overtakes(before, after, now)
+  no_start_is_put_off(before, after, timing, now, removals)
+  none_is_put_off(before, after, timing, now, removals)
+  update_leaves_no_instant_wait(before, current, merged, after, timing, now)
+}
+
 proof fn update_keeps_time<K: Key + Copy + Owned, V: Copy + Owned>(
   before: Stage<K, V>,
   current: Stage<K, V>,
@@ -276,23 +313,4 @@ proof fn merged_exit_is_due<K: Key + Copy + Owned, V: Copy + Owned>(
   require merged.has_left(exit.key, now) and merged.reports(exit)
 
   claim before.is_due(exit, timing, now)
-}
-
-pub proof fn nothing_jumps<K: Key + Copy + Owned, V: Copy + Owned>(
-  before: Stage<K, V>,
-  after: Stage<K, V>,
-  frame: Frame<K, V>,
-  timing: Timing,
-  now: Duration,
-) {
-  require before.animates_to(after, frame.exits, timing, now)
-    and after.is_drawn_as(frame.items, now)
-
-  claim before.is_continued_by(frame.items, timing, now)
-
-  prove every key, entry in after.entries {
-    if now + (if entry.motion.is_exit { timing.exit } else { timing.enter }) > now {
-      entry.motion.level_at(now) == before.level_of(key, now)
-    }
-  }
 }

@@ -101,7 +101,8 @@ fn set_same_timing<K: Key + Copy + Owned, V: Copy + Owned>(
 // The outcome of a change of timing depends on the stage before it only through `caught_up`.
 spec fn Presence.depends_on_caught_up(self, before: Presence<K, V>, frame: Frame<K, V>) -> Bool {
   if needs_retiming(before.timing, @timing) {
-    return before.stage.is_retimed_to(@stage, frame.exits, @timing, @now) and @slides_from(before)
+    return before.stage.changes_to(@stage, frame.exits, :new_timing, @timing, @now)
+      and @slides_from(before)
   }
 
   (rest, exits) = before.stage.caught_up(@now)

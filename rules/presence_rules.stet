@@ -89,3 +89,14 @@ spec fn is_drawn_before<K: Key, V>(items: [Item<K, V>], first: K, second: K) -> 
     items[i].key == second and any j in 0..i { items[j].key == first }
   }
 }
+
+spec fn draws_rows_in_order<K: Key + Copy + Owned, V>(
+  items: [Item<K, V>],
+  latest: Outline<K, V>,
+) -> Bool {
+  every i in 0..latest.values.size {
+    every j in 0..i {
+      is_drawn_before(items, latest.values.key_at(j), latest.values.key_at(i))
+    }
+  }
+}
