@@ -272,6 +272,7 @@ fn Presence.apply(edit self, change: Change<K, V>, timing: Timing, now: Duration
   frame = @frame(exits)
   proof {
     stage.nothing_jumps(old @stage, @stage, frame, timing, @now)
+    slides_keep_rules(old self, self, frame)
     if change is :new_data(latest) { rows_are_drawn_in_order(@stage, latest, frame.items, @now) }
   }
 

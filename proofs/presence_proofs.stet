@@ -24,6 +24,18 @@ proof fn rows_are_drawn_in_order<K: Key + Copy + Owned, V: Copy + Owned>(
   claim draws_rows_in_order(items, latest)
 }
 
+// Without this, the proof that a change keeps the slides' rules takes a long search.
+proof fn slides_keep_rules<K: Key + Copy + Owned, V: Copy + Owned>(
+  before: Presence<K, V>,
+  after: Presence<K, V>,
+  frame: Frame<K, V>,
+) {
+  require after.slides_from(before) and after.slides.are_drawn_as(after.stage, frame, after.now)
+  require after.stage.is_drawn_as(frame.items, after.now)
+
+  claim after.slides_on_from(before, frame)
+}
+
 // `often` and `seldom` are what the same update made of `drawn` and `undrawn`.
 proof fn slides_agree<K: Key + Copy + Owned, V: Copy + Owned>(
   drawn: Presence<K, V>,

@@ -62,41 +62,10 @@ proof fn retiming_keeps_rules<K: Key + Copy + Owned, V: Copy + Owned>(
     retimed_exit_is_due(before, current, retimed, timing, now, exit)
   }
 
-  retiming_keeps_time(before, current, retimed, after, timing, now)
-  retiming_leaves_no_instant_wait(before, after, timing, now)
-}
-
-proof fn retiming_keeps_time<K: Key + Copy + Owned, V: Copy + Owned>(
-  before: Stage<K, V>,
-  current: Stage<K, V>,
-  retimed: Stage<K, V>,
-  after: Stage<K, V>,
-  timing: Timing,
-  now: Duration,
-) {
-  require current.keeps(before, now) and current.is_nested() and after.keeps(retimed, now)
-  require retimed.differs_only_in_motions(current) and current.retimes_each(retimed, timing, now)
-
-  claim every key: K {
-    retimed.entries.position(key) == current.entries.position(key)
-  }
-
-  claim before.keeps_data(after) and before.leaves_as_it_was(after, now)
-  claim before.retimes_each(after, timing, now) and after.moves_at(timing)
-
   new_motions_move_nothing(current, retimed)
-  prove every key: K { current.motion_of(key, now) == before.motion_of(key, now) }
-  prove every key: K {
-    current.has_children(key, now) == before.has_children(key, now)
-  }
-
-  prove every key, entry in after.entries {
-    if entry.motion.start > now and retimed.has_child_until(key, entry.motion.start) {
-      after.has_child_until(key, entry.motion.start)
-    }
-  } by {
-    unfinished_child_stays(retimed, after, key, entry.motion.start, now)
-  }
+  removal_keeps_plans(before, current, now)
+  removal_keeps_waits(retimed, after, now)
+  retiming_leaves_no_instant_wait(before, after, timing, now)
 }
 
 proof fn retimed_exit_is_due<K: Key + Copy + Owned, V: Copy + Owned>(

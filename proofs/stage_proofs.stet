@@ -182,6 +182,49 @@ proof fn stays_nested<K: Key + Copy + Owned, V: Copy + Owned>(
   claim after.is_nested()
 }
 
+// The rules take no account of an item that has left, so removing it changes nothing for them.
+proof fn removal_keeps_plans<K: Key + Copy + Owned, V: Copy + Owned>(
+  before: Stage<K, V>,
+  after: Stage<K, V>,
+  now: Duration,
+) {
+  require after.keeps(before, now)
+
+  claim every key: K { after.motion_of(key, now) == before.motion_of(key, now) }
+  claim every key: K {
+    after.has_children(key, now) == before.has_children(key, now)
+  }
+}
+
+// A child that its parent is still waiting for isn't removed.
+proof fn removal_keeps_waits<K: Key + Copy + Owned, V: Copy + Owned>(
+  before: Stage<K, V>,
+  after: Stage<K, V>,
+  now: Duration,
+) {
+  require after.keeps(before, now)
+
+  claim every key, entry in after.entries {
+    if entry.motion.start > now and before.has_child_until(key, entry.motion.start) {
+      after.has_child_until(key, entry.motion.start)
+    }
+  } by {
+    unfinished_child_stays(before, after, key, entry.motion.start, now)
+  }
+}
+
+proof fn unfinished_child_stays<K: Key + Copy + Owned, V: Copy + Owned>(
+  before: Stage<K, V>,
+  after: Stage<K, V>,
+  parent: K,
+  end: Duration,
+  now: Duration,
+) {
+  require after.keeps(before, now) and before.has_child_until(parent, end) and end > now
+
+  claim after.has_child_until(parent, end)
+}
+
 // A child has finished whenever its parent has, no later and at a greater depth.
 proof fn children_sort_first<K: Key + Copy + Owned, V: Copy + Owned>(
   stage: Stage<K, V>,

@@ -273,30 +273,9 @@ proof fn update_keeps_time<K: Key + Copy + Owned, V: Copy + Owned>(
     == before.removals(key => latest.values.has(key))
   prove before.removals(key => latest.values.has(key))
     == current.removals(key => latest.values.has(key))
-  prove every key: K { current.motion_of(key, now) == before.motion_of(key, now) }
-  prove every key: K {
-    current.has_children(key, now) == before.has_children(key, now)
-  }
 
-  prove every key, entry in after.entries {
-    if entry.motion.start > now and merged.has_child_until(key, entry.motion.start) {
-      after.has_child_until(key, entry.motion.start)
-    }
-  } by {
-    unfinished_child_stays(merged, after, key, entry.motion.start, now)
-  }
-}
-
-proof fn unfinished_child_stays<K: Key + Copy + Owned, V: Copy + Owned>(
-  before: Stage<K, V>,
-  after: Stage<K, V>,
-  parent: K,
-  end: Duration,
-  now: Duration,
-) {
-  require after.keeps(before, now) and before.has_child_until(parent, end) and end > now
-
-  claim after.has_child_until(parent, end)
+  removal_keeps_plans(before, current, now)
+  removal_keeps_waits(merged, after, now)
 }
 
 proof fn merged_exit_is_due<K: Key + Copy + Owned, V: Copy + Owned>(

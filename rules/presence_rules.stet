@@ -10,16 +10,18 @@ spec fn Presence.follows(self, before: Presence<K, V>, frame: Frame<K, V>, now: 
   @now == max(before.now, now)
     and @timing == before.timing
     and @is_drawn_as(frame)
-    and before.stage.is_continued_by(frame.items, @timing, @now)
     and before.stage.animates_to(@stage, frame.exits, @timing, @now)
-    and before.stage.reports_children_first(@stage, frame.exits, @now)
-    and @slides_on_from(before, frame)
+    and @carries_on_from(before, frame)
 }
 
-// The same, for a change of timing that alters motions. rules/retiming_rules.stet spells that out.
+// The same, for a change of timing that needs retiming. rules/retiming_rules.stet spells that out.
 spec fn Presence.follows_retimed(self, before: Presence<K, V>, frame: Frame<K, V>) -> Bool {
+  before.stage.retimes_to(@stage, frame.exits, @timing, @now) and @carries_on_from(before, frame)
+}
+
+// What holds of both: no progress jumps, children are reported first, and slides keep their rules.
+spec fn Presence.carries_on_from(self, before: Presence<K, V>, frame: Frame<K, V>) -> Bool {
   before.stage.is_continued_by(frame.items, @timing, @now)
-    and before.stage.retimes_to(@stage, frame.exits, @timing, @now)
     and before.stage.reports_children_first(@stage, frame.exits, @now)
     and @slides_on_from(before, frame)
 }
