@@ -162,9 +162,7 @@ proof fn first_child_is_next<K: Key + Copy + Owned, V: Copy + Owned>(
 
   has_children = stage.has_children(stage.entries.key_at(at), now)
 
-  claim has_children
-    == (at + 1 < stage.entries.size
-      and stage.entries.value_at(at + 1).depth > stage.entries.value_at(at).depth)
+  claim has_children == stage.is_parent_at(at)
   claim if stage.parents_wait() and stage.motion_at(at).is_exit and has_children {
     now < stage.motion_at(at).start
   }

@@ -59,6 +59,45 @@ spec fn Stage.is_partly_merged(
     and @plans(next, timing, now, removals)
 }
 
+// What's true of the two staggers when these sources have been pushed on `next`.
+spec fn Stage.are_staggers_after(
+  self,
+  sources: [Source],
+  next: Stage<K, V>,
+  arrivals: Stagger,
+  departures: Stagger,
+  timing: Timing,
+  now: Duration,
+) -> Bool {
+  arrivals.is_from(now, timing.enter_stagger, timing.max_delay)
+    and departures.is_from(now, timing.exit_stagger, timing.max_delay)
+    and departures.is_within(@turns(sources), now)
+    and if @admits_instantly(timing, now) {
+      next.has_no_waiting_arrival(now) and arrivals.is_within(0, now)
+    }
+}
+
+// If the next source is leaving, it's known whether it has children, and a turn is left for it.
+proof fn can_leave_next<K: Key + Copy + Owned, V: Copy + Owned>(
+  stage: Stage<K, V>,
+  sources: [Source],
+  at: Size,
+  now: Duration,
+  removals: Int,
+) {
+  require stage.is_nested() and stage.is_current(now)
+  require at < sources.size and stage.turns(sources) <= removals
+
+  claim if stage.is_removal(sources[at]) { stage.turns(sources[..at]) < removals }
+  claim if sources[at] is :leaving(position) and position < stage.entries.size {
+    stage.has_children(stage.entries.key_at(position), now) == stage.is_parent_at(position)
+  }
+
+  if sources[at] is :leaving(position) and position < stage.entries.size {
+    first_child_is_next(stage, position, now)
+  }
+}
+
 proof fn merges_one_more<K: Key + Copy + Owned, V: Copy + Owned>(
   stage: Stage<K, V>,
   latest: Outline<K, V>,

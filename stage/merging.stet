@@ -76,45 +76,23 @@ fn Stage.arranged(
   claim if @admits_instantly(timing, now) { result.has_no_waiting_arrival(now) }
 
   proof turns_are_removals(self, latest, previous, sources)
+
   var arrivals = Stagger(now, timing.enter_stagger, timing.max_delay)
   var departures = Stagger(now, timing.exit_stagger, timing.max_delay)
   var next = Stage<K, V>.new()
   for at, source in sources {
     invariant @is_partly_merged(next, sources[..at], previous, latest, timing, now, removals)
-    invariant arrivals.is_from(now, timing.enter_stagger, timing.max_delay)
-    invariant departures.is_from(now, timing.exit_stagger, timing.max_delay)
-    invariant departures.is_within(@turns(sources[..at]), now)
-    invariant if @admits_instantly(timing, now) {
-      next.has_no_waiting_arrival(now) and arrivals.is_within(0, now)
-    }
+    invariant @are_staggers_after(sources[..at], next, arrivals, departures, timing, now)
 
     spec last = next
+    spec turns = @turns(sources[..at])
     proof can_come_next(self, latest, previous, sources, next, at)
+    proof can_leave_next(self, sources, at, now, removals)
+
     match source {
-      :row(row) => {
-        key = latest.key_at(row)
-        parent = latest.parent_at(row)
-        entrance = next.plan_entrance(@entries.get(key)?.motion, parent, edit arrivals, timing, now)
-        prove @allows(key, entrance, timing, now, removals)
-        next.push(key, latest.value_at(row), latest.size_at(row), parent, entrance)
-      }
-      :leaving(index) => {
-        position = in_range(index, @entries.size)
-        entry = @entries.value_at(position)
-        has_children = @is_parent_at(position)
-        proof first_child_is_next(self, position, now)
-        prove if not entry.motion.is_exit { @turns(sources[..at]) < removals }
-        exit = plan_exit(
-          entry.motion,
-          has_children,
-          edit departures,
-          timing,
-          now,
-          proof_only(@turns(sources[..at])),
-        )
-        prove @allows(@entries.key_at(position), exit, timing, now, removals)
-        next.push(@entries.key_at(position), entry.value, entry.size, entry.parent, exit)
-      }
+      :row(row) => next.push_row(latest, row, self, edit arrivals, timing, now)
+      :leaving(index) =>
+        next.push_leaving(self, index, edit departures, timing, now, proof_only(turns))
     }
 
     proof merges_one_more(self, latest, previous, sources, last, next, at, timing, now, removals)
@@ -122,6 +100,39 @@ fn Stage.arranged(
 
   proof unfold @is_partly_merged(next, sources, previous, latest, timing, now, removals)
   next
+}
+
+// Pushes a row of the latest data, which may have been drawn `before`. This and `push_leaving` are
+// inline so that what they need is proved in `arranged`, which knows it.
+inline fn Stage.push_row(
+  edit self,
+  latest: Outline<K, V>,
+  row: Size,
+  before: Stage<K, V>,
+  edit arrivals: Stagger,
+  timing: Timing,
+  now: Duration,
+) {
+  key = latest.key_at(row)
+  parent = latest.parent_at(row)
+  entrance = @plan_entrance(before.entries.get(key)?.motion, parent, edit arrivals, timing, now)
+  @push(key, latest.value_at(row), latest.size_at(row), parent, entrance)
+}
+
+// Pushes an item that was drawn `before`, and isn't in the latest data.
+inline fn Stage.push_leaving(
+  edit self,
+  before: Stage<K, V>,
+  index: Size,
+  edit departures: Stagger,
+  timing: Timing,
+  now: Duration,
+  turns: ProofOnly<Int>,
+) {
+  position = in_range(index, before.entries.size)
+  entry = before.entries.value_at(position)
+  exit = plan_exit(entry.motion, before.is_parent_at(position), edit departures, timing, now, turns)
+  @push(before.entries.key_at(position), entry.value, entry.size, entry.parent, exit)
 }
 
 // Returns the motion of an item that's in the data, and is about to be pushed on this stage.
