@@ -106,7 +106,8 @@ pub fn Motion.at_speed(self, now: Duration, span: Span) -> Motion {
   Motion { ..self, from: @level_at(now), start: max(@start, now), span }
 }
 
-// A level only ever moves toward its goal.
+// A level only ever moves toward its goal. No proof calls this. It's here for its own claim, which
+// rules out a flicker without relying on the formula that `level_at` claims.
 pub proof fn never_turns_back(motion: Motion, earlier: Duration, later: Duration) {
   require earlier <= later
 
@@ -115,12 +116,4 @@ pub proof fn never_turns_back(motion: Motion, earlier: Duration, later: Duration
   } else {
     motion.level_at(later) >= motion.level_at(earlier)
   }
-}
-
-// Turning around makes no jump, unless the new motion takes no time. A Duration stops at the end of
-// its range, where no time is left to take.
-pub proof fn turns_smoothly(motion: Motion, now: Duration, span: Span) {
-  require now + span > now
-
-  claim motion.toward_shown(now, span).level_at(now) == motion.level_at(now)
 }

@@ -147,7 +147,8 @@ pub fn Presence.update(
   @apply(:new_data(Outline.of_list(values, key_of, size_of)), @timing, now)
 }
 
-// The `size_of` of an update that gives none.
+// The `size_of` of an update that gives none. It's public because Stet only lets a default be
+// something that the caller could name.
 pub fn default_size_of<V>(_value: V) -> Extent { default_size }
 
 // The same, for a tree. A key has to be unique in the whole tree, and may move to another parent.

@@ -1,4 +1,7 @@
 // The items that are being drawn, each with its motion, and how new data and time change them.
+//
+// `Stage.apply` has the steps of every change, and the parts in stage/ carry them out. Those in
+// rules/ define the terms that the claims use, and those in proofs/ only help the prover.
 
 part stage/merging
 part stage/closing_up
@@ -90,6 +93,7 @@ internal fn Stage.apply(
   earlier + caused
 }
 
+// Returns the stage that the change makes, which still has the items whose exits take no time.
 fn Stage.changed(take self, change: Change<K, V>, timing: Timing, now: Duration) -> Stage<K, V> {
   proved require @is_nested() and @parents_wait() and @is_current(now)
   proved require if change is :new_data(latest) { is_forest(latest.rows) }

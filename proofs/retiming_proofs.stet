@@ -36,8 +36,8 @@ proof fn holding_keeps_retiming<K: Key + Copy + Owned, V: Copy + Owned>(
   new_motions_move_nothing(stage, next)
 }
 
-// A change removes the exits that were due, retimes, and then removes those that take no
-// time. `current` and `retimed` are the stages in between.
+// A change of timing removes the exits that were due, retimes, and then removes those that it has
+// `caused`. `current` and `retimed` are the stages in between.
 proof fn retiming_keeps_rules<K: Key + Copy + Owned, V: Copy + Owned>(
   before: Stage<K, V>,
   current: Stage<K, V>,

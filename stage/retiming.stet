@@ -16,8 +16,10 @@ fn Stage.retimed(take self, timing: Timing, now: Duration) -> Stage<K, V> {
   for at in 0..@entries.size {
     invariant @differs_only_in_motions(before)
 
-    // The prover finds the next two invariants for our own types, but not for every user's.
+    // The items so far are done. The prover finds this for our own types, but not for every user's.
     invariant every done in 0..at { before.is_retimed_at(self, done, timing, now) }
+
+    // The rest haven't been touched. Some users' releases need this too.
     invariant every later in at..@entries.size {
       @entries.value_at(later).motion == before.entries.value_at(later).motion
     }
