@@ -206,21 +206,7 @@ proof fn removal_keeps_waits<K: Key + Copy + Owned, V: Copy + Owned>(
     if entry.motion.start > now and before.has_child_until(key, entry.motion.start) {
       after.has_child_until(key, entry.motion.start)
     }
-  } by {
-    unfinished_child_stays(before, after, key, entry.motion.start, now)
   }
-}
-
-proof fn unfinished_child_stays<K: Key + Copy + Owned, V: Copy + Owned>(
-  before: Stage<K, V>,
-  after: Stage<K, V>,
-  parent: K,
-  end: Duration,
-  now: Duration,
-) {
-  require after.keeps(before, now) and before.has_child_until(parent, end) and end > now
-
-  claim after.has_child_until(parent, end)
 }
 
 // A child has finished whenever its parent has, no later and at a greater depth.

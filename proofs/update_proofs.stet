@@ -93,6 +93,7 @@ proof fn can_leave_next<K: Key + Copy + Owned, V: Copy + Owned>(
     stage.has_children(stage.entries.key_at(position), now) == stage.is_parent_at(position)
   }
 
+  // This is why the second claim holds.
   if sources[at] is :leaving(position) and position < stage.entries.size {
     first_child_is_next(stage, position, now)
   }
