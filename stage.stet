@@ -73,6 +73,7 @@ internal fn Stage.apply(
 
   proof {
     if change is :new_data(latest) {
+      removal_keeps_rows(changed, self, latest, now)
       update_keeps_rules(before, current, changed, self, caused, latest, timing, now)
     } else {
       retiming_keeps_rules(before, current, changed, self, caused, timing, now)

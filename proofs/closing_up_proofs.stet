@@ -164,6 +164,9 @@ proof fn closing_up_moves_nothing<K: Key + Copy + Owned, V: Copy + Owned>(
   claim closed.is_nested() and closed.is_current(now) and closed.is_matched_as(previous, latest)
   claim closed.removals(key => latest.values.has(key))
     == stage.removals(key => latest.values.has(key))
+
+  // `Stage.merged` can't find this by itself for every user's types.
+  claim if stage.has_no_waiting_arrival(now) { closed.has_no_waiting_arrival(now) }
 }
 
 proof fn closing_up_keeps_time<K: Key + Copy + Owned, V: Copy + Owned>(
@@ -249,6 +252,19 @@ proof fn update_closes_up<K: Key + Copy + Owned, V: Copy + Owned>(
   prove every key: K {
     if current.stays_in_line(key, other => latest.values.has(other), now) {
       after.turn_of(key) == merged.turn_of(key)
+    }
+  }
+
+  // Without these two, the proof takes a long search, which could fail for a user's types.
+  prove every key: K {
+    before.stays_in_line(key, other => after.is_present(other), now)
+      == current.stays_in_line(key, other => latest.values.has(other), now)
+  }
+
+  prove every key: K {
+    if current.is_in_line(key, now) {
+      before.turn_of(key) == current.turn_of(key)
+        and before.is_present(key) == current.is_present(key)
     }
   }
 }

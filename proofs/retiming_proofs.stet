@@ -63,9 +63,48 @@ proof fn retiming_keeps_rules<K: Key + Copy + Owned, V: Copy + Owned>(
   }
 
   new_motions_move_nothing(current, retimed)
+  retiming_keeps_data(before, current, retimed, after, now)
+  retiming_keeps_time(before, current, retimed, after, timing, now)
+  retiming_leaves_no_instant_wait(before, after, timing, now)
+}
+
+proof fn retiming_keeps_data<K: Key + Copy + Owned, V: Copy + Owned>(
+  before: Stage<K, V>,
+  current: Stage<K, V>,
+  retimed: Stage<K, V>,
+  after: Stage<K, V>,
+  now: Duration,
+) {
+  require current.keeps(before, now) and current.is_nested() and after.keeps(retimed, now)
+  require retimed.differs_only_in_motions(current)
+
+  claim before.keeps_data(after) and before.leaves_as_it_was(after, now)
+
+  new_motions_move_nothing(current, retimed)
+
+  // This is for values that are variants with one case.
+  prove every key, _ in after.entries {
+    before.entries.has(key) and identical(after.entries[key].value, before.entries[key].value)
+  } by {
+    removals_keep_value(before, current, retimed, after, key, now)
+  }
+}
+
+proof fn retiming_keeps_time<K: Key + Copy + Owned, V: Copy + Owned>(
+  before: Stage<K, V>,
+  current: Stage<K, V>,
+  retimed: Stage<K, V>,
+  after: Stage<K, V>,
+  timing: Timing,
+  now: Duration,
+) {
+  require current.keeps(before, now) and after.keeps(retimed, now)
+  require current.retimes_each(retimed, timing, now)
+
+  claim before.retimes_each(after, timing, now) and after.moves_at(timing)
+
   removal_keeps_plans(before, current, now)
   removal_keeps_waits(retimed, after, now)
-  retiming_leaves_no_instant_wait(before, after, timing, now)
 }
 
 proof fn retimed_exit_is_due<K: Key + Copy + Owned, V: Copy + Owned>(

@@ -194,6 +194,35 @@ proof fn removal_keeps_plans<K: Key + Copy + Owned, V: Copy + Owned>(
   }
 }
 
+// An item that's there all through a change has the same value at its end, if the step between the
+// two removals leaves that alone.
+proof fn removals_keep_value<K: Key + Copy + Owned, V: Copy + Owned>(
+  before: Stage<K, V>,
+  current: Stage<K, V>,
+  changed: Stage<K, V>,
+  after: Stage<K, V>,
+  key: K,
+  now: Duration,
+) {
+  require current.keeps(before, now) and after.keeps(changed, now)
+  require after.entries.has(key) and current.entries.has(key) and changed.entries.has(key)
+  require identical(changed.entries[key].value, current.entries[key].value)
+
+  claim before.entries.has(key) and identical(after.entries[key].value, before.entries[key].value)
+}
+
+// Only items that are leaving are removed. Without this, some users' types take a long search.
+proof fn removal_keeps_rows<K: Key + Copy + Owned, V: Copy + Owned>(
+  before: Stage<K, V>,
+  after: Stage<K, V>,
+  latest: Outline<K, V>,
+  now: Duration,
+) {
+  require after.keeps(before, now) and before.shows(latest)
+
+  claim after.shows(latest)
+}
+
 // A child that its parent is still waiting for isn't removed.
 proof fn removal_keeps_waits<K: Key + Copy + Owned, V: Copy + Owned>(
   before: Stage<K, V>,

@@ -286,12 +286,35 @@ proof fn update_keeps_rules<K: Key + Copy + Owned, V: Copy + Owned>(
     merged_exit_is_due(before, current, merged, after, latest, timing, now, exit)
   }
 
+  update_keeps_data(before, current, merged, after, now)
   update_keeps_time(before, current, merged, after, latest, timing, now)
   update_closes_up(before, current, merged, after, latest, timing, now)
   none_overtakes(before, after, now)
   no_start_is_put_off(before, after, timing, now, removals)
   none_is_put_off(before, after, timing, now, removals)
   update_leaves_no_instant_wait(before, current, merged, after, timing, now)
+}
+
+proof fn update_keeps_data<K: Key + Copy + Owned, V: Copy + Owned>(
+  before: Stage<K, V>,
+  current: Stage<K, V>,
+  merged: Stage<K, V>,
+  after: Stage<K, V>,
+  now: Duration,
+) {
+  require current.keeps(before, now) and after.keeps(merged, now)
+  require current.leaves_as_it_was(merged, now)
+
+  claim before.leaves_as_it_was(after, now)
+
+  // This is for values that are variants with one case.
+  prove every key, entry in after.entries {
+    if entry.motion.is_exit {
+      before.entries.has(key) and identical(after.entries[key].value, before.entries[key].value)
+    }
+  } by {
+    removals_keep_value(before, current, merged, after, key, now)
+  }
 }
 
 proof fn update_keeps_time<K: Key + Copy + Owned, V: Copy + Owned>(
@@ -305,7 +328,6 @@ proof fn update_keeps_time<K: Key + Copy + Owned, V: Copy + Owned>(
 ) {
   require before.steps_to(current, merged, after, latest, timing, now)
 
-  claim before.leaves_as_it_was(after, now)
   claim before.times(after, timing, now, before.removals(key => after.is_present(key)))
 
   prove every key: K { after.is_present(key) == latest.values.has(key) }
@@ -314,7 +336,39 @@ proof fn update_keeps_time<K: Key + Copy + Owned, V: Copy + Owned>(
   prove before.removals(key => latest.values.has(key))
     == current.removals(key => latest.values.has(key))
 
+  // Taking the two removals together needs a long search, which fails for some users' types.
+  removals = before.removals(key => after.is_present(key))
+  first_removal_keeps_time(before, current, merged, timing, now, removals)
+  second_removal_keeps_time(before, merged, after, timing, now, removals)
+}
+
+proof fn first_removal_keeps_time<K: Key + Copy + Owned, V: Copy + Owned>(
+  before: Stage<K, V>,
+  current: Stage<K, V>,
+  merged: Stage<K, V>,
+  timing: Timing,
+  now: Duration,
+  removals: Int,
+) {
+  require current.keeps(before, now) and current.times(merged, timing, now, removals)
+
+  claim before.times(merged, timing, now, removals)
+
   removal_keeps_plans(before, current, now)
+}
+
+proof fn second_removal_keeps_time<K: Key + Copy + Owned, V: Copy + Owned>(
+  before: Stage<K, V>,
+  merged: Stage<K, V>,
+  after: Stage<K, V>,
+  timing: Timing,
+  now: Duration,
+  removals: Int,
+) {
+  require before.times(merged, timing, now, removals) and after.keeps(merged, now)
+
+  claim before.times(after, timing, now, removals)
+
   removal_keeps_waits(merged, after, now)
 }
 

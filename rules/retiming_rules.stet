@@ -22,6 +22,8 @@ pub spec fn Stage.retimes_to(
 // The same items are present, and those that are still drawn differ only in their motions, and are
 // in the same order.
 spec fn Stage.keeps_data(self, after: Stage<K, V>) -> Bool {
+  opaque
+
   (every key: K { after.is_present(key) == @is_present(key) })
     and (every key, entry in after.entries {
       @entries.get(key) is some(last) and identical(entry, Entry { ..last, motion: entry.motion })

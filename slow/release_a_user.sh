@@ -86,6 +86,11 @@ for kind in no_claim a_claim; do
   release_list $kind 'pub type Kg = Decimal(3)' Kg Kg '[1.50, 2.25]' 'weight => weight' 2
 done
 
+# A proof that was too near its limit has had each of these refused.
+release_with a_claim '(Int, Text)' '(1, "a")' Bool true
+release_list a_claim '' Bool '()' '[()]' '_ => true' 1
+release_list a_claim 'pub type Id = task(Int)' Int Id '[Id.task(1)]' '_ => 0' 1
+
 # The prover can't reason about these keys, so only a program with no claim can have them.
 release_with no_claim '()' '()' Int 1
 release_list no_claim 'pub type Id = task(Int)' Id Int '[1, 2]' 'n => Id.task(n)' 2
