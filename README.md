@@ -4,8 +4,7 @@ is deleted from your data, you still have to draw it fading away. Hand over each
 current time, and you get back everything to draw, including the items that are on their way out.
 
 ## Getting started
-Add the package to your project. That checks its proof that nothing panics, and takes a minute or
-so.
+Add the package to your project. That takes a minute or so, to check its proof that nothing panics.
 
 ```sh
 stet add PATH/TO/THIS/FOLDER ui/presence

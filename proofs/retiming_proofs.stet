@@ -62,6 +62,7 @@ proof fn retiming_keeps_rules<K: Key + Copy + Owned, V: Copy + Owned>(
     retimed_exit_is_due(before, current, retimed, timing, now, exit)
   }
 
+  // This gives the first claim.
   new_motions_move_nothing(current, retimed)
   retiming_keeps_data(before, current, retimed, after, now)
   retiming_keeps_time(before, current, retimed, after, timing, now)

@@ -286,6 +286,7 @@ proof fn update_keeps_rules<K: Key + Copy + Owned, V: Copy + Owned>(
     merged_exit_is_due(before, current, merged, after, latest, timing, now, exit)
   }
 
+  // Our own types can do without this first step, but some users' can't.
   update_keeps_data(before, current, merged, after, now)
   update_keeps_time(before, current, merged, after, latest, timing, now)
   update_closes_up(before, current, merged, after, latest, timing, now)
@@ -331,8 +332,12 @@ proof fn update_keeps_time<K: Key + Copy + Owned, V: Copy + Owned>(
   claim before.times(after, timing, now, before.removals(key => after.is_present(key)))
 
   prove every key: K { after.is_present(key) == latest.values.has(key) }
+
+  // An item counts as removed if it isn't in the latest data.
   prove before.removals(key => after.is_present(key))
     == before.removals(key => latest.values.has(key))
+
+  // The items that had already left weren't present, so they never counted.
   prove before.removals(key => latest.values.has(key))
     == current.removals(key => latest.values.has(key))
 
